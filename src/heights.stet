@@ -1,0 +1,57 @@
+// The file of ground heights: a line for each row, from the north, with a number for each cell.
+import ./grid { Grid }
+
+// Meters above sea level. The range is wider than any planet's, and keeps volumes within an Int.
+pub type Height = F64 where -100_000.0 <= it <= 100_000.0
+
+pub type Error =
+  | empty
+  | bad_height(line: Int, position: Int)
+  | uneven_row(line: Int, found: Int, expected: Int)
+
+pub Error is Shown {
+  fn text(self) -> LogLine {
+    match self {
+      :empty => "there are no heights"
+      :bad_height(line, position) =>
+        "line {line}, value {position}: expected meters, from -100000 to 100000"
+      :uneven_row(line, found, expected) =>
+        "line {line}: expected {expected} heights as in the first row, but found {found}"
+    }
+  }
+}
+
+// A row with commas is split at each one, so that a spreadsheet's empty cell is noticed.
+fn split_row(row: Str) -> List<Str> {
+  if row.has(',') { row.split(',').map(word => word.trim()) } else { row.words().list() }
+}
+
+pub fn parse(text: Str) -> Grid<Height> {
+  var cells = List<Height>(), columns = 0, rows = 0
+  for index, row in text.trim_prefix("\u{feff}").lines() {
+    if row.is_blank() { continue }
+    line = index + 1
+    words = split_row(row)
+    for position, word in words {
+      meters = word.to_float() else fail Error.bad_height(line, position + 1)
+      cells.push(Height.of(meters) else fail Error.bad_height(line, position + 1))
+    }
+
+    if rows == 0 { columns = words.size }
+    if words.size != columns { fail Error.uneven_row(line, words.size, columns) }
+    rows += 1
+  }
+
+  if rows == 0 { fail Error.empty }
+  Grid.of(columns, rows, cells)
+}
+
+pub fn format(heights: Grid<Height>) -> Text {
+  var text = ""
+  for row in heights.cells.chunks(heights.columns) {
+    text.add(row.map(height => "{height}").join(" "))
+    text.push('\n')
+  }
+
+  text
+}
