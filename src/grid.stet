@@ -39,6 +39,13 @@ pub fn Grid.index(self, spot: Spot) -> Int {
   spot.y * @columns + spot.x
 }
 
+pub fn Grid.spot_at(self, index: Int) -> Spot {
+  require 0 <= index < @cells.size
+  claim @has(result) and @index(result) == index
+
+  Spot { x: index % @columns, y: index / @columns }
+}
+
 pub fn Grid.at<T: Copy>(self, spot: Spot) -> T {
   require @has(spot)
 

@@ -1,0 +1,150 @@
+// The ground, and the lava that one eruption has laid on it so far. Lava can only be added through
+// this module, so its claims hold after every lobe, however the lobes are chosen.
+//
+// All amounts are in liters. So are levels: a cell's level is the volume of its column from sea
+// level up. A lobe then raises its cell by exactly its own volume, and nothing is ever rounded.
+import ./grid { Grid, Spot }
+
+pub table Direction | dx: Int | dy: Int {
+  north             | 0       | -1
+  north_east        | 1       | -1
+  east              | 1       | 0
+  south_east        | 1       | 1
+  south             | 0       | 1
+  south_west        | -1      | 1
+  west              | -1      | 0
+  north_west        | -1      | -1
+}
+
+pub fn Direction.is_diagonal(self) -> Bool { @dx != 0 and @dy != 0 }
+pub fn Direction.ahead(self, spot: Spot) -> Spot { Spot { x: spot.x + @dx, y: spot.y + @dy } }
+fn Direction.behind(self, spot: Spot) -> Spot { Spot { x: spot.x - @dx, y: spot.y - @dy } }
+
+pub type Field {
+  pub readonly ground: Frozen<Grid<Int>>,
+  pub readonly vent: Spot,
+  pub readonly lava: Grid<Int>,
+  pub readonly buried: List<Spot>,  // Each cell with lava, so that nothing has to scan the map.
+  pub readonly on_map: Int,
+  pub readonly off_map: Int,
+  arrivals: Grid<Direction>,  // The way that each buried cell's latest lobe was going.
+}
+  claim @lava.columns == @ground.columns and @lava.rows == @ground.rows
+  claim @arrivals.columns == @ground.columns and @arrivals.rows == @ground.rows
+  claim @ground.has(@vent)
+  claim every liters in @lava.cells { liters >= 0 }
+  claim @on_map == @lava.cells.sum()
+  claim every spot in @buried { @lava.has(spot) }
+  claim every spot: Spot {
+    if @lava.has(spot) {
+      @buried.count(each => each == spot) == min(@lava.at(spot), 1)
+    }
+  }
+
+pub fn Field.new(ground: Frozen<Grid<Int>>, vent: Spot) -> Field {
+  require ground.has(vent)
+
+  Field {
+    ground,
+    vent,
+    lava: Grid.filled(ground.columns, ground.rows, 0),
+    buried: [],
+    on_map: 0,
+    off_map: 0,
+    arrivals: Grid.filled(ground.columns, ground.rows, Direction.north),
+  }
+}
+
+// Takes away all the lava, ready for an eruption from `vent`.
+pub fn Field.reset(edit self, vent: Spot) {
+  require @ground.has(vent)
+  claim every liters in @lava.cells { liters == 0 }
+  claim @off_map == 0 and @vent == vent and @ground == old @ground
+
+  for done, spot in @buried {
+    invariant every other: Spot {
+      if @lava.has(other) and not @buried[done..].has(other) { @lava.at(other) == 0 }
+    }
+
+    @lava.set(spot, 0)
+  }
+
+  prove every index in 0..@lava.cells.size { @lava.cells[index] == 0 } by {
+    prove @lava.at(@lava.spot_at(index)) == 0
+  }
+
+  @buried.clear()
+  @on_map = 0
+  @off_map = 0
+  @vent = vent
+}
+
+pub fn Field.is_buried(self, spot: Spot) -> Bool { @lava.has(spot) and @lava.at(spot) > 0 }
+
+// Hardened lava is terrain like any other.
+pub fn Field.surface(self, spot: Spot) -> Int {
+  require @ground.has(spot)
+
+  @ground.at(spot) + @lava.at(spot)
+}
+
+// The most that a lobe can hold if it buds from `parent` this way, since it has to stay below its
+// parent. Beyond the edge, the ground is taken to be level and bare.
+pub fn Field.room(self, parent: Spot, direction: Direction) -> Int {
+  require @ground.has(parent)
+
+  top = @surface(parent)
+  child = direction.ahead(parent)
+  if not @ground.has(child) { return max(top - @ground.at(parent) - 1, 0) }
+
+  // Two high cells that touch only at a corner are still a wall.
+  if direction.is_diagonal()
+      and @surface(Spot { x: child.x, y: parent.y }) >= top
+      and @surface(Spot { x: parent.x, y: child.y }) >= top {
+    return 0
+  }
+
+  max(top - @surface(child) - 1, 0)
+}
+
+// Lava wells up at the vent. This is the only way for it to get higher than it has been.
+pub fn Field.swell_vent(edit self, liters: Int) {
+  require liters > 0
+  claim @on_map == old @on_map + liters and @off_map == old @off_map
+
+  if @lava.at(@vent) == 0 { @buried.push(@vent) }
+  @lava.set(@vent, @lava.at(@vent) + liters)
+  @on_map += liters
+}
+
+// Lays a lobe next to `parent`, and returns its cell, or none if it went over the edge.
+pub fn Field.bud(edit self, parent: Spot, direction: Direction, liters: Int) -> Spot? {
+  require @ground.has(parent), @is_buried(parent), 0 < liters <= @room(parent, direction)
+  claim @on_map + @off_map == old @on_map + old @off_map + liters
+
+  child = direction.ahead(parent)
+  if not @ground.has(child) {
+    @off_map += liters
+    return none
+  }
+
+  if @lava.at(child) == 0 { @buried.push(child) }
+  @lava.set(child, @lava.at(child) + liters)
+  @arrivals.set(child, direction)
+  @on_map += liters
+  child
+}
+
+// More lava follows a lobe that went over the edge.
+pub fn Field.drain(edit self, liters: Int) {
+  require @off_map > 0, liters > 0
+
+  @off_map += liters
+}
+
+// The cell that this one's lava last came from, or none for the vent.
+pub fn Field.feeder(self, spot: Spot) -> Spot? {
+  require @is_buried(spot)
+
+  if spot == @vent { none } else { @arrivals.at(spot).behind(spot) }
+}
