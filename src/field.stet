@@ -40,6 +40,27 @@ pub type Field {
       @buried.count(each => each == spot) == min(@lava.at(spot), 1)
     }
   }
+  claim every spot: Spot {
+    if @lava.has(spot) and @lava.at(spot) > 0 and spot != @vent {
+      is_fed(@ground, @lava, spot, @arrivals.at(spot).behind(spot))
+        and top(@ground, @lava, spot) < top(@ground, @lava, @vent)
+    }
+  }
+
+spec fn top(ground: Grid<Int>, lava: Grid<Int>, spot: Spot) -> Int {
+  if ground.has(spot) and lava.has(spot) { ground.at(spot) + lava.at(spot) } else { 0 }
+}
+
+// Whether the lava at `feeder` stands above `spot`, and above one of the ways to it.
+spec fn is_fed(ground: Grid<Int>, lava: Grid<Int>, spot: Spot, feeder: Spot) -> Bool {
+  ground.has(spot)
+    and ground.has(feeder)
+    and lava.has(feeder)
+    and lava.at(feeder) > 0
+    and top(ground, lava, spot) < top(ground, lava, feeder)
+    and min(ground.at(Spot { x: spot.x, y: feeder.y }), ground.at(Spot { x: feeder.x, y: spot.y }))
+      < top(ground, lava, feeder)
+}
 
 pub fn Field.new(ground: Frozen<Grid<Int>>, vent: Spot) -> Field {
   require ground.has(vent)
@@ -93,18 +114,18 @@ pub fn Field.surface(self, spot: Spot) -> Int {
 pub fn Field.room(self, parent: Spot, direction: Direction) -> Int {
   require @ground.has(parent)
 
-  top = @surface(parent)
+  level = @surface(parent)
   child = direction.ahead(parent)
-  if not @ground.has(child) { return max(top - @ground.at(parent) - 1, 0) }
+  if not @ground.has(child) { return max(level - @ground.at(parent) - 1, 0) }
 
   // Two high cells that touch only at a corner are still a wall.
   if direction.is_diagonal()
-      and @surface(Spot { x: child.x, y: parent.y }) >= top
-      and @surface(Spot { x: parent.x, y: child.y }) >= top {
+      and @surface(Spot { x: child.x, y: parent.y }) >= level
+      and @surface(Spot { x: parent.x, y: child.y }) >= level {
     return 0
   }
 
-  max(top - @surface(child) - 1, 0)
+  max(level - @surface(child) - 1, 0)
 }
 
 // Lava wells up at the vent. This is the only way for it to get higher than it has been.
@@ -145,6 +166,39 @@ pub fn Field.drain(edit self, liters: Int) {
 // The cell that this one's lava last came from, or none for the vent.
 pub fn Field.feeder(self, spot: Spot) -> Spot? {
   require @is_buried(spot)
+  claim (result is none) == (spot == @vent)
+  claim if result is some(feeder) {
+    @is_buried(feeder)
+      and @surface(feeder) > @surface(spot)
+      and (feeder.x - spot.x).abs() <= 1
+      and (feeder.y - spot.y).abs() <= 1
+  }
 
   if spot == @vent { none } else { @arrivals.at(spot).behind(spot) }
+}
+
+spec fn share_a_side(a: Spot, b: Spot) -> Bool { (a.x - b.x).abs() + (a.y - b.y).abs() == 1 }
+
+// Take any basin around the vent, whose rim is nowhere lower than `rim`. Until some of the lava in
+// the basin stands higher than that, there's none on the rim or beyond it.
+pub proof fn ridges_hold(field: Field, basin: Set<Spot>, rim: Int, spot: Spot) {
+  require basin.has(field.vent)
+  require every inner: Spot, outer: Spot {
+    if basin.has(inner) and not basin.has(outer) and share_a_side(inner, outer) {
+      not field.ground.has(outer) or field.ground.at(outer) >= rim
+    }
+  }
+
+  require every inner in basin {
+    if field.is_buried(inner) { top(field.ground, field.lava, inner) <= rim }
+  }
+
+  require field.is_buried(spot)
+  claim basin.has(spot)
+  decreases top(field.ground, field.lava, field.vent) - top(field.ground, field.lava, spot)
+
+  if spot != field.vent {
+    feeder = field.arrivals.at(spot).behind(spot)
+    ridges_hold(field, basin, rim, feeder)
+  }
 }
