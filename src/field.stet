@@ -100,6 +100,8 @@ pub fn Field.reset(edit self, vent: Spot) {
   @vent = vent
 }
 
+pub fn Field.erupted(self) -> Int { @on_map + @off_map }
+
 pub fn Field.is_buried(self, spot: Spot) -> Bool { @lava.has(spot) and @lava.at(spot) > 0 }
 
 // Hardened lava is terrain like any other.

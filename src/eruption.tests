@@ -1,0 +1,71 @@
+import ./grid { Grid }
+
+const runny = Lava { lobe_liters: 100, tongue_cells: 8.0 }
+
+fn erupted_on(ground: Grid<Int>, vent: Spot, liters: Int, seed: Int) -> Field {
+  var field = Field.new(Frozen.of(ground), vent), rng = random.new(seed)
+  erupt(edit field, vent, liters, runny, edit rng)
+  field
+}
+
+fn distance_in_steps(a: Spot, b: Spot) -> Int { (a.x - b.x).abs() + (a.y - b.y).abs() }
+
+test "lava runs down a slope, whichever way it faces" {
+  down = each(Direction.all)
+  ground = Grid.filled_by(101, 101, spot => -300 * (spot.x * down.dx + spot.y * down.dy))
+  vent = Spot { x: 50, y: 50 }
+  field = erupted_on(ground, vent, 4000, each(0..5))
+  expect field.buried.all(spot => ground.at(spot) <= ground.at(vent))
+  expect field.buried.any(spot => distance_in_steps(spot, vent) >= 5)
+}
+
+test "the steeper of two ways is taken more often, but not always" {
+  vent = Spot { x: 1, y: 1 }
+  ground = Grid.of(3, 3, [9000, 9000, 9000, -900, 0, -1900, 9000, 9000, 9000])
+  east = List
+    .filled_by(1000, seed => erupted_on(ground, vent, 200, seed))
+    .count(field => field.is_buried(Spot { x: 2, y: 1 }))
+  expect 750 < east < 850  // Twice the drop is four times as likely.
+}
+
+test "a crater fills before it spills, though its wall is only joined at the corners" {
+  vent = Spot { x: 6, y: 6 }
+  ground = Grid.filled_by(13, 13, spot => match distance_in_steps(spot, vent) {
+    0..=2 => 0
+    3 => 1000
+    else => -5000
+  })
+
+  seed = each(0..10)
+
+  // The crater's 13 cells hold 13,000 liters.
+  expect erupted_on(ground, vent, 11_000, seed).buried.size == 13
+  expect erupted_on(ground, vent, 16_000, seed).buried.any(spot => ground.at(spot) < 0)
+}
+
+test "lava doesn't creep up a slope that's gentler than a lobe is thick" {
+  vent = Spot { x: 30, y: 30 }
+  ground = Grid.filled_by(61, 61, spot => 10 * distance_in_steps(spot, vent))
+  field = erupted_on(ground, vent, 20_000, each(0..10))
+  expect field.buried.all(spot => ground.at(spot) < field.surface(vent))
+}
+
+type Small = Int where 1 <= it <= 6
+type Liters = Int where 1 <= it <= 20_000
+
+test "on any ground, all the lava is accounted for and earlier eruptions leave no trace" (
+  columns: Small,
+  rows: Small,
+  liters: Liters,
+  seed: Int,
+) {
+  var rng = random.new(seed)
+  ground = Grid.filled_by(columns, rows, _ => 50 * rng.between(-10, 10))
+  vent = Spot { x: rng.below(columns), y: rng.below(rows) }
+  fresh = erupted_on(ground, vent, liters, seed)
+  expect fresh.lava.cells.sum() + fresh.off_map == liters
+
+  var used = erupted_on(ground, Spot { x: 0, y: 0 }, 5000, 1), same_rng = random.new(seed)
+  erupt(edit used, vent, liters, runny, edit same_rng)
+  expect used.lava == fresh.lava and used.off_map == fresh.off_map
+}
