@@ -1,0 +1,72 @@
+// The curator's plan: where the vents and villages are, and what erupts. It's a JSON file.
+import json { Json }
+import ./grid { Grid, Spot }
+
+// These ranges are far wider than any real volcano needs. They keep a lobe to at least a liter, and
+// every volume within an Int.
+pub type Meters = F64 where 0.1 <= it <= 10_000.0
+pub type CubicMeters = F64 where 1.0 <= it <= 1e13
+pub type Weight = F64 where 0.0 < it <= 1e9
+
+pub type Name = Text where not it.is_blank(), "can't be blank"
+
+// A trial picks one vent and one size, each in proportion to its weight.
+pub data Vent { name: Name, x: Int, y: Int, weight: Weight = 1.0 }
+pub data Eruption { cubic_meters: CubicMeters, weight: Weight = 1.0 }
+pub data Village { name: Name, x: Int, y: Int }
+
+pub type Vents = List<Vent> where not it.is_empty(), "needs at least one vent"
+pub type Eruptions = List<Eruption> where not it.is_empty(), "needs at least one size"
+
+pub data Plan {
+  title: Name = "Where the Lava Goes",
+  cell_meters: Meters,
+  lobe_meters: Meters = 2.0,      // The thickness of a whole lobe.
+  tongue_meters: Meters = 400.0,  // How far a tongue runs, on average, before it crusts over.
+  vents: Vents,
+  eruptions: Eruptions,
+  villages: List<Village> = [],
+}
+
+pub Plan is Json
+
+pub fn Vent.spot(self) -> Spot { Spot { x: @x, y: @y } }
+pub fn Village.spot(self) -> Spot { Spot { x: @x, y: @y } }
+
+pub fn Eruption.liters(self) -> Int { whole_liters(@cubic_meters) }
+
+// The volume of a layer this thick on one cell.
+pub fn Plan.liters_in(self, meters: F64) -> Int {
+  whole_liters(meters * @cell_meters * @cell_meters)
+}
+
+// The thickness of this volume on one cell.
+pub fn Plan.meters_of(self, liters: F64) -> F64 { liters / (1000.0 * @cell_meters * @cell_meters) }
+
+fn whole_liters(cubic_meters: F64) -> Int {
+  (cubic_meters * 1000.0).round().to_int() else panic("the plan's ranges keep volumes in an Int")
+}
+
+pub data OffTheMap { name: Text, spot: Spot, columns: Int, rows: Int }
+
+pub OffTheMap is Shown {
+  fn text(self) -> LogLine {
+    "{@name} at x {@spot.x}, y {@spot.y} is off the map, where x is 0 to {@columns - 1} and y is 0 to {@rows - 1}"
+  }
+}
+
+// Reads a plan for this ground.
+pub fn parse<T>(text: Str, ground: Grid<T>) -> Plan {
+  plan = json.decode_strict<Plan>(text)
+  for vent in plan.vents { check_on_map(vent.name, vent.spot(), ground) }
+  for village in plan.villages { check_on_map(village.name, village.spot(), ground) }
+  plan
+}
+
+fn check_on_map<T>(name: Str, spot: Spot, ground: Grid<T>) {
+  if not ground.has(spot) {
+    fail OffTheMap { name, spot, columns: ground.columns, rows: ground.rows }
+  }
+}
+
+pub fn format(plan: Plan) -> Text { json.pretty(json.encode(plan)) + "\n" }

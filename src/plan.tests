@@ -1,0 +1,44 @@
+const sample = `
+  {
+    "cell_meters": 30,
+    "vents": [{"name": "Summit", "x": 3, "y": 0}],
+    "eruptions": [{"cubic_meters": 2.5e6, "weight": 3}],
+    "villages": [{"name": "Ash", "x": 1, "y": 2}]
+  }
+  `
+
+fn read(text: Str) -> Plan { parse(text, Grid.filled(4, 3, 0)) }
+
+test "a plan is read, and written back" {
+  plan = read(sample)
+  expect plan.vents == [Vent { name: "Summit", x: 3, y: 0, weight: 1.0 }]
+  expect plan.eruptions[0].liters() == 2_500_000_000
+  expect plan.liters_in(plan.lobe_meters) == 1_800_000
+  expect plan.meters_of(450_000.0) == 0.5
+  expect read(format(plan)) == plan
+}
+
+test "a vent or a village has to be on the map" {
+  expect read(sample.replace(`"x": 3`, `"x": 4`)) fails OffTheMap { name: "Summit", .. }
+  expect read(sample.replace(`"y": 2`, `"y": -1`)) fails OffTheMap { name: "Ash", .. }
+}
+
+test "a value that makes no sense is refused, and so is a misspelled name" {
+  (good, bad) = each(
+    ("30", "0"),
+    ("30", `"NaN"`),
+    ("2.5e6", "1e30"),
+    (`"weight": 3`, `"weight": 0`),
+    (`"weight"`, `"wieght"`),
+    ("Ash", " "),
+    (`{"name": "Summit", "x": 3, "y": 0}`, ""),
+    (`{"cubic_meters": 2.5e6, "weight": 3}`, ""),
+  )
+  expect read(sample.replace(good, bad)) fails json.Error { .. }
+}
+
+test "the smallest lobe holds a liter, and the largest volumes fit" {
+  expect Plan { ..read(sample), cell_meters: 0.1 }.liters_in(0.1) == 1
+  expect Plan { ..read(sample), cell_meters: 10_000.0 }.liters_in(100_000.0) == 10.pow(16)
+  expect Eruption { cubic_meters: 1e13 }.liters() == 10.pow(16)
+}
