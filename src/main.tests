@@ -1,8 +1,54 @@
 // These tests run the real main on a simulated machine.
 import server/scenarios { CommandResult, run_command }
 
-test "a grid of heights is read" with scenarios {
-  scenarios.run(main, autostart: false, files: [("ground", "1,2\n3,4\n")], () => {
-    expect run_command("--heights ground") == CommandResult { stdout: "1 2\n3 4\n" }
+// A pit in the middle of a plateau, which the eruption fills to a depth of 7 m.
+const pit = "50 50 50\n50 0 50\n50 50 50\n"
+const pit_plan = `
+  {
+    "cell_meters": 10,
+    "vents": [{"name": "The Pit", "x": 1, "y": 1}],
+    "eruptions": [{"cubic_meters": 700}],
+    "villages": [{"name": "Rim", "x": 0, "y": 1}, {"name": "Folly", "x": 1, "y": 1}]
+  }
+  `
+
+fn with_tool(scene: fn()) {
+  scenarios.run(
+    main,
+    autostart: false,
+    files: [("pit", pit), ("plan", pit_plan), ("tiny", "1"), ("ragged", "1 2\n3")],
+    scene,
+  )
+}
+
+fn refusal(message: Str) -> CommandResult {
+  CommandResult { exit_code: 2, stderr: "lava: {message}\n" }
+}
+
+test "the table ranks the villages, and accounts for the lava" with scenarios {
+  expected = """
+    Rank  Village  Buried  Share  Mean depth  Mostly from
+       1  Folly         3   100%       7.0 m  The Pit
+       2  Rim           0     0%           -  -
+
+    Erupted in 3 trials  2,100.000 m³
+    Hardened on the map  2,100.000 m³
+    Left the map's edge      0.000 m³
+
+    """
+  with_tool(() => {
+    expect run_command("--heights pit --plan plan -n 3") == CommandResult { stdout: expected }
+  })
+}
+
+test "bad input is refused, with the file and the reason" with scenarios {
+  with_tool(() => {
+    expect run_command("--heights x --plan plan") == refusal("x: no such file or folder")
+    expect run_command("--heights ragged --plan plan")
+      == refusal("ragged: line 2: expected 2 heights as in the first row, but found 1")
+    expect run_command("--heights tiny --plan plan")
+      == refusal(`plan: "The Pit" at x 1, y 1 is off the map, where x is 0 to 0 and y is 0 to 0`)
+    expect run_command("--heights pit --plan pit").exit_code == 2
+    expect run_command("--heights pit --plan plan -n 0").stderr.contains("at least 1")
   })
 }

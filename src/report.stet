@@ -1,0 +1,100 @@
+// Ranks the villages, and puts a survey into words.
+import unicode
+import ./plan { Plan, Village }
+import ./survey { Survey }
+
+// A village's row in the table.
+pub data Standing {
+  rank: Int,  // Villages that were buried equally often share a rank.
+  village: Village,
+  burials: Int,
+  harm: Harm?,  // This is none if the village was never buried.
+}
+
+pub data Harm {
+  mean_meters: F64,  // The lava's depth, in the trials that buried the village.
+  worst_vent: Text,  // The vent that buried it most often.
+}
+
+// The most often buried village comes first. Ties keep the plan's order.
+pub fn standings(plan: Plan, survey: Survey) -> List<Standing> {
+  counts = plan.villages.map(village => survey.burials.at(village.spot()))
+  List
+    .filled_by(counts.size, index => Standing {
+      rank: 1 + counts.count(count => count > counts[index]),
+      village: plan.villages[index],
+      burials: counts[index],
+      harm: harm(plan, survey.villages[index]),
+    })
+    .sorted_by(standing => standing.rank)
+}
+
+fn harm(plan: Plan, exposure: survey.Exposure) -> Harm? {
+  burials = exposure.burials_by_vent.sum()
+  if burials == 0 { return none }
+  worst = try exposure.burials_by_vent.find_max_by(count => count)
+  Harm {
+    mean_meters: plan.meters_of(F64(Int(exposure.liters / burials))),
+    worst_vent: plan.vents[worst].name,
+  }
+}
+
+// Rounding never turns "rarely" into "never", or "nearly always" into "always".
+pub fn percent(part: i128, whole: i128) -> Text {
+  require 0 <= part <= whole, whole > 0
+
+  tenths = (2000 * part + whole) / (2 * whole)
+  if part == 0 { return "0%" }
+  if part == whole { return "100%" }
+  if tenths == 0 { return "<0.1%" }
+  if tenths == 1000 { return ">99.9%" }
+  "{tenths / 10}.{tenths % 10}%"
+}
+
+// This is exact, so that the totals add up as they're printed.
+fn cubic_meters(liters: i128) -> Text {
+  "{"{liters / 1000}".with_commas()}.{Int(liters % 1000).zero_pad(3)} m³"
+}
+
+pub fn Standing.depth(self) -> Text {
+  if @harm is some(harm) { "{harm.mean_meters.to_fixed(1)} m" } else { "-" }
+}
+
+fn village_table(plan: Plan, survey: Survey) -> Text {
+  var rows: List<List<Text>> = [["Rank", "Village", "Buried", "Share", "Mean depth", "Mostly from"]]
+  for standing in standings(plan, survey) {
+    rows.push([
+      "{standing.rank}",
+      standing.village.name,
+      standing.burials.with_commas(),
+      percent(standing.burials, survey.trials),
+      standing.depth(),
+      standing.harm?.worst_vent else "-",
+    ])
+  }
+
+  unicode.format_table(rows, [:right, :left, :right, :right, :right, :left])
+}
+
+fn ledger(survey: Survey) -> Text {
+  unicode.format_table(
+    [
+      [
+        "Erupted in {survey.trials.with_commas()} {trial_noun(survey)}",
+        cubic_meters(survey.erupted),
+      ],
+      ["Hardened on the map", cubic_meters(survey.on_map)],
+      ["Left the map's edge", cubic_meters(survey.off_map)],
+    ],
+    [:left, :right],
+  )
+}
+
+fn trial_noun(survey: Survey) -> Str {
+  if survey.trials == 1 { "trial" } else { "trials" }
+}
+
+pub fn text(plan: Plan, survey: Survey) -> Text {
+  if plan.villages.is_empty() { return ledger(survey) }
+  "{village_table(plan, survey)}\n{ledger(survey)}"
+}
