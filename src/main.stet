@@ -5,20 +5,32 @@ import io
 import system
 import ./grid { Grid }
 import ./heights { Height }
-import ./plan { Plan }
+import ./plan
 import ./report
 import ./survey
+import ./volcano { Volcano }
 
-// Sends lava flows down a volcano, and ranks its villages by how often they're buried.
-data Options {
-  heights: cli.File,      // the ground, as rows of heights in meters
-  plan: cli.File,         // the vents, villages and eruption sizes, as JSON
+// Sends lava flows down a volcano, and finds how often each spot is buried.
+type Command =
+  | map(MapOptions)        // run the trials, and rank the villages
+  | plan(volcano: Int)     // print the plan of the volcano with this seed, to edit
+  | heights(volcano: Int)  // print the heights of the volcano with this seed
+
+data MapOptions {
+  volcano: Int?,          // make the ground and a plan from this seed
+  heights: cli.File?,     // or read the ground, as rows of heights in meters
+  plan: cli.File?,        // read the vents, villages and eruption sizes, as JSON
   trials: Trials = 2000,  // how many eruptions to try
   seed: Int = 1,          // chooses the eruptions
 }
 
-Options is cli.Cli {
-  heights as "--heights FILE", plan as "--plan FILE", trials as "-n --trials"
+Command is cli.Cli
+
+MapOptions is cli.Cli {
+  volcano as "--volcano SEED"
+  heights as "--heights FILE"
+  plan as "--plan FILE"
+  trials as "-n --trials N"
 }
 
 type Trials = Int where it >= 1, "has to be at least 1"
@@ -35,25 +47,42 @@ fn read_heights(file: cli.File) -> Grid<Height> {
   heights.parse(text) catch e { fail Failure.bad_input("{file.text()}: {e}") }
 }
 
-fn read_plan(file: cli.File, ground: Grid<Height>) -> Plan {
+fn with_plan(take ground: Grid<Height>, file: cli.File) -> Volcano {
   text = read_text(file)
-  plan.parse(text, ground) catch e { fail Failure.bad_input("{file.text()}: {e}") }
+  parsed = plan.parse(text, ground) catch e { fail Failure.bad_input("{file.text()}: {e}") }
+  Volcano { heights: ground, plan: parsed }
 }
 
 fn print(text: Str) {
   io.write_stdout(text) catch e { fail Failure.write_failed("the output is incomplete: {e}") }
 }
 
-fn run(options: Options) {
-  ground = read_heights(options.heights)
-  chosen_plan = read_plan(options.plan, ground)
-  outcome = survey.run(ground, chosen_plan, options.seed, options.trials, cores.count())
-  print(report.text(chosen_plan, outcome))
+fn load_volcano(options: MapOptions) -> Volcano {
+  match (options.volcano, options.heights, options.plan) {
+    (some(seed), none, none) => volcano.make(seed)
+    (some(seed), none, some(plan_file)) => with_plan(volcano.make(seed).heights, plan_file)
+    (none, some(file), some(plan_file)) => with_plan(read_heights(file), plan_file)
+    else => fail Failure.bad_input("give either --volcano, or --heights and --plan")
+  }
+}
+
+fn run_map(options: MapOptions) {
+  site = load_volcano(options)
+  outcome = survey.run(site.heights, site.plan, options.seed, options.trials, cores.count())
+  print(report.text(site.plan, outcome))
+}
+
+fn run(command: Command) {
+  match command {
+    :map(options) => run_map(options)
+    :plan(seed) => print(plan.format(volcano.make(seed).plan))
+    :heights(seed) => print(heights.format(volcano.make(seed).heights))
+  }
 }
 
 fn main() -> u8 {
-  options = cli.read<Options>("lava") catch e { return cli.report(e) }
-  run(options) catch failure {
+  command = cli.read<Command>("lava") catch e { return cli.report(e) }
+  run(command) catch failure {
     return match failure {
       :bad_input(message) => io.report(2, "lava: {system.unquoted_line(message)}")
       :write_failed(message) => io.report(1, "lava: {system.unquoted_line(message)}")

@@ -37,18 +37,27 @@ test "the table ranks the villages, and accounts for the lava" with scenarios {
 
     """
   with_tool(() => {
-    expect run_command("--heights pit --plan plan -n 3") == CommandResult { stdout: expected }
+    expect run_command("map --heights pit --plan plan -n 3") == CommandResult { stdout: expected }
   })
 }
 
 test "bad input is refused, with the file and the reason" with scenarios {
   with_tool(() => {
-    expect run_command("--heights x --plan plan") == refusal("x: no such file or folder")
-    expect run_command("--heights ragged --plan plan")
+    expect run_command("map --heights x --plan plan") == refusal("x: no such file or folder")
+    expect run_command("map --heights ragged --plan plan")
       == refusal("ragged: line 2: expected 2 heights as in the first row, but found 1")
-    expect run_command("--heights tiny --plan plan")
+    expect run_command("map --heights tiny --plan plan")
       == refusal(`plan: "The Pit" at x 1, y 1 is off the map, where x is 0 to 0 and y is 0 to 0`)
-    expect run_command("--heights pit --plan pit").exit_code == 2
-    expect run_command("--heights pit --plan plan -n 0").stderr.contains("at least 1")
+    expect run_command("map --heights pit --plan pit").exit_code == 2
+    expect run_command("map --heights pit --plan plan -n 0").stderr.contains("at least 1")
+  })
+}
+
+test "the ground comes from just one place, and a file of heights needs a plan" with scenarios {
+  with_tool(() => {
+    for options in ["", "--heights pit", "--plan plan", "--volcano 1 --heights pit --plan plan"] {
+      expect run_command("map {options}")
+        == refusal("give either --volcano, or --heights and --plan")
+    }
   })
 }

@@ -1,0 +1,91 @@
+// Makes up a whole volcano from a seed: its heights, and a plan to go with them.
+import math { tau }
+import random { Rng }
+import ./grid { Grid, Spot }
+import ./heights { Height }
+import ./plan { Eruption, Plan, Vent, Village }
+import ./relief { Place, Relief, heading }
+
+pub data Volcano { heights: Grid<Height>, plan: Plan }
+
+const name_starts = [
+  "Al", "Bel", "Cas", "Dor", "Fon", "Gal", "Lin", "Mar", "Nic", "Pal", "Ran", "Sol", "Tor", "Val",
+  "Zaf",
+]
+
+const name_ends = ["ara", "azzo", "eda", "ella", "eto", "ina", "osi", "ona", "uro", "ia"]
+
+const compass = [
+  "East", "Southeast", "South", "Southwest", "West", "Northwest", "North", "Northeast",
+]
+
+// No two are the same, since each starts differently.
+fn make_names(count: Size, edit rng: Rng) -> List<Text> {
+  rng.sample(name_starts, count).map(start => "{start}{name_ends[rng.below(name_ends.size)]}")
+}
+
+// The cell that holds a place, or the nearest one that's clear of the map's edge.
+fn spot_near(land: Relief, place: Place) -> Spot {
+  cell = place / (relief.map_meters / F64(land.meters.columns))
+  margin = land.meters.rows / 15
+  Spot {
+    x: cell.x.round().to_int_clamped(margin, land.meters.columns - 1 - margin),
+    y: cell.y.round().to_int_clamped(margin, land.meters.rows - 1 - margin),
+  }
+}
+
+// The summit, and four vents spread around its flanks.
+fn make_vents(land: Relief, edit rng: Rng) -> List<Vent> {
+  top = spot_near(land, land.summit)
+  var vents: List<Vent> = [Vent { name: "Summit crater", x: top.x, y: top.y, weight: 3.0 }]
+  first = rng.below(8)
+  for quarter in 0..4 {
+    eighth = (first + 2 * quarter) % 8
+    angle = (F64(eighth) + 0.9 * (rng.float() - 0.5)) * tau / 8.0
+    spot = spot_near(land, land.summit + heading(angle) * (800.0 + 1000.0 * rng.float()))
+    weight = F64(rng.between(1, 3))
+    vents.push(Vent { name: "{compass[eighth]} vent", x: spot.x, y: spot.y, weight })
+  }
+
+  vents
+}
+
+// The villages ring the mountain. People like water, so most take the wettest of many sites.
+fn make_villages(land: Relief, names: [Text], edit rng: Rng) -> List<Village> {
+  List.filled_by(names.size, index => {
+    sites = List.filled_by(if index % 4 == 0 { 1 } else { 150 }, _ => {
+      angle = (F64(index) + 0.6 * rng.float()) * tau / F64(names.size)
+      distance = 3800.0 + 1800.0 * F64(index % 2) + 1200.0 * rng.float()
+      spot_near(land, land.summit + heading(angle) * distance)
+    })
+
+    spot = sites.max_by(site => land.catchment.at(site)) else panic("there's at least one site")
+    Village { name: names[index], x: spot.x, y: spot.y }
+  })
+}
+
+pub fn make(seed: Int, columns: Int = 400) -> Volcano {
+  require 4 <= columns <= 20_000
+
+  var rng = random.new(seed)
+  land = relief.make(columns, edit rng)
+  names = make_names(13, edit rng)
+  plan = Plan {
+    title: "Mount {names[0]}",
+    cell_meters: relief.map_meters / F64(columns),
+    vents: make_vents(land, edit rng),
+    eruptions: [
+      Eruption { cubic_meters: 3e6, weight: 5.0 },
+      Eruption { cubic_meters: 15e6, weight: 4.0 },
+      Eruption { cubic_meters: 60e6, weight: 1.0 },
+    ],
+    villages: make_villages(land, names[1..], edit rng),
+  }
+
+  // Heights are kept to the decimeter, which makes their file short.
+  heights = land.meters.map(meters => {
+    Height.of((meters * 10.0).round() / 10.0) else panic("the volcano is a few kilometers high")
+  })
+
+  Volcano { heights, plan }
+}
