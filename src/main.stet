@@ -6,6 +6,7 @@ import system
 import ./grid { Grid }
 import ./heights { Height }
 import ./plan
+import ./poster
 import ./report
 import ./survey
 import ./volcano { Volcano }
@@ -20,6 +21,7 @@ data MapOptions {
   volcano: Int?,          // make the ground and a plan from this seed
   heights: cli.File?,     // or read the ground, as rows of heights in meters
   plan: cli.File?,        // read the vents, villages and eruption sizes, as JSON
+  out: cli.File?,         // save the map here, as SVG
   trials: Trials = 2000,  // how many eruptions to try
   seed: Int = 1,          // chooses the eruptions
 }
@@ -30,6 +32,7 @@ MapOptions is cli.Cli {
   volcano as "--volcano SEED"
   heights as "--heights FILE"
   plan as "--plan FILE"
+  out as "-o --out FILE"
   trials as "-n --trials N"
 }
 
@@ -66,9 +69,29 @@ fn load_volcano(options: MapOptions) -> Volcano {
   }
 }
 
+fn refuse_to_overwrite(input: cli.File?, out: cli.File?) {
+  (some(source), some(target)) = (input, out) else return
+  is_same = io.is_same_file(source.path(), target.path()) catch e {
+    fail Failure.write_failed(e.unquoted())
+  }
+
+  if is_same {
+    fail Failure.bad_input("--out would overwrite {source.text()}")
+  }
+}
+
+fn save(file: cli.File, text: Str) {
+  io.save_or_print(file.path(), add => add(text)) catch e {
+    fail Failure.write_failed(e.unquoted())
+  }
+}
+
 fn run_map(options: MapOptions) {
   site = load_volcano(options)
+  refuse_to_overwrite(options.heights, options.out)
+  refuse_to_overwrite(options.plan, options.out)
   outcome = survey.run(site.heights, site.plan, options.seed, options.trials, cores.count())
+  if options.out is some(file) { save(file, poster.draw(site, outcome)) }
   print(report.text(site.plan, outcome))
 }
 

@@ -1,5 +1,5 @@
 // These tests run the real main on a simulated machine.
-import server/scenarios { CommandResult, run_command }
+import server/scenarios { CommandResult, read_file, run_command }
 
 // A pit in the middle of a plateau, which the eruption fills to a depth of 7 m.
 const pit = "50 50 50\n50 0 50\n50 50 50\n"
@@ -59,5 +59,20 @@ test "the ground comes from just one place, and a file of heights needs a plan" 
       expect run_command("map {options}")
         == refusal("give either --volcano, or --heights and --plan")
     }
+  })
+}
+
+test "the map is saved, but never over an input" with scenarios {
+  with_tool(() => {
+    map = "map --heights pit --plan plan -n 3 -o"
+    expect run_command("{map} map.svg").stdout.starts_with("Rank")
+    expect read_file("map.svg") is some(svg)
+      and svg.starts_with("<svg")
+      and svg.ends_with("</svg>\n")
+
+    expect run_command("{map} pit") == refusal("--out would overwrite pit")
+    expect run_command("{map} ./plan") == refusal("--out would overwrite plan")
+    expect read_file("pit") == pit and read_file("plan") == pit_plan
+    expect run_command("{map} nowhere/map.svg").exit_code == 1
   })
 }
