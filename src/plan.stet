@@ -6,12 +6,14 @@ import ./grid { Grid, Spot }
 // every volume within an Int.
 pub type Meters = F64 where 0.1 <= it <= 10_000.0
 pub type CubicMeters = F64 where 1.0 <= it <= 1e13
+pub type Spread = F64 where 0.0 <= it <= 1e6
 pub type Weight = F64 where 0.0 < it <= 1e9
 
 pub type Name = Text where not it.is_blank(), "can't be blank"
 
-// A trial picks one vent and one size, each in proportion to its weight.
-pub data Vent { name: Name, x: Int, y: Int, weight: Weight = 1.0 }
+// A trial picks one vent and one size, each in proportion to its weight. The ground then opens
+// anywhere within the vent's spread.
+pub data Vent { name: Name, x: Int, y: Int, weight: Weight = 1.0, spread_meters: Spread = 0.0 }
 pub data Eruption { cubic_meters: CubicMeters, weight: Weight = 1.0 }
 pub data Village { name: Name, x: Int, y: Int }
 

@@ -1,11 +1,11 @@
 // Runs the trials, and counts what they bury.
 import parallel
-import random
+import random { Rng }
 import ./eruption { Lava }
 import ./field { Field }
 import ./grid { Grid, Spot }
 import ./heights { Height }
-import ./plan { Plan }
+import ./plan { Plan, Vent }
 
 // What the trials did to one village.
 pub data Exposure {
@@ -93,6 +93,19 @@ pub fn bare_field(heights: Grid<Height>, plan: Plan) -> Field {
   Field.new(Frozen.of(heights.map(height => plan.liters_in(height))), plan.vents[0].spot())
 }
 
+// Picks any cell of the map that's within the vent's spread, each as likely as the others.
+fn choose_opening(ground: Grid<Int>, vent: Vent, cell_meters: F64, edit rng: Rng) -> Spot {
+  require ground.has(vent.spot())
+
+  radius = vent.spread_meters / cell_meters
+  reach = radius.to_int() else panic("the plan's ranges keep this in an Int")
+  loop {
+    x = rng.between(max(vent.x - reach, 0), min(vent.x + reach, ground.columns - 1))
+    y = rng.between(max(vent.y - reach, 0), min(vent.y + reach, ground.rows - 1))
+    if F64((x - vent.x).pow(2) + (y - vent.y).pow(2)) <= radius * radius { return Spot { x, y } }
+  }
+}
+
 // Leaves one trial's lava on the field. Each trial has random numbers of its own, so it comes out
 // the same whichever others are run, and in whatever order.
 pub fn run_trial(edit field: Field, plan: Plan, seed: Int, number: Int) -> Trial {
@@ -108,7 +121,8 @@ pub fn run_trial(edit field: Field, plan: Plan, seed: Int, number: Int) -> Trial
     tongue_cells: plan.tongue_meters / plan.cell_meters,
   }
 
-  eruption.erupt(edit field, plan.vents[vent].spot(), liters, lava, edit rng)
+  opening = choose_opening(field.ground.value, plan.vents[vent], plan.cell_meters, edit rng)
+  eruption.erupt(edit field, opening, liters, lava, edit rng)
   Trial { vent, liters }
 }
 

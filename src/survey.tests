@@ -1,4 +1,4 @@
-import ./plan { Eruption, Vent, Village }
+import ./plan { Eruption, Village }
 
 fn height(meters: Int) -> Height { Height.of(F64(meters)) else panic("it's in range") }
 
@@ -67,4 +67,12 @@ test "the total is the sum of the sizes that were asked for" {
 
 test "another seed gives other flows" {
   expect run(two_valleys(), valley_plan(), 1, 5, 1) != run(two_valleys(), valley_plan(), 2, 5, 1)
+}
+
+test "a vent opens anywhere in its spread that's on the map" {
+  var rng = random.new(1)
+  vent = Vent { name: "Fissure", x: 0, y: 1, spread_meters: 20.0 }
+  openings = List.filled_by(200, _ => choose_opening(Grid.filled(9, 9, 0), vent, 10.0, edit rng))
+  expect Set.of(openings.map(spot => (spot.x, spot.y)))
+    == Set.of([(0, 0), (1, 0), (0, 1), (1, 1), (2, 1), (0, 2), (1, 2), (0, 3)])
 }

@@ -37,14 +37,22 @@ fn spot_near(land: Relief, place: Place) -> Spot {
 // The summit, and four vents spread around its flanks.
 fn make_vents(land: Relief, edit rng: Rng) -> List<Vent> {
   top = spot_near(land, land.summit)
-  var vents: List<Vent> = [Vent { name: "Summit crater", x: top.x, y: top.y, weight: 3.0 }]
+  var vents: List<Vent> = [
+    Vent { name: "Summit", x: top.x, y: top.y, weight: 3.0, spread_meters: 600.0 },
+  ]
   first = rng.below(8)
   for quarter in 0..4 {
     eighth = (first + 2 * quarter) % 8
     angle = (F64(eighth) + 0.9 * (rng.float() - 0.5)) * tau / 8.0
-    spot = spot_near(land, land.summit + heading(angle) * (800.0 + 1000.0 * rng.float()))
+    spot = spot_near(land, land.summit + heading(angle) * (1300.0 + 1000.0 * rng.float()))
     weight = F64(rng.between(1, 3))
-    vents.push(Vent { name: "{compass[eighth]} vent", x: spot.x, y: spot.y, weight })
+    vents.push(Vent {
+      name: "{compass[eighth]} flank",
+      x: spot.x,
+      y: spot.y,
+      weight,
+      spread_meters: 500.0,
+    })
   }
 
   vents
