@@ -13,7 +13,7 @@ pub fn draw(site: Volcano, survey: Survey) -> Text {
     <svg xmlns="http://www.w3.org/2000/svg" viewBox="0 0 {width} {height}">
     <title>{site.plan.title}</title>
     {relief.layers}
-    <g opacity=".86">{shade.burial_bands(survey.burials, survey.trials)}</g>
+    {shade.burial_bands(survey.burials, survey.trials)}
     </svg>
 
     """

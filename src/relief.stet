@@ -68,7 +68,7 @@ fn cut_streams(edit meters: Grid<F64>, cell_meters: F64, edit rng: Rng) -> Grid<
 
   for index, spot in uphill {
     next = outlets[index] else continue
-    power = 60.0 * catchment.at(spot).sqrt() / cell_meters
+    power = 42.0 * catchment.at(spot).sqrt() / cell_meters
     meters.set(spot, (meters.at(spot) + power * meters.at(next)) / (1.0 + power))
   }
 
@@ -81,7 +81,7 @@ fn slump(meters: Grid<F64>) -> Grid<F64> {
     var height = meters.at(spot)
     for direction in Direction.all {
       next = direction.ahead(spot)
-      if meters.has(next) { height += 0.02 * (meters.at(next) - meters.at(spot)) }
+      if meters.has(next) { height += 0.05 * (meters.at(next) - meters.at(spot)) }
     }
 
     height
@@ -111,16 +111,18 @@ pub fn make(columns: Int, edit rng: Rng) -> Relief {
   })
 
   var catchment = meters
-  for _ in 0..14 {
+  for _ in 0..18 {
     catchment = cut_streams(edit meters, cell_meters, edit rng)
     meters = slump(meters)
   }
 
-  // The crater is younger than the valleys.
-  cratered = Grid.filled_by(meters.columns, meters.rows, spot => {
-    distance = (place_of(spot, cell_meters) - summit).length()
-    meters.at(spot) + 260.0 * bump(distance, 520.0) - 380.0 * bump(distance, 260.0)
+  // The crater and the rough skin of old flows are younger than the valleys.
+  finished = Grid.filled_by(meters.columns, meters.rows, spot => {
+    at = place_of(spot, cell_meters)
+    distance = (at - summit).length()
+    crater = 260.0 * bump(distance, 520.0) - 380.0 * bump(distance, 260.0)
+    meters.at(spot) + crater + 7.0 * rolling(at + noise_origin, 500.0)
   })
 
-  Relief { meters: cratered, catchment, summit }
+  Relief { meters: finished, catchment, summit }
 }

@@ -4,16 +4,17 @@ import ./contour
 import ./grid { Grid, Spot }
 import ./heights { Height }
 
-// Each band runs from its own share of the trials up to the next band's.
-pub table Band | per_thousand: Int | color: Str | label: Str {
-  ever         | 0                 | "#fbeea2"  | "ever"
-  half         | 5                 | "#fdd363"  | "0.5%"
-  one          | 10                | "#fca93c"  | "1%"
-  two          | 20                | "#f57a24"  | "2%"
-  five         | 50                | "#dd4123"  | "5%"
-  ten          | 100               | "#ad1535"  | "10%"
-  twenty       | 200               | "#6e0c45"  | "20%"
-  fifty        | 500               | "#2e0a36"  | "50%"
+// Each band runs from its own share of the trials up to the next band's. The rare ones are faint,
+// so that the ground shows through them.
+pub table Band | per_thousand: Int | color: Str | opacity: F64 {
+  ever         | 0                 | "#ffe45c"  | 0.45
+  half         | 5                 | "#ffc93c"  | 0.55
+  one          | 10                | "#ff9f24"  | 0.6
+  two          | 20                | "#f56a14"  | 0.7
+  five         | 50                | "#d92b1a"  | 0.8
+  ten          | 100               | "#a00a35"  | 0.9
+  twenty       | 200               | "#5f0848"  | 0.9
+  fifty        | 500               | "#1e0730"  | 0.9
 }
 
 // The fewest burials that put a cell in this band, or a higher one.
@@ -31,7 +32,7 @@ pub fn burial_bands(burials: Grid<Int>, trials: Int) -> List<Html> {
   logs = burials.map(count => (F64(count) + 0.5).ln())
   Band.all.map(band => {
     outline = contour.path(logs, F64(band.least_burials(trials)).ln())
-    layer: Html = "<path fill='{band.color}' d='{outline}'/>\n"
+    layer: Html = "<path fill='{band.color}' opacity='{band.opacity}' d='{outline}'/>\n"
     layer
   })
 }
@@ -69,8 +70,8 @@ fn rise(ground: Grid<F64>, spot: Spot, dx: Int, dy: Int) -> F64 {
 // exaggerated, as on most relief maps.
 fn darkness(ground: Grid<F64>, cell_meters: F64) -> Grid<F64> {
   Grid.filled_by(ground.columns, ground.rows, spot => {
-    east = 1.8 * rise(ground, spot, 1, 0) / cell_meters
-    south = 1.8 * rise(ground, spot, 0, 1) / cell_meters
+    east = 2.2 * rise(ground, spot, 1, 0) / cell_meters
+    south = 2.2 * rise(ground, spot, 0, 1) / cell_meters
     1.0 - (1.0 + 0.7 * (east + south)) / (1.0 + east * east + south * south).sqrt()
   })
 }
@@ -124,7 +125,7 @@ pub fn relief(heights: Grid<Height>, cell_meters: F64) -> Relief {
   layers: Html = """
     <g transform="scale({block})">
     <g stroke="#4a4636" stroke-opacity=".25" stroke-width="{line_width}">{tints}</g>
-    <g fill-opacity=".055">{shadows}</g>
+    <g fill-opacity=".056">{shadows}</g>
     </g>
     """
   Relief { layers, contour_meters }

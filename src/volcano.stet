@@ -85,7 +85,7 @@ pub fn make(seed: Int, columns: Int = 400) -> Volcano {
     eruptions: [
       Eruption { cubic_meters: 3e6, weight: 5.0 },
       Eruption { cubic_meters: 15e6, weight: 4.0 },
-      Eruption { cubic_meters: 60e6, weight: 1.0 },
+      Eruption { cubic_meters: 50e6, weight: 1.0 },
     ],
     villages: make_villages(land, names[1..], edit rng),
   }
