@@ -1,19 +1,117 @@
 // The wall map, as an SVG file.
 import markup
-import ./contour
+import unicode
+import ./contour { units_per_cell }
+import ./grid { Spot }
+import ./ink { rank_badge, text, vent_mark }
+import ./labels { Box, Marker }
+import ./plan { Plan }
+import ./report { Standing }
 import ./shade
 import ./survey { Survey }
 import ./volcano { Volcano }
 
+const page_width = 1280.0
+const margin = 40.0
+const map_room = Box { x: margin, y: 130.0, width: 1200.0, height: 900.0 }
+
+// Where a map lies on the page.
+data Frame { box: Box, cell_size: F64 }
+
+// The largest frame that fits in `room`, centered along its top.
+fn Frame.fit(site: Volcano, room: Box) -> Frame {
+  (columns, rows) = (F64(site.heights.columns), F64(site.heights.rows))
+  cell_size = min(room.width / columns, room.height / rows)
+  (width, height) = (columns * cell_size, rows * cell_size)
+  Frame { box: Box { x: room.x + (room.width - width) / 2.0, y: room.y, width, height }, cell_size }
+}
+
+fn Frame.x(self, column: Int) -> F64 { @box.x + (F64(column) + 0.5) * @cell_size }
+fn Frame.y(self, row: Int) -> F64 { @box.y + (F64(row) + 0.5) * @cell_size }
+fn Frame.bottom(self) -> F64 { @box.y + @box.height }
+
+// Shows layers that are in the contour module's units, and clips them to the map.
+fn Frame.show(self, site: Volcano, layers: Html) -> Html {
+  (across, down) = (site.heights.columns * units_per_cell, site.heights.rows * units_per_cell)
+  """
+    <svg x="{@box.x}" y="{@box.y}" width="{@box.width}" height="{@box.height}" viewBox="0 0 {across} {down}">{layers}</svg>
+    <rect x="{@box.x}" y="{@box.y}" width="{@box.width}" height="{@box.height}" fill="none" stroke="#2b2623"/>
+
+    """
+}
+
+// Numbers the columns and the rows, so that the curator can read off a place for the plan.
+fn ticks(site: Volcano, frame: Frame) -> List<Html> {
+  step = shade.round_number(100.0 / frame.cell_size)
+  var parts = List<Html>()
+  for column in 0..site.heights.columns by step {
+    parts.push("<path d='M{frame.x(column)} {frame.box.y}v-5' stroke='#2b2623'/>")
+    parts.push(text(frame.x(column), frame.box.y - 8.0, "small middle", "{column}"))
+  }
+
+  for row in 0..site.heights.rows by step {
+    parts.push("<path d='M{frame.box.x} {frame.y(row)}h-5' stroke='#2b2623'/>")
+    parts.push(text(frame.box.x - 7.0, frame.y(row) + 4.0, "small end", "{row}"))
+  }
+
+  parts
+}
+
+fn Frame.marker(self, name: Str, spot: Spot) -> Marker {
+  Marker { name, x: @x(spot.x), y: @y(spot.y) }
+}
+
+// The name may be narrower than its box, so it keeps to the side that's next to the marker.
+fn label(marker: Marker, box: Box, class: Str) -> Html {
+  (x, anchor) = if box.x > marker.x {
+    (box.x + 3.0, "start")
+  } else if box.x + box.width < marker.x {
+    (box.x + box.width - 3.0, "end")
+  } else {
+    (marker.x, "middle")
+  }
+
+  text(x, box.y + box.height - 5.0, "halo {anchor} {class}", marker.name)
+}
+
+// The villages at most risk get the first choice of where their names go, and are drawn on top.
+fn places(plan: Plan, standings: [Standing], frame: Frame) -> List<Html> {
+  markers = standings.map(row => frame.marker(row.village.name, row.village.spot()))
+    + plan.vents.map(vent => frame.marker(vent.name, vent.spot()))
+  boxes = labels.place(markers, frame.box)
+  var parts = List<Html>()
+  for index, marker in reverse markers {
+    var class = "vent"
+    if standings.get(index) is some(standing) {
+      class = "village"
+      parts.push(rank_badge(marker.x, marker.y, standing.rank))
+    } else {
+      parts.push(vent_mark(marker.x, marker.y))
+    }
+
+    parts.push(label(marker, boxes[index], class))
+  }
+
+  parts
+}
+
 pub fn draw(site: Volcano, survey: Survey) -> Text {
   relief = shade.relief(site.heights, site.plan.cell_meters)
-  width = site.heights.columns * contour.units_per_cell
-  height = site.heights.rows * contour.units_per_cell
+  standings = report.standings(site.plan, survey)
+  frame = Frame.fit(site, map_room)
+  layers: Html = "{relief.layers}{shade.burial_bands(survey.burials, survey.trials)}"
+  lead = "Where the lava went in {report.counted(survey.trials, "simulated eruption")}, each on untouched ground"
+  page_height = frame.bottom() + margin
   page: Html = """
-    <svg xmlns="http://www.w3.org/2000/svg" viewBox="0 0 {width} {height}">
+    <svg xmlns="http://www.w3.org/2000/svg" viewBox="0 0 {page_width} {page_height}">
     <title>{site.plan.title}</title>
-    {relief.layers}
-    {shade.burial_bands(survey.burials, survey.trials)}
+    {ink.style}
+    <rect width="100%" height="100%" fill="#fbf7ee"/>
+    {text(margin, 62.0, "title", unicode.truncate(site.plan.title, 52, "…"))}
+    {text(margin, 93.0, "lead", lead)}
+    {frame.show(site, layers)}
+    {ticks(site, frame)}
+    {places(site.plan, standings, frame)}
     </svg>
 
     """

@@ -51,6 +51,10 @@ pub fn percent(part: i128, whole: i128) -> Text {
   "{tenths / 10}.{tenths % 10}%"
 }
 
+pub fn counted(count: Int, noun: Str) -> Text {
+  "{count.with_commas()} {noun}{if count == 1 { "" } else { "s" }}"
+}
+
 // This is exact, so that the totals add up as they're printed.
 fn cubic_meters(liters: i128) -> Text {
   "{"{liters / 1000}".with_commas()}.{Int(liters % 1000).zero_pad(3)} m³"
@@ -79,19 +83,12 @@ fn village_table(plan: Plan, survey: Survey) -> Text {
 fn ledger(survey: Survey) -> Text {
   unicode.format_table(
     [
-      [
-        "Erupted in {survey.trials.with_commas()} {trial_noun(survey)}",
-        cubic_meters(survey.erupted),
-      ],
+      ["Erupted in {counted(survey.trials, "trial")}", cubic_meters(survey.erupted)],
       ["Hardened on the map", cubic_meters(survey.on_map)],
       ["Left the map's edge", cubic_meters(survey.off_map)],
     ],
     [:left, :right],
   )
-}
-
-fn trial_noun(survey: Survey) -> Str {
-  if survey.trials == 1 { "trial" } else { "trials" }
 }
 
 pub fn text(plan: Plan, survey: Survey) -> Text {

@@ -1,0 +1,33 @@
+// The lettering and the symbols that the wall map is drawn with.
+import markup
+import ./labels
+
+pub const style: Html = """
+  <style>
+  text \{ font: 16px Helvetica, Arial, sans-serif; fill: #2b2623 }
+  .title \{ font: bold 46px Georgia, serif }
+  .lead \{ font: italic 20px Georgia, serif; fill: #655b52 }
+  .small \{ font-size: 13px; fill: #655b52 }
+  .rank \{ font-size: 12px; font-weight: bold }
+  .halo \{ stroke: #fbf7ee; stroke-width: 3.5px; stroke-linejoin: round; paint-order: stroke }
+  .village \{ font-weight: bold }
+  .vent \{ font-style: italic }
+  .middle \{ text-anchor: middle }
+  .end \{ text-anchor: end }
+  </style>
+  """
+
+pub fn text(x: F64, y: F64, class: Str, words: Str) -> Html {
+  "<text x='{x.to_fixed(1)}' y='{y.to_fixed(1)}' class='{class}'>{words}</text>\n"
+}
+
+pub fn rank_badge(x: F64, y: F64, rank: Int) -> Html {
+  """
+    <circle cx="{x}" cy="{y}" r="{labels.marker_radius}" fill="#fff" stroke="#2b2623" stroke-width="1.5"/>
+    {text(x, y + 4.2, "rank middle", "{rank}")}
+    """
+}
+
+pub fn vent_mark(x: F64, y: F64) -> Html {
+  "<path d='M{x} {y}m0-9 8 14h-16z' fill='#2b2623' stroke='#fff' stroke-width='1.5'/>\n"
+}

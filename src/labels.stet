@@ -1,0 +1,60 @@
+// Finds a place for each name on the map, clear of the markers and the other names.
+import unicode
+
+// A rectangle on the page.
+pub data Box { x: F64, y: F64, width: F64, height: F64 }
+
+pub data Marker { name: Text, x: F64, y: F64 }
+
+pub const marker_radius = 10.0
+pub const font_size = 16.0
+
+fn Box.overlap(self, other: Box) -> F64 {
+  across = min(@x + @width, other.x + other.width) - max(@x, other.x)
+  down = min(@y + @height, other.y + other.height) - max(@y, other.y)
+  max(across, 0.0) * max(down, 0.0)
+}
+
+fn Marker.box(self) -> Box {
+  size = 2.0 * marker_radius
+  Box { x: @x - marker_radius, y: @y - marker_radius, width: size, height: size }
+}
+
+// To the right, to the left, above and below, in order of preference. The viewer chooses the font,
+// so the width is a guess.
+fn Marker.choices(self) -> List<Box> {
+  width = 0.58 * font_size * F64(unicode.display_width(@name)) + 6.0
+  height = font_size + 4.0
+  [
+    (marker_radius, -height / 2.0),
+    (-marker_radius - width, -height / 2.0),
+    (-width / 2.0, -marker_radius - height),
+    (-width / 2.0, marker_radius),
+  ].map(((dx, dy)) => Box { x: @x + dx, y: @y + dy, width, height })
+}
+
+// Returns a box for each marker's name. If none is clear, it takes the one that's covered least.
+pub fn place(markers: [Marker], frame: Box) -> List<Box> {
+  var taken = markers.map(marker => marker.box())
+  for marker in markers {
+    best = marker.choices().min_by(box => {
+      outside = box.width * box.height - box.overlap(frame)
+      (outside + taken.sum(other => box.overlap(other))).round()
+    }) else panic("there are four choices")
+
+    taken.push(best)
+  }
+
+  taken.split_off(markers.size)
+}
+
+test "a name moves away from its neighbors and from the map's edge" {
+  markers = [
+    Marker { name: "Alone", x: 100.0, y: 50.0 },
+    Marker { name: "Crowded", x: 200.0, y: 200.0 },
+    Marker { name: "Neighbor", x: 230.0, y: 200.0 },
+    Marker { name: "Edge", x: 395.0, y: 100.0 },
+  ]
+  boxes = place(markers, Box { x: 0.0, y: 0.0, width: 400.0, height: 300.0 })
+  expect List.filled_by(4, i => boxes[i].x > markers[i].x) == [true, false, true, false]
+}
