@@ -6,6 +6,7 @@ pub const style: Html = """
   <style>
   text \{ font: 16px Helvetica, Arial, sans-serif; fill: #2b2623 }
   .title \{ font: bold 46px Georgia, serif }
+  .heading \{ font: bold 21px Georgia, serif }
   .lead \{ font: italic 20px Georgia, serif; fill: #655b52 }
   .small \{ font-size: 13px; fill: #655b52 }
   .rank \{ font-size: 12px; font-weight: bold }

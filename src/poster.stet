@@ -5,15 +5,17 @@ import ./contour { units_per_cell }
 import ./grid { Spot }
 import ./ink { rank_badge, text, vent_mark }
 import ./labels { Box, Marker }
+import ./panel
 import ./plan { Plan }
 import ./report { Standing }
 import ./shade
 import ./survey { Survey }
 import ./volcano { Volcano }
 
-const page_width = 1280.0
 const margin = 40.0
 const map_room = Box { x: margin, y: 130.0, width: 1200.0, height: 900.0 }
+const panel_x = map_room.x + map_room.width + margin
+const page_width = panel_x + panel.width + margin
 
 // Where a map lies on the page.
 data Frame { box: Box, cell_size: F64 }
@@ -101,7 +103,9 @@ pub fn draw(site: Volcano, survey: Survey) -> Text {
   frame = Frame.fit(site, map_room)
   layers: Html = "{relief.layers}{shade.burial_bands(survey.burials, survey.trials)}"
   lead = "Where the lava went in {report.counted(survey.trials, "simulated eruption")}, each on untouched ground"
-  page_height = frame.bottom() + margin
+  side =
+    panel.draw(survey, standings, relief.contour_meters, site.plan.cell_meters / frame.cell_size)
+  page_height = max(frame.bottom(), map_room.y + side.y) + margin
   page: Html = """
     <svg xmlns="http://www.w3.org/2000/svg" viewBox="0 0 {page_width} {page_height}">
     <title>{site.plan.title}</title>
@@ -112,6 +116,7 @@ pub fn draw(site: Volcano, survey: Survey) -> Text {
     {frame.show(site, layers)}
     {ticks(site, frame)}
     {places(site.plan, standings, frame)}
+    <g transform="translate({panel_x} {map_room.y})">{side.parts}</g>
     </svg>
 
     """

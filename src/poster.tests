@@ -25,3 +25,18 @@ test "names can't break the file" {
   svg = poster_of([Village { name: "</svg>\u{1}", x: 1, y: 0 }])
   expect svg.contains("Fire &amp; &lt;Ice&gt;") and svg.contains("&lt;/svg&gt;\u{fffd}")
 }
+
+test "the panel ranks the villages, and has a true scale" {
+  svg = poster_of([Village { name: "Safe", x: 1, y: 0 }, Village { name: "Doomed", x: 0, y: 0 }])
+  (_, some(side)) = svg.cut_text("The villages buried most often") else panic("it has a ranking")
+  words = side.split_text("</text>").map(part => part.cut_last('>').1 else "")
+  expect words[1..9].join("|")
+    == "1|Doomed|100%|0.0 m deep, mostly from Maw|2|Safe|0%|Not reached in any trial"
+  expect words[10..14].join("|") == "Hardened on the map|100%|Left the map’s edge|0%"
+  expect svg.contains("v7h120") and svg.contains(">20 m</text>")
+}
+
+test "the panel copes with no villages, or many" {
+  expect not poster_of([]).contains("The villages")
+  expect poster_of(List.filled(20, Village { name: "Ash", x: 1, y: 0 })).contains("and 6 more")
+}

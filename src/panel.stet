@@ -1,0 +1,114 @@
+// The column beside the map: its key, the villages' ranking, and where all the lava ended up.
+import markup
+import unicode
+import ./ink { rank_badge, text, vent_mark }
+import ./report { Standing }
+import ./shade { Band }
+import ./survey { Survey }
+
+pub const width = 400.0
+
+// The ranking on the wall stops here. The printed table has every village.
+const most_rows = 14
+
+// Parts are added from the top down. `y` is where the next one goes.
+pub type Panel { pub readonly parts: List<Html> = [], pub readonly y: F64 = 0.0 }
+
+fn Panel.heading(edit self, words: Str) {
+  @parts.push(text(0.0, @y + 17.0, "heading", words))
+  @parts.push("<path d='M0 {@y + 27.0}h{width}' stroke='#2b2623'/>")
+  @y += 42.0
+}
+
+// The bands are stacked over the ground's color just as on the map, so that the colors match.
+fn Panel.add_colors(edit self) {
+  @heading("How often each spot was buried")
+  @parts.push("<rect y='{@y}' width='{width}' height='26' fill='#d5d9cb'/>")
+  swatch = width / F64(Band.all.size + 1)
+  @parts.push(text(swatch / 2.0, @y + 17.0, "small middle", "never"))
+  for band in Band.all {
+    x = swatch * F64(Int(band) + 1)
+    @parts.push(
+      "<rect x='{x}' y='{@y}' width='{width - x}' height='26' fill='{band.color}' opacity='{band.opacity}'/>"
+    )
+    share = if band.per_thousand == 0 { "once" } else { "{F64(band.per_thousand) / 10.0}%" }
+    @parts.push(text(x, @y + 44.0, "small middle", share))
+  }
+
+  @y += 72.0
+}
+
+fn Panel.add_symbols(edit self, contour_meters: Int, meters_per_unit: F64) {
+  @parts.push(vent_mark(10.0, @y))
+  @parts.push(text(26.0, @y + 4.0, "small", "Vent"))
+  @parts.push(rank_badge(90.0, @y, 1))
+  @parts.push(text(106.0, @y + 4.0, "small", "Village and its rank"))
+  @parts.push(text(width, @y + 4.0, "small end", "Contours every {contour_meters.with_commas()} m"))
+
+  meters = shade.round_number(110.0 * meters_per_unit)
+  length = F64(meters) / meters_per_unit
+  distance = if meters >= 1000 { "{(meters / 1000).with_commas()} km" } else { "{meters} m" }
+  @parts.push(
+    "<path d='M1 {@y + 26.0}v7h{length}v-7' fill='none' stroke='#2b2623' stroke-width='2'/>"
+  )
+  @parts.push(text(length + 10.0, @y + 34.0, "small", distance))
+  @y += 66.0
+}
+
+fn Panel.add_village(edit self, row: Standing, most_burials: Int, trials: Int) {
+  @parts.push(rank_badge(11.0, @y + 10.0, row.rank))
+  @parts.push(text(30.0, @y + 9.0, "village", unicode.truncate(row.village.name, 20, "…")))
+  @parts.push(text(width, @y + 9.0, "end", report.percent(row.burials, trials)))
+  if row.harm is some(harm) {
+    bar = 120.0 * F64(row.burials) / F64(most_burials)
+    @parts.push("<rect x='218' y='{@y - 3.0}' width='{bar}' height='12' fill='#c8321e'/>")
+    source = unicode.truncate(harm.worst_vent, 26, "…")
+    @parts.push(text(30.0, @y + 25.0, "small", "{row.depth()} deep, mostly from {source}"))
+  } else {
+    @parts.push(text(30.0, @y + 25.0, "small", "Not reached in any trial"))
+  }
+
+  @y += 42.0
+}
+
+fn Panel.add_ranking(edit self, standings: [Standing], trials: Int) {
+  first = standings.first() else return
+  @heading("The villages buried most often")
+  @y += 6.0
+  for row in standings.first_items(most_rows) { @add_village(row, first.burials, trials) }
+  if standings.size > most_rows {
+    @parts.push(
+      text(30.0, @y + 9.0, "small", "and {(standings.size - most_rows).with_commas()} more")
+    )
+    @y += 24.0
+  }
+
+  @y += 14.0
+}
+
+fn Panel.add_ledger(edit self, survey: Survey) {
+  @heading("Where all the lava ended up")
+  for (place, liters) in [
+    ("Hardened on the map", survey.on_map),
+    ("Left the map’s edge", survey.off_map),
+  ] {
+    @parts.push(text(0.0, @y + 12.0, "", place))
+    @parts.push(text(width, @y + 12.0, "end", report.percent(liters, survey.erupted)))
+    @y += 26.0
+  }
+}
+
+// `meters_per_unit` is the map's scale on the page.
+pub fn draw(
+  survey: Survey,
+  standings: [Standing],
+  contour_meters: Int,
+  meters_per_unit: F64,
+) -> Panel {
+  var panel = Panel {}
+  panel.add_colors()
+  panel.add_symbols(contour_meters, meters_per_unit)
+  panel.add_ranking(standings, survey.trials)
+  panel.add_ledger(survey)
+  panel
+}
