@@ -91,7 +91,7 @@ fn run_map(options: MapOptions) {
   refuse_to_overwrite(options.heights, options.out)
   refuse_to_overwrite(options.plan, options.out)
   outcome = survey.run(site.heights, site.plan, options.seed, options.trials, cores.count())
-  if options.out is some(file) { save(file, poster.draw(site, outcome)) }
+  if options.out is some(file) { save(file, poster.draw(site, outcome, options.seed)) }
   print(report.text(site.plan, outcome))
 }
 

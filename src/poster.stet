@@ -2,6 +2,7 @@
 import markup
 import unicode
 import ./contour { units_per_cell }
+import ./field { Field }
 import ./grid { Spot }
 import ./ink { rank_badge, text, vent_mark }
 import ./labels { Box, Marker }
@@ -97,15 +98,51 @@ fn places(plan: Plan, standings: [Standing], frame: Frame) -> List<Html> {
   parts
 }
 
-pub fn draw(site: Volcano, survey: Survey) -> Text {
+const example_count = 4
+const example_gap = 20.0
+
+// Where one of the small maps lies, in a row below the large one.
+fn example_frame(site: Volcano, main: Frame, number: Int) -> Frame {
+  width = (map_room.width + example_gap) / F64(example_count) - example_gap
+  x = map_room.x + F64(number) * (width + example_gap)
+  Frame.fit(site, Box { x, y: main.bottom() + 58.0, width, height: 0.75 * width })
+}
+
+fn single_flow(field: Field) -> Html {
+  outline = contour.path(field.lava.map(liters => if liters > 0 { 1.0 } else { 0.0 }), 0.5)
+  "<use href='#relief'/><path fill='#e0320f' stroke='#8c1608' stroke-width='8' d='{outline}'/>"
+}
+
+// Runs the survey's first few trials again, to show what the large map is made of.
+fn examples(site: Volcano, seed: Int, trials: Int, main: Frame) -> List<Html> {
+  var field = survey.bare_field(site.heights, site.plan)
+  var parts: List<Html> = [text(margin, main.bottom() + 44.0, "heading", "One eruption at a time")]
+  for number in 0..min(trials, example_count) {
+    trial = survey.run_trial(edit field, site.plan, seed, number)
+    frame = example_frame(site, main, number)
+    vent = unicode.truncate(site.plan.vents[trial.vent].name, 22, "…")
+    caption = "{vent}, {trial.liters.ceil_div(1000).with_commas()} m³"
+    parts.push(frame.show(site, single_flow(field)))
+    parts.push(vent_mark(frame.x(field.vent.x), frame.y(field.vent.y)))
+    parts.push(
+      text(frame.box.x + frame.box.width / 2.0, frame.bottom() + 18.0, "small middle", caption)
+    )
+  }
+
+  parts
+}
+
+// `seed` is the one that the survey was run with.
+pub fn draw(site: Volcano, survey: Survey, seed: Int) -> Text {
   relief = shade.relief(site.heights, site.plan.cell_meters)
   standings = report.standings(site.plan, survey)
   frame = Frame.fit(site, map_room)
-  layers: Html = "{relief.layers}{shade.burial_bands(survey.burials, survey.trials)}"
+  layers: Html =
+    "<g id='relief'>{relief.layers}</g>{shade.burial_bands(survey.burials, survey.trials)}"
   lead = "Where the lava went in {report.counted(survey.trials, "simulated eruption")}, each on untouched ground"
   side =
     panel.draw(survey, standings, relief.contour_meters, site.plan.cell_meters / frame.cell_size)
-  page_height = max(frame.bottom(), map_room.y + side.y) + margin
+  page_height = max(example_frame(site, frame, 0).bottom() + 18.0, map_room.y + side.y) + margin
   page: Html = """
     <svg xmlns="http://www.w3.org/2000/svg" viewBox="0 0 {page_width} {page_height}">
     <title>{site.plan.title}</title>
@@ -116,6 +153,7 @@ pub fn draw(site: Volcano, survey: Survey) -> Text {
     {frame.show(site, layers)}
     {ticks(site, frame)}
     {places(site.plan, standings, frame)}
+    {examples(site, seed, survey.trials, frame)}
     <g transform="translate({panel_x} {map_room.y})">{side.parts}</g>
     </svg>
 

@@ -12,7 +12,7 @@ fn poster_of(villages: List<Village>) -> Text {
   }
 
   site = Volcano { heights: heights.parse("0 50"), plan }
-  draw(site, survey.run(site.heights, plan, 1, 4, 1))
+  draw(site, survey.run(site.heights, plan, 1, 3, 1), 1)
 }
 
 test "vents and villages are marked at the centers of their cells" {
@@ -39,4 +39,8 @@ test "the panel ranks the villages, and has a true scale" {
 test "the panel copes with no villages, or many" {
   expect not poster_of([]).contains("The villages")
   expect poster_of(List.filled(20, Village { name: "Ash", x: 1, y: 0 })).contains("and 6 more")
+}
+
+test "the small maps show single trials, and no more than were run" {
+  expect poster_of([]).count("Maw, 100 m³") == 3
 }
