@@ -98,6 +98,24 @@ fn Panel.add_ledger(edit self, survey: Survey) {
   }
 }
 
+const explanation = [
+  "Lava creeps forward in lobes, each budding from",
+  "one before it, and favoring the steepest way",
+  "down. Flows that start far apart slip into the same",
+  "low ground, and a ridge holds them there until the",
+  "lava has piled higher than its crest. Chance decides",
+  "each flow’s path, but the land decides the odds.",
+]
+
+fn Panel.add_explanation(edit self) {
+  @y += 20.0
+  @heading("Why the same valleys?")
+  for line in explanation {
+    @parts.push(text(0.0, @y + 12.0, "", line))
+    @y += 23.0
+  }
+}
+
 // `meters_per_unit` is the map's scale on the page.
 pub fn draw(
   survey: Survey,
@@ -110,5 +128,6 @@ pub fn draw(
   panel.add_symbols(contour_meters, meters_per_unit)
   panel.add_ranking(standings, survey.trials)
   panel.add_ledger(survey)
+  panel.add_explanation()
   panel
 }
