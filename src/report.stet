@@ -18,6 +18,9 @@ pub data Harm {
 
 // The most often buried village comes first. Ties keep the plan's order.
 pub fn standings(plan: Plan, survey: Survey) -> List<Standing> {
+  claim result.size == plan.villages.size
+  claim every i in 1..result.size { result[i - 1].burials >= result[i].burials }
+
   counts = plan.villages.map(village => survey.burials.at(village.spot()))
   List
     .filled_by(counts.size, index => Standing {
@@ -26,7 +29,7 @@ pub fn standings(plan: Plan, survey: Survey) -> List<Standing> {
       burials: counts[index],
       harm: harm(plan, survey.villages[index]),
     })
-    .sorted_by(standing => standing.rank)
+    .sorted_by(standing => -standing.burials)
 }
 
 fn harm(plan: Plan, exposure: survey.Exposure) -> Harm? {

@@ -73,11 +73,17 @@ fn Survey.record(edit self, plan: Plan, trial: Trial, field: Field) {
 }
 
 fn Survey.merge(edit self, other: Survey) {
-  @burials = Grid.filled_by(
-    @burials.columns,
-    @burials.rows,
-    spot => @burials.at(spot) + other.burials.at(spot),
-  )
+  require other.burials.columns == @burials.columns, other.burials.rows == @burials.rows
+  claim @trials == old @trials + other.trials and @erupted == old @erupted + other.erupted
+  claim @on_map == old @on_map + other.on_map
+  claim every spot: Spot {
+    if @burials.has(spot) {
+      @burials.at(spot) == (old @burials).at(spot) + other.burials.at(spot)
+    }
+  }
+
+  sums = List.filled_by(@burials.cells.size, i => @burials.cells[i] + other.burials.cells[i])
+  @burials = Grid.of(@burials.columns, @burials.rows, sums)
   for index, exposure in other.villages {
     @villages[index].liters += exposure.liters
     for vent, count in exposure.burials_by_vent { @villages[index].burials_by_vent[vent] += count }
