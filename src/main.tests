@@ -1,5 +1,5 @@
 // These tests run the real main on a simulated machine.
-import server/scenarios { CommandResult, read_file, run_command }
+import server/scenarios { CommandResult, check_all_or_nothing, read_file, run_command }
 
 // A pit in the middle of a plateau, which the eruption fills to a depth of 7 m.
 const pit = "50 50 50\n50 0 50\n50 50 50\n"
@@ -75,4 +75,8 @@ test "the map is saved, but never over an input" with scenarios {
     expect read_file("pit") == pit and read_file("plan") == pit_plan
     expect run_command("{map} nowhere/map.svg").exit_code == 1
   })
+}
+
+test "a crash or a failing disk never leaves half a map" with scenarios {
+  with_tool(() => check_all_or_nothing("map --heights pit --plan plan -n 1 -o map.svg"))
 }

@@ -1,0 +1,30 @@
+#!/bin/sh
+# Maps a ground of three million cells, and checks the SVG and the printed totals from outside.
+set -eu
+
+awk 'BEGIN {
+  for (y = 0; y < 1500; y++) {
+    for (x = 0; x < 2000; x++) {
+      printf "%.1f ", 2000 * exp(-sqrt((x - 1700) ^ 2 + (y - 750) ^ 2) / 500) + 9 * sin(x / 23) * cos(y / 31)
+    }
+    print ""
+  }
+}' > heights.txt
+cat > plan.json <<'PLAN'
+{
+  "cell_meters": 15,
+  "vents": [{"name": "Top & <bottom>", "x": 1700, "y": 750, "spread_meters": 300}],
+  "eruptions": [{"cubic_meters": 1e7}],
+  "villages": [{"name": "Ærø", "x": 1900, "y": 760}]
+}
+PLAN
+"$PROGRAM" map --heights heights.txt --plan plan.json -n 200 -o map.svg > table.txt
+
+python3 - <<'CHECK'
+import os, re, xml.dom.minidom
+xml.dom.minidom.parse("map.svg")
+assert os.path.getsize("map.svg") < 10_000_000
+volumes = re.findall(r"([\d,.]+) m³", open("table.txt", encoding="utf-8").read())
+erupted, on_map, off_map = [int(re.sub(r"\D", "", volume)) for volume in volumes]
+assert erupted == 200 * 10**10 == on_map + off_map and on_map > 0 and off_map > 0, volumes
+CHECK
