@@ -14,3 +14,22 @@
 4. Each trial starts from the original ground.
 5. The map and the table show how many trials really buried each spot.
 6. The same inputs and seed give the same map and table, on any number of cores.
+
+## Other rules
+- Beyond the map's edge the ground is level and bare. Lava that leaves never comes back, and the rest
+  of its tongue follows it, as do tongues that break out of it.
+- A lobe with too little room is made thinner, down to a quarter of a whole one.
+- Heights and volumes are rounded to whole liters on a cell as they come in, and never afterward.
+- Heights are within 100 km of sea level, and there's no mark for a missing one. An eruption is 1 to
+  10^13 m³, and the plan's other lengths are 0.1 m to 10 km, or up to 1,000 km for a spread. These
+  only keep the arithmetic in range.
+- A vent or a village off the map is refused, and so is an unknown field in the plan.
+- Villages that were buried equally often share a rank, and keep the plan's order.
+- A village's mean depth counts only the trials that buried it. "Mostly from" names the vent that
+  buried it most often, or the first in the plan if there's a tie.
+- A share is never rounded to 0% or 100%. It's shown as <0.1% or >99.9% instead.
+- The wall map lists the first 14 villages, and shortens long names there. The printed table has all.
+- The four small maps are the first four trials.
+- A ground of over 700 cells across is averaged for the relief, but not for the lava.
+- Without `--out`, only the table is printed. The map is saved whole or not at all, and never over an input.
+- The exit code is 2 for bad input, and 1 if the output can't be written.
