@@ -69,3 +69,47 @@ test "on any ground, all the lava is accounted for and earlier eruptions leave n
   erupt(edit used, vent, liters, runny, edit same_rng)
   expect used.lava == fresh.lava and used.off_map == fresh.off_map
 }
+
+// Runs south from a vent at its head, and falls 200 liters a cell. Its sides are far above the
+// lava.
+fn valley_floor(spot: Spot) -> Int {
+  if 1 <= spot.x <= 3 and spot.y >= 1 { -200 * spot.y } else { 9000 }
+}
+
+test "a dam far below the vent holds until the lava behind it has piled over its crest" {
+  // The dam is either straight, or slants so that its cells only meet at their corners.
+  slant = each(0, 1)
+  crest = -3000
+  ground = Grid.filled_by(5, 40, spot => {
+    if spot.y == 20 + slant * spot.x { max(crest, valley_floor(spot)) } else { valley_floor(spot) }
+  })
+
+  seed = each(0..5)
+  var has_held = false, has_spilled = false
+  for liters in 2000..=40_000 by 2000 {
+    field = erupted_on(ground, Spot { x: 2, y: 1 }, liters, seed)
+    behind = field.buried.filter(spot => spot.y == 19 + slant * spot.x)
+    if field.buried.any(spot => spot.y >= 20 + slant * spot.x) {
+      has_spilled = true
+      expect behind.any(spot => field.surface(spot) > crest)
+    } else if not behind.is_empty() {
+      has_held = true
+    }
+  }
+
+  expect has_held and has_spilled
+}
+
+test "a spur below the vent shelters the next valley, and lava goes around its end" {
+  // The vent is at the head of the west valley. The east one is deeper, and they meet at y = 15.
+  ground = Grid.filled_by(7, 40, spot => {
+    if spot.x == 0 or spot.x == 6 or spot.y == 0 or (spot.x >= 3 and spot.y < 5) { return 9000 }
+    -300 * spot.y + if spot.x == 3 and spot.y < 15 { 1400 } else if spot.x > 3 { -200 } else { 0 }
+  })
+
+  vent = Spot { x: 1, y: 1 }
+  expect ground.at(Spot { x: 3, y: 6 }) < ground.at(vent)
+  field = erupted_on(ground, vent, 12_000, each(0..10))
+  expect not field.buried.any(spot => spot.x >= 3 and spot.y < 14)
+  expect field.buried.any(spot => spot.x > 3)
+}

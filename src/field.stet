@@ -3,6 +3,8 @@
 //
 // All amounts are in liters. So are levels: a cell's level is the volume of its column from sea
 // level up. A lobe then raises its cell by exactly its own volume, and nothing is ever rounded.
+part ridges
+
 import ./grid { Grid, Spot }
 
 pub table Direction | dx: Int | dy: Int {
@@ -46,6 +48,17 @@ pub type Field {
         and top(@ground, @lava, spot) < top(@ground, @lava, @vent)
     }
   }
+  // Lava is only laid where the lava beside it had already piled high enough, or at the vent.
+  claim every method except [reset] {
+    every spot: Spot {
+      if @lava.has(spot) and (old @lava).has(spot) and @lava.at(spot) != (old @lava).at(spot) {
+        @lava.at(spot) > (old @lava).at(spot)
+          and (spot == @vent
+            or can_spill(@ground, old @lava, @arrivals.at(spot).behind(spot), spot))
+      }
+    }
+  }
+  claim every method { @ground == old @ground }
 
 spec fn top(ground: Grid<Int>, lava: Grid<Int>, spot: Spot) -> Int {
   if ground.has(spot) and lava.has(spot) { ground.at(spot) + lava.at(spot) } else { 0 }
@@ -60,6 +73,12 @@ spec fn is_fed(ground: Grid<Int>, lava: Grid<Int>, spot: Spot, feeder: Spot) -> 
     and top(ground, lava, spot) < top(ground, lava, feeder)
     and min(ground.at(Spot { x: spot.x, y: feeder.y }), ground.at(Spot { x: feeder.x, y: spot.y }))
       < top(ground, lava, feeder)
+}
+
+spec fn touch(a: Spot, b: Spot) -> Bool { max((a.x - b.x).abs(), (a.y - b.y).abs()) == 1 }
+
+spec fn can_spill(ground: Grid<Int>, lava: Grid<Int>, source: Spot, target: Spot) -> Bool {
+  touch(source, target) and is_fed(ground, lava, target, source)
 }
 
 pub fn Field.new(ground: Frozen<Grid<Int>>, vent: Spot) -> Field {
@@ -177,30 +196,4 @@ pub fn Field.feeder(self, spot: Spot) -> Spot? {
   }
 
   if spot == @vent { none } else { @arrivals.at(spot).behind(spot) }
-}
-
-spec fn share_a_side(a: Spot, b: Spot) -> Bool { (a.x - b.x).abs() + (a.y - b.y).abs() == 1 }
-
-// Take any basin around the vent, whose rim is nowhere lower than `rim`. Until some of the lava in
-// the basin stands higher than that, there's none on the rim or beyond it.
-pub proof fn ridges_hold(field: Field, basin: Set<Spot>, rim: Int, spot: Spot) {
-  require basin.has(field.vent)
-  require every inner: Spot, outer: Spot {
-    if basin.has(inner) and not basin.has(outer) and share_a_side(inner, outer) {
-      not field.ground.has(outer) or field.ground.at(outer) >= rim
-    }
-  }
-
-  require every inner in basin {
-    if field.is_buried(inner) { top(field.ground, field.lava, inner) <= rim }
-  }
-
-  require field.is_buried(spot)
-  claim basin.has(spot)
-  decreases top(field.ground, field.lava, field.vent) - top(field.ground, field.lava, spot)
-
-  if spot != field.vent {
-    feeder = field.arrivals.at(spot).behind(spot)
-    ridges_hold(field, basin, rim, feeder)
-  }
 }
