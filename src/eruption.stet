@@ -1,7 +1,7 @@
 // One eruption, as a series of tongues. A tongue is a chain of lobes, each budding downhill from
 // the last, until it crusts over. The next one breaks out of a lobe that's still warm.
 import random { Rng }
-import ./field { Direction, Field }
+import ./field { Direction, Field, Lobe }
 import ./grid { Spot }
 
 pub data Lava {
@@ -13,11 +13,10 @@ pub data Lava {
 // eruptions are both longer and wider, as real ones are.
 const cooling_liters = 100_000_000
 
-// The latest lobes, which are the only ones that a tongue can break out of. One that went over the
-// edge is none.
-type WarmLobes { lobes: Deque<Spot?>, limit: Int }
+// The latest lobes, which are the only ones that a tongue can break out of.
+type WarmLobes { lobes: Deque<Lobe>, limit: Int }
 
-fn WarmLobes.add(edit self, lobe: Spot?) {
+fn WarmLobes.add(edit self, lobe: Lobe) {
   if @lobes.size == @limit { @lobes.pop_front() }
   @lobes.push_back(lobe)
 }
@@ -38,14 +37,36 @@ fn choose_direction(field: Field, parent: Spot, thinnest: Int, edit rng: Rng) ->
   Direction.all[try rng.weighted(weights)]
 }
 
-// Lays one lobe of at most `most` liters, and returns its cell, or none if it went over the edge.
-// If `start` is in a hollow, the lava backs up toward the vent until it finds room, so that a pond
-// fills from behind and never climbs above its source.
-fn lay_lobe(edit field: Field, start: Spot, most: Int, edit rng: Rng) -> Spot? {
-  require field.is_buried(start), most >= 1
+// Lays one lobe of at most `most` liters, after `previous` in its tongue. If that's in a hollow,
+// the lava backs up toward the vent until it finds room, so that a pond fills from behind and never
+// climbs above its source.
+fn lay_lobe(edit field: Field, previous: Lobe, most: Int, edit rng: Rng) -> Lobe {
+  require most >= 1
+  proved require field.has_laid(previous)
   claim old field.erupted() < field.erupted() <= old field.erupted() + most
+  claim field.has_laid(result)
+  claim every lobe: Lobe {
+    if (old field).has_laid(lobe) { field.has_laid(lobe) }
+  }
 
-  var parent = start
+  // A lobe is counted as gone only if it follows one that left, or else leaves by a cell of the
+  // edge that's no lower than the lobe before it.
+  claim match result {
+    :on_map(_) => previous is :on_map(_) and field.off_map == old field.off_map
+    :off_map(exit) => field.lava == old field.lava and match previous {
+      :on_map(start) => field.surface(exit.last_cell) >= field.surface(start)
+      :off_map(earlier) => exit == earlier
+    }
+  }
+
+  var parent = match previous {
+    :on_map(spot) => spot
+    :off_map(exit) => {
+      field.drain(exit, most)
+      return previous
+    }
+  }
+
   loop {
     if choose_direction(field, parent, most.ceil_div(4), edit rng) is some(direction) {
       return field.bud(parent, direction, min(most, field.room(parent, direction)))
@@ -55,7 +76,7 @@ fn lay_lobe(edit field: Field, start: Spot, most: Int, edit rng: Rng) -> Spot? {
   }
 
   field.swell_vent(most)
-  field.vent
+  :on_map(field.vent)
 }
 
 // Clears the field, and pours `liters` out of the vent.
@@ -63,22 +84,26 @@ pub fn erupt(edit field: Field, vent: Spot, liters: Int, lava: Lava, edit rng: R
   require field.ground.has(vent), liters >= 1
   claim field.lava.cells.sum() + field.off_map == liters
   claim field.ground == old field.ground and field.vent == vent
+  claim field.is_buried(vent)
+
+  // A flow that stops short of the edge loses nothing.
+  claim if not field.buried.any(spot => field.lava.is_on_edge(spot)) {
+    field.lava.cells.sum() == liters
+  }
 
   field.reset(vent)
   field.swell_vent(min(liters, lava.lobe_liters))
 
   warm_liters = liters.isqrt() * cooling_liters.isqrt()
   var warm = WarmLobes { lobes: Deque.of([]), limit: warm_liters.ceil_div(lava.lobe_liters) }
-  var tip: Spot? = vent
+  var tip = Lobe.on_map(vent)
   while field.erupted() < liters {
+    invariant field.has_laid(tip) and every lobe in warm.lobes { field.has_laid(lobe) }
+
     warm.add(tip)
     if rng.chance(1.0 / lava.tongue_cells) { tip = warm.lobes[rng.below(warm.lobes.size)] }
 
     most = min(liters - field.erupted(), lava.lobe_liters)
-    if tip is some(parent) {
-      tip = lay_lobe(edit field, parent, most, edit rng)
-    } else {
-      field.drain(most)
-    }
+    tip = lay_lobe(edit field, tip, most, edit rng)
   }
 }

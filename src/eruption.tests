@@ -113,3 +113,30 @@ test "a spur below the vent shelters the next valley, and lava goes around its e
   expect not field.buried.any(spot => spot.x >= 3 and spot.y < 14)
   expect field.buried.any(spot => spot.x > 3)
 }
+
+test "a tongue that leaves the map takes the rest of its lava along, and no other" {
+  // From the vent, one way leads over the west edge, and one as steep into a pit that holds it all.
+  ground = Grid.of(4, 3, [9000, 9000, 9000, 9000, -9000, 0, -9000, 9000, 9000, 9000, 9000, 9000])
+  (vent, edge, pit) = (Spot { x: 1, y: 1 }, Spot { x: 0, y: 1 }, Spot { x: 2, y: 1 })
+  var field = Field.new(Frozen.of(ground), vent), rng = random.new(each(0..10))
+  erupt(edit field, vent, 5000, Lava { ..runny, tongue_cells: 1e18 }, edit rng)
+
+  // The one tongue lays a lobe on the edge, and all that comes after it is gone.
+  expect field.lava.at(vent) == 100 and field.lava.at(edge) == 100
+  expect field.off_map == 4800 - field.lava.at(pit)
+}
+
+test "a tongue that breaks out on the map hardens there, however much lava has left" {
+  // The vent can only feed a deep cell on the edge, and that can only feed what lies beyond.
+  ground = Frozen.of(Grid.of(3, 3, [9000, 9000, 9000, -9000, 0, 9000, 9000, 9000, 9000]))
+  vent = Spot { x: 1, y: 1 }
+  on_map = List.filled_by(1000, seed => {
+    var field = Field.new(ground, vent), rng = random.new(seed)
+    erupt(edit field, vent, 5000, Lava { ..runny, tongue_cells: 1.0 }, edit rng)
+    field.on_map
+  })
+
+  // Each lobe breaks out of any earlier one, so after k lobes the vent's chance is 1 in k. On
+  // average, 1 + (1 + 1/2 + ... + 1/49) = 5.48 of the 50 lobes stay on the map.
+  expect 530 < on_map.sum() / 1000 < 566
+}

@@ -22,6 +22,11 @@ pub fn Direction.is_diagonal(self) -> Bool { @dx != 0 and @dy != 0 }
 pub fn Direction.ahead(self, spot: Spot) -> Spot { Spot { x: spot.x + @dx, y: spot.y + @dy } }
 fn Direction.behind(self, spot: Spot) -> Spot { Spot { x: spot.x - @dx, y: spot.y - @dy } }
 
+// Where a lobe went over the map's edge. Other modules can only get one from `Field.bud`.
+pub type Exit { pub readonly last_cell: Spot }
+
+pub type Lobe = on_map(Spot) | off_map(Exit)
+
 pub type Field {
   pub readonly ground: Frozen<Grid<Int>>,
   pub readonly vent: Spot,
@@ -37,6 +42,11 @@ pub type Field {
   claim every liters in @lava.cells { liters >= 0 }
   claim @on_map == @lava.cells.sum()
   claim every spot in @buried { @lava.has(spot) }
+  // No lava is counted as gone unless the flow has reached the edge.
+  claim @off_map >= 0
+  claim if @off_map > 0 {
+    any spot in @buried { @lava.is_on_edge(spot) }
+  }
   claim every spot: Spot {
     if @lava.has(spot) {
       @buried.count(each => each == spot) == min(@lava.at(spot), 1)
@@ -123,6 +133,15 @@ pub fn Field.erupted(self) -> Int { @on_map + @off_map }
 
 pub fn Field.is_buried(self, spot: Spot) -> Bool { @lava.has(spot) and @lava.at(spot) > 0 }
 
+// Whether this eruption can have laid the lobe.
+pub spec fn Field.has_laid(self, lobe: Lobe) -> Bool {
+  match lobe {
+    :on_map(spot) => @is_buried(spot)
+    :off_map(exit) =>
+      @is_buried(exit.last_cell) and @lava.is_on_edge(exit.last_cell) and @off_map > 0
+  }
+}
+
 // Hardened lava is terrain like any other.
 pub fn Field.surface(self, spot: Spot) -> Int {
   require @ground.has(spot)
@@ -153,33 +172,44 @@ pub fn Field.room(self, parent: Spot, direction: Direction) -> Int {
 pub fn Field.swell_vent(edit self, liters: Int) {
   require liters > 0
   claim @on_map == old @on_map + liters and @off_map == old @off_map
+  claim @is_buried(@vent)
 
   if @lava.at(@vent) == 0 { @buried.push(@vent) }
   @lava.set(@vent, @lava.at(@vent) + liters)
   @on_map += liters
 }
 
-// Lays a lobe next to `parent`, and returns its cell, or none if it went over the edge.
-pub fn Field.bud(edit self, parent: Spot, direction: Direction, liters: Int) -> Spot? {
+// Lays a lobe next to `parent`. It's counted as gone just when that cell is off the map.
+pub fn Field.bud(edit self, parent: Spot, direction: Direction, liters: Int) -> Lobe {
   require @ground.has(parent), @is_buried(parent), 0 < liters <= @room(parent, direction)
   claim @on_map + @off_map == old @on_map + old @off_map + liters
+  claim @has_laid(result)
+  claim match result {
+    :on_map(spot) => spot == direction.ahead(parent)
+      and @lava.at(spot) == (old @lava).at(spot) + liters
+      and @off_map == old @off_map
+    :off_map(exit) =>
+      exit.last_cell == parent and not @ground.has(direction.ahead(parent)) and @lava == old @lava
+  }
 
   child = direction.ahead(parent)
   if not @ground.has(child) {
     @off_map += liters
-    return none
+    return :off_map(Exit { last_cell: parent })
   }
 
   if @lava.at(child) == 0 { @buried.push(child) }
   @lava.set(child, @lava.at(child) + liters)
   @arrivals.set(child, direction)
   @on_map += liters
-  child
+  :on_map(child)
 }
 
 // More lava follows a lobe that went over the edge.
-pub fn Field.drain(edit self, liters: Int) {
-  require @off_map > 0, liters > 0
+pub fn Field.drain(edit self, exit: Exit, liters: Int) {
+  require liters > 0
+  proved require @has_laid(:off_map(exit))
+  claim @off_map == old @off_map + liters and @lava == old @lava
 
   @off_map += liters
 }

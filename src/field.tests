@@ -8,7 +8,7 @@ test "a lobe stays below its parent, and hardens into terrain" {
   var field = field_on(3, [100, 90, 80])
   field.swell_vent(10)
   expect field.room(corner, :east) == 19
-  expect field.bud(corner, :east, 15) == Spot { x: 1, y: 0 }
+  expect field.bud(corner, :east, 15) == :on_map(Spot { x: 1, y: 0 })
   expect field.room(corner, :east) == 4
   expect field.lava.cells == [10, 15, 0] and field.on_map == 25
   expect field.feeder(Spot { x: 1, y: 0 }) == corner and field.feeder(corner) is none
@@ -26,8 +26,9 @@ test "a ridge holds until the lava is above it, even where it only touches at a 
 test "lava that goes over the edge is counted" {
   var field = field_on(1, [7])
   field.swell_vent(10)
-  expect field.bud(corner, each(Direction.all), 9) is none
-  field.drain(5)
+  :off_map(exit) = field.bud(corner, each(Direction.all), 9) else panic("every way leads off")
+  expect exit.last_cell == corner
+  field.drain(exit, 5)
   expect field.on_map == 10 and field.off_map == 14
 }
 

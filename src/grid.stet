@@ -32,6 +32,10 @@ pub fn Grid.map<T, U>(self, convert: fn(T) -> U) -> Grid<U> {
 
 pub fn Grid.has(self, spot: Spot) -> Bool { 0 <= spot.x < @columns and 0 <= spot.y < @rows }
 
+pub spec fn Grid.is_on_edge(self, spot: Spot) -> Bool {
+  @has(spot) and (spot.x == 0 or spot.y == 0 or spot.x == @columns - 1 or spot.y == @rows - 1)
+}
+
 pub fn Grid.index(self, spot: Spot) -> Int {
   require @has(spot)
   claim 0 <= result < @cells.size
