@@ -21,15 +21,42 @@ pub fn standings(plan: Plan, survey: Survey) -> List<Standing> {
   claim result.size == plan.villages.size
   claim every i in 1..result.size { result[i - 1].burials >= result[i].burials }
 
+  // Each village is there once, with the map's count for its own cell.
+  claim is_permutation(result.map(row => row.village), plan.villages)
+  claim every row in result { row.burials == survey.burials.at(row.village.spot()) }
+
+  // A rank is one more than the number of villages that were buried more often.
+  claim every row in result {
+    row.rank == 1 + plan.villages.count(other => survey.burials.at(other.spot()) > row.burials)
+  }
+
+  // So a village that was buried more often than another never looks as safe.
+  claim every a in result {
+    every b in result { (a.rank < b.rank) == (a.burials > b.burials) }
+  }
+
   counts = plan.villages.map(village => survey.burials.at(village.spot()))
-  List
-    .filled_by(counts.size, index => Standing {
-      rank: 1 + counts.count(count => count > counts[index]),
-      village: plan.villages[index],
-      burials: counts[index],
-      harm: harm(plan, survey.villages[index]),
-    })
-    .sorted_by(standing => -standing.burials)
+  rows = List.filled_by(counts.size, index => Standing {
+    rank: 1 + counts.count(count => count > counts[index]),
+    village: plan.villages[index],
+    burials: counts[index],
+    harm: harm(plan, survey.villages[index]),
+  })
+
+  prove every i in 0..rows.size {
+    every j in 0..rows.size { (rows[i].rank < rows[j].rank) == (counts[i] > counts[j]) }
+  } by {
+    ranks_follow_counts(counts, counts[i], counts[j])
+    ranks_follow_counts(counts, counts[j], counts[i])
+  }
+
+  rows.sorted_by(standing => -standing.burials)
+}
+
+proof fn ranks_follow_counts(counts: [Int], high: Int, low: Int) {
+  claim if counts.has(high) and high > low {
+    counts.count(count => count > high) < counts.count(count => count > low)
+  }
 }
 
 fn harm(plan: Plan, exposure: survey.Exposure) -> Harm? {

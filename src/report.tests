@@ -1,3 +1,4 @@
+import ./grid { Spot }
 import ./heights
 import ./plan { Eruption, Vent }
 
@@ -30,4 +31,53 @@ test "villages are ranked by burials, and ties share a rank" {
     == ["1 Twin B 1.5 m", "1 Twin A 1.5 m", "3 Edge 1.5 m", "4 Safe -"]
   expect rows.map(row => row.harm?.worst_vent else "-") == ["Busy", "Busy", "Rare", "-"]
   expect rows[0].burials + rows[2].burials == 100
+}
+
+type Side = Int where 0 <= it <= 2
+type Few = Int where 1 <= it <= 8
+
+// So few trials on so few cells make many ties, of villages and of vents.
+test "each row of the table is what the trials did to that village" (
+  places: List<(Side, Side)>,
+  trials: Few,
+  seed: Int,
+) {
+  ground = heights.parse("9 9 9 30\n6 5 6 30\n3 2 1 30")
+  plan = Plan {
+    cell_meters: 10.0,
+    vents: [Vent { name: "West", x: 0, y: 0 }, Vent { name: "East", x: 2, y: 0 }],
+    eruptions: [Eruption { cubic_meters: 150.0 }, Eruption { cubic_meters: 1300.0 }],
+    villages: List.filled_by(places.size, i => Village {
+      name: "V{i}",
+      x: places[i].0,
+      y: places[i].1,
+    }),
+  }
+
+  flows = List.filled_by(trials, number => {
+    var field = survey.bare_field(ground, plan)
+    _ = survey.run_trial(edit field, plan, seed, number)
+    field
+  })
+
+  var expected = List<Text>()
+  for burials in reverse 0..=trials {
+    rank = expected.size + 1
+    for village in plan.villages {
+      hits = flows.filter(flow => flow.lava.at(village.spot()) > 0)
+      if hits.size != burials { continue }
+      from_west = hits.count(flow => flow.vent == Spot { x: 0, y: 0 })
+      vent = if burials == 0 { "-" } else if 2 * from_west >= burials { "West" } else { "East" }
+      expected.push("{rank}|{village.name}|{burials}|{percent(burials, trials)}|{vent}")
+    }
+  }
+
+  printed = text(plan, survey.run(ground, plan, seed, trials, 2))
+  rows = printed.lines()[1..1 + places.size].map(line => {
+    words = line.words().list()
+    "{words[..4].join("|")}|{words[words.size - 1]}"
+  })
+
+  expect rows == expected
+  expect printed.lines().size == if places.is_empty() { 3 } else { places.size + 5 }
 }
