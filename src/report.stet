@@ -64,7 +64,7 @@ fn harm(plan: Plan, exposure: survey.Exposure) -> Harm? {
   if burials == 0 { return none }
   worst = try exposure.burials_by_vent.find_max_by(count => count)
   Harm {
-    mean_meters: plan.meters_of(F64(Int(exposure.liters / burials))),
+    mean_meters: plan.meters_of(F64(exposure.liters) / F64(burials)),
     worst_vent: plan.vents[worst].name,
   }
 }

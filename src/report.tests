@@ -68,16 +68,25 @@ test "each row of the table is what the trials did to that village" (
       if hits.size != burials { continue }
       from_west = hits.count(flow => flow.vent == Spot { x: 0, y: 0 })
       vent = if burials == 0 { "-" } else if 2 * from_west >= burials { "West" } else { "East" }
-      expected.push("{rank}|{village.name}|{burials}|{percent(burials, trials)}|{vent}")
+      meters = F64(hits.sum(flow => flow.lava.at(village.spot()))) / F64(burials) / 100_000.0
+      depth = if burials == 0 { "-" } else { "{meters.to_fixed(1)} m" }
+      expected.push("{rank} {village.name} {burials} {percent(burials, trials)} {depth} {vent}")
     }
   }
 
   printed = text(plan, survey.run(ground, plan, seed, trials, 2))
-  rows = printed.lines()[1..1 + places.size].map(line => {
-    words = line.words().list()
-    "{words[..4].join("|")}|{words[words.size - 1]}"
-  })
-
-  expect rows == expected
+  expect printed.lines()[1..1 + places.size].map(line => line.words().list().join(" ")) == expected
   expect printed.lines().size == if places.is_empty() { 3 } else { places.size + 5 }
+}
+
+test "a mean depth keeps its part of a liter" {
+  // On the smallest cell, a liter is 0.1 m deep.
+  plan = Plan {
+    cell_meters: 0.1,
+    vents: [Vent { name: "Maw", x: 0, y: 0 }],
+    eruptions: [Eruption { cubic_meters: 1.0 }],
+  }
+
+  depth = harm(plan, survey.Exposure { burials_by_vent: [10], liters: 19 })?.mean_meters else 0.0
+  expect depth.to_fixed(2) == "0.19"
 }
