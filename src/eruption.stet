@@ -2,7 +2,7 @@
 // the last, until it crusts over. The next one breaks out of a lobe that's still warm.
 import random { Rng }
 import ./field { Direction, Field, Lobe }
-import ./grid { Spot }
+import ./grid { Grid, Spot }
 
 pub data Lava {
   lobe_liters: Int,   // A whole lobe. One that has less room is thinner.
@@ -80,7 +80,7 @@ fn lay_lobe(edit field: Field, previous: Lobe, most: Int, edit rng: Rng) -> Lobe
 }
 
 // Clears the field, and pours `liters` out of the vent.
-pub fn erupt(edit field: Field, vent: Spot, liters: Int, lava: Lava, edit rng: Rng) {
+pub fn erupt(edit field: Field, vent: Spot, liters: Int, lava: Lava, rng: Rng) {
   require field.ground.has(vent), liters >= 1
   claim field.lava.cells.sum() + field.off_map == liters
   claim field.ground == old field.ground and field.vent == vent
@@ -91,12 +91,36 @@ pub fn erupt(edit field: Field, vent: Spot, liters: Int, lava: Lava, edit rng: R
     field.lava.cells.sum() == liters
   }
 
+  // It makes no difference what was on the field before.
+  claim identical(field, on_new_field(field.ground, vent, liters, lava, rng))
+
   field.reset(vent)
+  pour(edit field, liters, lava, rng)
+}
+
+// What `erupt` has to match. It's too slow for each trial, since it makes a whole map.
+pub fn on_new_field(
+  ground: Frozen<Grid<Int>>,
+  vent: Spot,
+  liters: Int,
+  lava: Lava,
+  rng: Rng,
+) -> Field {
+  var field = Field.new(ground, vent)
+  pour(edit field, liters, lava, rng)
+  field
+}
+
+fn pour(edit field: Field, liters: Int, lava: Lava, first_rng: Rng) {
+  require liters >= 1, field.erupted() == 0
+  claim field.erupted() == liters and field.is_buried(field.vent)
+  claim field.ground == old field.ground and field.vent == old field.vent
+
   field.swell_vent(min(liters, lava.lobe_liters))
 
   warm_liters = liters.isqrt() * cooling_liters.isqrt()
   var warm = WarmLobes { lobes: Deque.of([]), limit: warm_liters.ceil_div(lava.lobe_liters) }
-  var tip = Lobe.on_map(vent)
+  var tip = Lobe.on_map(field.vent), rng = copy first_rng
   while field.erupted() < liters {
     invariant field.has_laid(tip) and every lobe in warm.lobes { field.has_laid(lobe) }
 

@@ -3,8 +3,9 @@ import ./grid { Grid }
 const runny = Lava { lobe_liters: 100, tongue_cells: 8.0 }
 
 fn erupted_on(ground: Grid<Int>, vent: Spot, liters: Int, seed: Int) -> Field {
-  var field = Field.new(Frozen.of(ground), vent), rng = random.new(seed)
-  erupt(edit field, vent, liters, runny, edit rng)
+  var field = Field.new(Frozen.of(ground), vent)
+  rng = random.new(seed)
+  erupt(edit field, vent, liters, runny, rng)
   field
 }
 
@@ -65,8 +66,9 @@ test "on any ground, all the lava is accounted for and earlier eruptions leave n
   fresh = erupted_on(ground, vent, liters, seed)
   expect fresh.lava.cells.sum() + fresh.off_map == liters
 
-  var used = erupted_on(ground, Spot { x: 0, y: 0 }, 5000, 1), same_rng = random.new(seed)
-  erupt(edit used, vent, liters, runny, edit same_rng)
+  var used = erupted_on(ground, Spot { x: 0, y: 0 }, 5000, 1)
+  same_rng = random.new(seed)
+  erupt(edit used, vent, liters, runny, same_rng)
   expect used.lava == fresh.lava and used.off_map == fresh.off_map
 }
 
@@ -118,8 +120,9 @@ test "a tongue that leaves the map takes the rest of its lava along, and no othe
   // From the vent, one way leads over the west edge, and one as steep into a pit that holds it all.
   ground = Grid.of(4, 3, [9000, 9000, 9000, 9000, -9000, 0, -9000, 9000, 9000, 9000, 9000, 9000])
   (vent, edge, pit) = (Spot { x: 1, y: 1 }, Spot { x: 0, y: 1 }, Spot { x: 2, y: 1 })
-  var field = Field.new(Frozen.of(ground), vent), rng = random.new(each(0..10))
-  erupt(edit field, vent, 5000, Lava { ..runny, tongue_cells: 1e18 }, edit rng)
+  var field = Field.new(Frozen.of(ground), vent)
+  rng = random.new(each(0..10))
+  erupt(edit field, vent, 5000, Lava { ..runny, tongue_cells: 1e18 }, rng)
 
   // The one tongue lays a lobe on the edge, and all that comes after it is gone.
   expect field.lava.at(vent) == 100 and field.lava.at(edge) == 100
@@ -131,8 +134,9 @@ test "a tongue that breaks out on the map hardens there, however much lava has l
   ground = Frozen.of(Grid.of(3, 3, [9000, 9000, 9000, -9000, 0, 9000, 9000, 9000, 9000]))
   vent = Spot { x: 1, y: 1 }
   on_map = List.filled_by(1000, seed => {
-    var field = Field.new(ground, vent), rng = random.new(seed)
-    erupt(edit field, vent, 5000, Lava { ..runny, tongue_cells: 1.0 }, edit rng)
+    var field = Field.new(ground, vent)
+    rng = random.new(seed)
+    erupt(edit field, vent, 5000, Lava { ..runny, tongue_cells: 1.0 }, rng)
     field.on_map
   })
 

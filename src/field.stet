@@ -42,6 +42,9 @@ pub type Field {
   claim every liters in @lava.cells { liters >= 0 }
   claim @on_map == @lava.cells.sum()
   claim every spot in @buried { @lava.has(spot) }
+  claim every spot: Spot {
+    if @lava.has(spot) and @lava.at(spot) == 0 { @arrivals.at(spot) == :north }
+  }
   // No lava is counted as gone unless the flow has reached the edge.
   claim @off_map >= 0
   claim if @off_map > 0 {
@@ -111,16 +114,25 @@ pub fn Field.reset(edit self, vent: Spot) {
   claim every liters in @lava.cells { liters == 0 }
   claim @off_map == 0 and @vent == vent and @ground == old @ground
 
+  // Nothing at all is left of the last eruption.
+  claim identical(self, Field.new(@ground, vent))
+
   for done, spot in @buried {
     invariant every other: Spot {
-      if @lava.has(other) and not @buried[done..].has(other) { @lava.at(other) == 0 }
+      if @lava.has(other) and not @buried[done..].has(other) {
+        @lava.at(other) == 0 and @arrivals.at(other) == :north
+      }
     }
 
     @lava.set(spot, 0)
+    @arrivals.set(spot, :north)
   }
 
-  prove every index in 0..@lava.cells.size { @lava.cells[index] == 0 } by {
+  prove every index in 0..@lava.cells.size {
+    @lava.cells[index] == 0 and @arrivals.cells[index] == :north
+  } by {
     prove @lava.at(@lava.spot_at(index)) == 0
+    prove @arrivals.at(@lava.spot_at(index)) == :north
   }
 
   @buried.clear()

@@ -128,7 +128,7 @@ pub fn run_trial(edit field: Field, plan: Plan, seed: Int, number: Int) -> Trial
   }
 
   opening = choose_opening(field.ground.value, plan.vents[vent], plan.cell_meters, edit rng)
-  eruption.erupt(edit field, opening, liters, lava, edit rng)
+  eruption.erupt(edit field, opening, liters, lava, rng)
   Trial { vent, liters }
 }
 
