@@ -24,7 +24,12 @@ pub type Survey {
   claim @erupted == @on_map + @off_map
 
 // What chance chose for one trial. The vent is a position in the plan's list.
-pub data Trial { vent: Int, liters: Int }
+pub data Trial {
+  vent: Int,
+  opening: Spot,
+  liters: Int,
+  rng: Rng,  // Chooses the lobes.
+}
 
 fn Survey.empty(columns: Int, rows: Int, plan: Plan) -> Survey {
   unharmed = Exposure { burials_by_vent: List.filled(plan.vents.size, 0), liters: 0 }
@@ -95,8 +100,22 @@ fn Survey.merge(edit self, other: Survey) {
   @off_map += other.off_map
 }
 
+// The original ground, in the field's units.
+fn ground_of(heights: Grid<Height>, plan: Plan) -> Frozen<Grid<Int>> {
+  claim result.columns == heights.columns and result.rows == heights.rows
+
+  Frozen.of(heights.map(height => plan.liters_in(height)))
+}
+
+fn lava_of(plan: Plan) -> Lava {
+  Lava {
+    lobe_liters: plan.liters_in(plan.lobe_meters),
+    tongue_cells: plan.tongue_meters / plan.cell_meters,
+  }
+}
+
 pub fn bare_field(heights: Grid<Height>, plan: Plan) -> Field {
-  Field.new(Frozen.of(heights.map(height => plan.liters_in(height))), plan.vents[0].spot())
+  Field.new(ground_of(heights, plan), plan.vents[0].spot())
 }
 
 // Picks any cell of the map that's within the vent's spread, each as likely as the others.
@@ -112,41 +131,121 @@ fn choose_opening(ground: Grid<Int>, vent: Vent, cell_meters: F64, edit rng: Rng
   }
 }
 
-// Leaves one trial's lava on the field. Each trial has random numbers of its own, so it comes out
-// the same whichever others are run, and in whatever order.
-pub fn run_trial(edit field: Field, plan: Plan, seed: Int, number: Int) -> Trial {
-  claim field.lava.cells.sum() + field.off_map == result.liters
-  claim field.ground == old field.ground
-
+// Each trial has random numbers of its own, so it comes out the same whichever others are run, and
+// in whatever order.
+fn choose_trial(ground: Grid<Int>, plan: Plan, seed: Int, number: Int) -> Trial {
   var rng = random.stream(seed, number)
   vent = rng.weighted(plan.vents.map(vent => vent.weight)) else panic("weights are positive")
   size = rng.weighted(plan.eruptions.map(size => size.weight)) else panic("weights are positive")
-  liters = plan.eruptions[size].liters()
-  lava = Lava {
-    lobe_liters: plan.liters_in(plan.lobe_meters),
-    tongue_cells: plan.tongue_meters / plan.cell_meters,
-  }
-
-  opening = choose_opening(field.ground.value, plan.vents[vent], plan.cell_meters, edit rng)
-  eruption.erupt(edit field, opening, liters, lava, rng)
-  Trial { vent, liters }
+  opening = choose_opening(ground, plan.vents[vent], plan.cell_meters, edit rng)
+  Trial { vent, opening, liters: plan.eruptions[size].liters(), rng }
 }
 
-// The work is shared among `workers` threads. Every count is exact, so that can't change the
-// result.
+// A trial that's run all by itself, on untouched ground. The claims measure a survey by these. The
+// result is optional so that they can add such calls up: to a proof, it's none if one never
+// returns.
+fn lone_trial(ground: Frozen<Grid<Int>>, plan: Plan, seed: Int, number: Int) -> (Trial, Field)? {
+  trial = choose_trial(ground.value, plan, seed, number)
+  (trial, eruption.on_new_field(ground, trial.opening, trial.liters, lava_of(plan), trial.rng))
+}
+
+// Leaves one trial's lava on the field.
+pub fn run_trial(edit field: Field, plan: Plan, seed: Int, number: Int) -> Trial {
+  claim field.lava.cells.sum() + field.off_map == result.liters
+  claim field.ground == old field.ground
+  claim lone_trial(field.ground, plan, seed, number) is some((trial, flow))
+    and identical(trial, result)
+    and identical(flow, field)
+
+  trial = choose_trial(field.ground.value, plan, seed, number)
+  eruption.erupt(edit field, trial.opening, trial.liters, lava_of(plan), trial.rng)
+  trial
+}
+
+spec fn liters_on(outcome: (Trial, Field)?, spot: Spot) -> Int {
+  if outcome is some((_, flow)) and flow.lava.has(spot) { flow.lava.at(spot) } else { 0 }
+}
+
+spec fn liters_erupted(outcome: (Trial, Field)?) -> Int {
+  if outcome is some((trial, _)) { trial.liters } else { 0 }
+}
+
+spec fn liters_gone(outcome: (Trial, Field)?) -> Int {
+  if outcome is some((_, flow)) { flow.off_map } else { 0 }
+}
+
+// Whether this is a survey of the trials from `first` up to `end`, each counted once.
+spec fn Survey.covers(
+  self,
+  ground: Frozen<Grid<Int>>,
+  plan: Plan,
+  seed: Int,
+  first: Int,
+  end: Int,
+) -> Bool {
+  numbers = range_list(first, end)
+  first <= end
+    and @trials == end - first
+    and @burials.columns == ground.columns
+    and @burials.rows == ground.rows
+    and @erupted == numbers.sum(n => liters_erupted(lone_trial(ground, plan, seed, n)))
+    and @off_map == numbers.sum(n => liters_gone(lone_trial(ground, plan, seed, n)))
+    and every spot: Spot {
+      if @burials.has(spot) {
+        @burials.at(spot)
+          == numbers.count(n => liters_on(lone_trial(ground, plan, seed, n), spot) > 0)
+      }
+    }
+}
+
+// One worker's share of the trials, which all use the same field.
+fn run_share(ground: Frozen<Grid<Int>>, plan: Plan, seed: Int, first: Int, end: Int) -> Survey {
+  require 0 <= first <= end
+  claim result.covers(ground, plan, seed, first, end)
+
+  var survey = Survey.empty(ground.columns, ground.rows, plan)
+  var field = Field.new(ground, plan.vents[0].spot())
+  for number in first..end {
+    invariant field.ground == ground and survey.covers(ground, plan, seed, first, number)
+
+    trial = run_trial(edit field, plan, seed, number)
+    survey.record(plan, trial, field)
+  }
+
+  survey
+}
+
+// The first trial of a share, when they're split as evenly as they can be.
+fn share_start(share: Int, shares: Int, trials: Int) -> Int {
+  require 0 <= share <= shares, shares >= 1, trials >= 0
+  claim if share == 0 { result == 0 }
+  claim if share == shares { result == trials }
+
+  share * (trials / shares) + min(share, trials % shares)
+}
+
+// The work is shared among `workers` threads, which can't change the result.
 pub fn run(heights: Grid<Height>, plan: Plan, seed: Int, trials: Int, workers: Int) -> Survey {
   require trials >= 1, workers >= 1
+  claim result.trials == trials
+  claim result.covers(ground_of(heights, plan), plan, seed, 0, trials)
 
-  start = (Survey.empty(heights.columns, heights.rows, plan), bare_field(heights, plan))
-  (survey, _) = parallel.fold(
-    trials,
-    workers,
-    start,
-    (edit worker, number) => {
-      trial = run_trial(edit worker.1, plan, seed, number)
-      worker.0.record(plan, trial, worker.1)
-    },
-    (edit worker, take later) => worker.0.merge(later.0),
+  ground = ground_of(heights, plan)
+  shares = min(workers, trials)
+  starts = List.filled_by(shares + 1, share => share_start(share, shares, trials))
+  parts = parallel.filled_by(
+    shares,
+    share => run_share(ground, plan, seed, starts[share], starts[share + 1]),
   )
+
+  var survey = Survey.empty(ground.columns, ground.rows, plan)
+  for share, part in parts {
+    invariant survey.covers(ground, plan, seed, 0, starts[share])
+
+    prove part.covers(ground, plan, seed, starts[share], starts[share + 1])
+    proof range_list_join(0, starts[share], starts[share + 1])
+    survey.merge(part)
+  }
+
   survey
 }
