@@ -43,6 +43,19 @@ fn Survey.empty(columns: Int, rows: Int, plan: Plan) -> Survey {
   }
 }
 
+spec fn liters_at(field: Field, spot: Spot) -> Int {
+  if field.lava.has(spot) { field.lava.at(spot) } else { 0 }
+}
+
+// Whether `now` is `earlier` with one more trial, in which `vent` left `liters` on the village.
+spec fn adds_trial(now: Exposure, earlier: Exposure, vent: Int, liters: Int) -> Bool {
+  now.liters == earlier.liters + liters
+    and now.burials_by_vent.size == earlier.burials_by_vent.size
+    and every each, burials in earlier.burials_by_vent {
+      now.burials_by_vent[each] == burials + if each == vent and liters > 0 { 1 } else { 0 }
+    }
+}
+
 fn Survey.record(edit self, plan: Plan, trial: Trial, field: Field) {
   require field.lava.columns == @burials.columns, field.lava.rows == @burials.rows
   proved require field.lava.cells.sum() + field.off_map == trial.liters
@@ -51,6 +64,18 @@ fn Survey.record(edit self, plan: Plan, trial: Trial, field: Field) {
   claim every spot: Spot {
     if @burials.has(spot) {
       @burials.at(spot) == (old @burials).at(spot) + if field.lava.at(spot) > 0 { 1 } else { 0 }
+    }
+  }
+
+  claim @villages.size == old @villages.size
+  claim every index, village in plan.villages {
+    if index < @villages.size {
+      adds_trial(
+        @villages[index],
+        (old @villages)[index],
+        trial.vent,
+        liters_at(field, village.spot()),
+      )
     }
   }
 
@@ -66,6 +91,20 @@ fn Survey.record(edit self, plan: Plan, trial: Trial, field: Field) {
   }
 
   for index, village in plan.villages {
+    invariant @villages.size == old @villages.size
+    invariant every i in 0..@villages.size {
+      if i < index {
+        adds_trial(
+          @villages[i],
+          (old @villages)[i],
+          trial.vent,
+          liters_at(field, plan.villages[i].spot()),
+        )
+      } else {
+        @villages[i] == (old @villages)[i]
+      }
+    }
+
     if not field.is_buried(village.spot()) { continue }
     @villages[index].burials_by_vent[trial.vent] += 1
     @villages[index].liters += field.lava.at(village.spot())
@@ -77,7 +116,28 @@ fn Survey.record(edit self, plan: Plan, trial: Trial, field: Field) {
   @off_map += field.off_map
 }
 
+fn Exposure.plus(self, other: Exposure) -> Exposure {
+  claim is_sum(result, self, other)
+
+  Exposure {
+    burials_by_vent: List.filled_by(
+      @burials_by_vent.size,
+      vent => @burials_by_vent[vent] + other.burials_by_vent[vent],
+    ),
+    liters: @liters + other.liters,
+  }
+}
+
+spec fn is_sum(total: Exposure, a: Exposure, b: Exposure) -> Bool {
+  total.liters == a.liters + b.liters
+    and total.burials_by_vent.size == a.burials_by_vent.size
+    and every vent, burials in a.burials_by_vent {
+      b.burials_by_vent.get(vent) is some(more) and total.burials_by_vent[vent] == burials + more
+    }
+}
+
 fn Survey.merge(edit self, other: Survey) {
+  require other.villages.size == @villages.size
   require other.burials.columns == @burials.columns, other.burials.rows == @burials.rows
   claim @trials == old @trials + other.trials and @erupted == old @erupted + other.erupted
   claim @on_map == old @on_map + other.on_map
@@ -87,13 +147,12 @@ fn Survey.merge(edit self, other: Survey) {
     }
   }
 
+  claim @villages.size == old @villages.size
+  claim every i, village in @villages { is_sum(village, (old @villages)[i], other.villages[i]) }
+
   sums = List.filled_by(@burials.cells.size, i => @burials.cells[i] + other.burials.cells[i])
   @burials = Grid.of(@burials.columns, @burials.rows, sums)
-  for index, exposure in other.villages {
-    @villages[index].liters += exposure.liters
-    for vent, count in exposure.burials_by_vent { @villages[index].burials_by_vent[vent] += count }
-  }
-
+  @villages = List.filled_by(@villages.size, i => @villages[i].plus(other.villages[i]))
   @trials += other.trials
   @erupted += other.erupted
   @on_map += other.on_map
@@ -163,7 +222,11 @@ pub fn run_trial(edit field: Field, plan: Plan, seed: Int, number: Int) -> Trial
 }
 
 spec fn liters_on(outcome: (Trial, Field)?, spot: Spot) -> Int {
-  if outcome is some((_, flow)) and flow.lava.has(spot) { flow.lava.at(spot) } else { 0 }
+  if outcome is some((_, flow)) { liters_at(flow, spot) } else { 0 }
+}
+
+spec fn is_buried_from(outcome: (Trial, Field)?, vent: Int, spot: Spot) -> Bool {
+  outcome is some((trial, flow)) and trial.vent == vent and liters_at(flow, spot) > 0
 }
 
 spec fn liters_erupted(outcome: (Trial, Field)?) -> Int {
@@ -196,6 +259,17 @@ spec fn Survey.covers(
           == numbers.count(n => liters_on(lone_trial(ground, plan, seed, n), spot) > 0)
       }
     }
+    and @villages.size == plan.villages.size
+    and every index, village in plan.villages {
+      @villages[index].liters
+          == numbers.sum(n => liters_on(lone_trial(ground, plan, seed, n), village.spot()))
+        and @villages[index].burials_by_vent.size == plan.vents.size
+        and every vent, burials in @villages[index].burials_by_vent {
+          burials == numbers.count(
+            n => is_buried_from(lone_trial(ground, plan, seed, n), vent, village.spot())
+          )
+        }
+    }
 }
 
 // One worker's share of the trials, which all use the same field.
@@ -206,9 +280,11 @@ fn run_share(ground: Frozen<Grid<Int>>, plan: Plan, seed: Int, first: Int, end: 
   var survey = Survey.empty(ground.columns, ground.rows, plan)
   var field = Field.new(ground, plan.vents[0].spot())
   for number in first..end {
-    invariant field.ground == ground and survey.covers(ground, plan, seed, first, number)
+    invariant field.ground == ground
+    invariant survey.covers(ground, plan, seed, first, number)
 
     trial = run_trial(edit field, plan, seed, number)
+    proof range_list_join(first, number, number + 1)
     survey.record(plan, trial, field)
   }
 
