@@ -144,3 +144,20 @@ test "a tongue that breaks out on the map hardens there, however much lava has l
   // average, 1 + (1 + 1/2 + ... + 1/49) = 5.48 of the 50 lobes stay on the map.
   expect 530 < on_map.sum() / 1000 < 566
 }
+
+test "a lobe is thinned to fit, down to a quarter of a whole one" {
+  // The vent's first lobe stands at 100, so its one low neighbor has room for 99 less its ground.
+  (neighbor, cells) = each((74, [100, 25]), (75, [200, 0]))
+  ground = Grid.of(4, 3, [9000, 9000, 9000, 9000, 9000, 0, neighbor, 9000, 9000, 9000, 9000, 9000])
+  var field = Field.new(Frozen.of(ground), Spot { x: 1, y: 1 }), rng = random.new(1)
+  field.swell_vent(100)
+  _ = lay_lobe(edit field, :on_map(field.vent), 100, edit rng)
+  expect field.lava.cells[5..7] == cells
+}
+
+test "the oldest lobes cool first" {
+  lobes = List.filled_by(5, x => Lobe.on_map(Spot { x, y: 0 }))
+  var warm = WarmLobes { lobes: Deque.of([]), limit: 3 }
+  for lobe in lobes { warm.add(lobe) }
+  expect warm.lobes.into_list() == lobes[2..]
+}

@@ -39,6 +39,7 @@ pub spec fn Grid.is_on_edge(self, spot: Spot) -> Bool {
 pub fn Grid.index(self, spot: Spot) -> Int {
   require @has(spot)
   claim 0 <= result < @cells.size
+  claim result % @columns == spot.x and result / @columns == spot.y
 
   spot.y * @columns + spot.x
 }

@@ -87,6 +87,21 @@ fn save(file: cli.File, text: Str) {
 }
 
 fn run_map(options: MapOptions) {
+  // The table and the map show the trials that were asked for, on the volcano that was given.
+  claim before survey.run(heights, plan, seed, trials, _) {
+    seed == options.seed and trials == options.trials and any load_volcano(_) returned site {
+      identical(site.heights, heights) and identical(site.plan, plan)
+    }
+  }
+
+  claim before report.text(_, shown) {
+    last survey.run returned outcome and identical(shown, outcome)
+  }
+
+  claim before poster.draw(_, shown, seed) {
+    seed == options.seed and last survey.run returned outcome and identical(shown, outcome)
+  }
+
   site = load_volcano(options)
   refuse_to_overwrite(options.heights, options.out)
   refuse_to_overwrite(options.plan, options.out)

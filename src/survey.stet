@@ -162,6 +162,9 @@ fn Survey.merge(edit self, other: Survey) {
 // The original ground, in the field's units.
 fn ground_of(heights: Grid<Height>, plan: Plan) -> Frozen<Grid<Int>> {
   claim result.columns == heights.columns and result.rows == heights.rows
+  claim every spot: Spot {
+    if heights.has(spot) { result.at(spot) == plan.liters_in(heights.at(spot)) }
+  }
 
   Frozen.of(heights.map(height => plan.liters_in(height)))
 }
@@ -193,6 +196,9 @@ fn choose_opening(ground: Grid<Int>, vent: Vent, cell_meters: F64, edit rng: Rng
 // Each trial has random numbers of its own, so it comes out the same whichever others are run, and
 // in whatever order.
 fn choose_trial(ground: Grid<Int>, plan: Plan, seed: Int, number: Int) -> Trial {
+  claim 0 <= result.vent < plan.vents.size
+  claim any size in plan.eruptions { size.liters() == result.liters }
+
   var rng = random.stream(seed, number)
   vent = rng.weighted(plan.vents.map(vent => vent.weight)) else panic("weights are positive")
   size = rng.weighted(plan.eruptions.map(size => size.weight)) else panic("weights are positive")

@@ -76,3 +76,43 @@ test "a vent opens anywhere in its spread that's on the map" {
   expect Set.of(openings.map(spot => (spot.x, spot.y)))
     == Set.of([(0, 0), (1, 0), (0, 1), (1, 1), (2, 1), (0, 2), (1, 2), (0, 3)])
 }
+
+// The claims on `run` take these helpers as given, so they're checked against numbers by hand.
+test "meters become the nearest liter on a cell, and each height stays in its place" {
+  plan = Plan { ..valley_plan(), cell_meters: 2.0, lobe_meters: 0.5, tongue_meters: 30.0 }
+  expect lava_of(plan) == Lava { lobe_liters: 2000, tongue_cells: 15.0 }
+  expect ground_of(heights.parse("1 -2 0\n0.0001 0.0002 -0.0002"), plan).value
+    == Grid.of(3, 2, [4000, -8000, 0, 0, 1, -1])
+}
+
+test "vents and sizes are picked by their weights, and apart from each other" {
+  plan = Plan {
+    ..valley_plan(),
+    eruptions: [Eruption { cubic_meters: 1.0 }, Eruption { cubic_meters: 2.0, weight: 4.0 }],
+  }
+
+  ground = Grid.filled(21, 30, 0)
+  trials = List.filled_by(10_000, number => choose_trial(ground, plan, 1, number))
+  expect trials.all(trial => trial.opening == plan.vents[trial.vent].spot())
+  for (vent, liters, expected) in [
+    (0, 1000, 1500),
+    (0, 2000, 6000),
+    (1, 1000, 500),
+    (1, 2000, 2000),
+  ] {
+    found = trials.count(trial => trial.vent == vent and trial.liters == liters)
+    expect (found - expected).abs() < 150
+  }
+}
+
+test "no two trials share their random numbers, even with seeds that are next to each other" {
+  var draws = Set<Int>()
+  for seed in 0..20 {
+    for number in 0..20 {
+      var rng = choose_trial(Grid.filled(21, 30, 0), valley_plan(), seed, number).rng
+      draws.add(rng.below(1 << 60))
+    }
+  }
+
+  expect draws.size == 400
+}
