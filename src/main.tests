@@ -1,5 +1,6 @@
 // These tests run the real main on a simulated machine.
-import server/scenarios { CommandResult, check_all_or_nothing, read_file, run_command }
+import server/scenarios { CommandResult, check_all_or_nothing, read_file, run_command, write_file }
+import ./viewer
 
 // A pit in the middle of a plateau, which the eruption fills to a depth of 7 m.
 const pit = "50 50 50\n50 0 50\n50 50 50\n"
@@ -79,4 +80,57 @@ test "the map is saved, but never over an input" with scenarios {
 
 test "a crash or a failing disk never leaves half a map" with scenarios {
   with_tool(() => check_all_or_nothing("map --heights pit --plan plan -n 1 -o map.svg"))
+}
+
+// A lumpy slope with its vent off center, so that no flip, turn or shift of its map looks the same.
+// Each cell has a village that's named for its place, so the table gives every cell's count.
+fn write_slope(columns: Int, rows: Int) {
+  var lines = List<Text>(), villages = List<Text>()
+  for y in 0..rows {
+    lines.push(
+      List
+        .filled_by(columns, x => "{(7 * x * x + 11 * y * y + 3 * x * y) % 5 - x - 2 * y}")
+        .join(" ")
+    )
+    for x in 0..columns {
+      villages.push("\{\"name\": \"{x},{y}\", \"x\": {x}, \"y\": {y}}")
+    }
+  }
+
+  write_file("slope", lines.join("\n"))
+  write_file(
+    "towns",
+    """
+      \{
+        "cell_meters": 10,
+        "tongue_meters": 40,
+        "vents": [\{"name": "Maw", "x": 2, "y": 1}],
+        "eruptions": [\{"cubic_meters": 900, "weight": 9}, \{"cubic_meters": 3000}],
+        "villages": [{villages.join(",")}]
+      }
+      """,
+  )
+}
+
+test "the saved map shades each cell by its own count, in the colors of the key" with scenarios {
+  (columns, rows) = each((11, 7), (6, 9))
+  with_tool(() => {
+    write_slope(columns, rows)
+    printed = run_command("map --heights slope --plan towns -n 600 -o map.svg").stdout
+    picture = viewer.view(read_file("map.svg") else panic("the map is saved"))
+    map = picture.insets[0]
+    var shades = List<List<viewer.Paint>>()
+    for y in 0..rows {
+      for x in 0..columns {
+        row = printed.lines().first_where(line => line.contains(" {x},{y} ")) else panic("no row")
+        burials = row.words().list()[2].to_int() else panic("the third column is a count")
+        shade = map.paints_at(map.center(x, y, columns, rows))
+        expect shade == picture.key_for(burials, 600)
+        shades.push_unique(shade)
+      }
+    }
+
+    // Every swatch of the key was tried, and no two are alike.
+    expect shades.size == 9
+  })
 }
