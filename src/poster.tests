@@ -1,5 +1,8 @@
-import ./heights
+import random
+import ./grid { Grid }
+import ./heights { Height }
 import ./plan { Eruption, Vent, Village }
+import ./viewer
 
 // Two cells, each 600 units wide on the page. Every eruption buries just the west one.
 fn poster_of(villages: List<Village>) -> Text {
@@ -43,4 +46,75 @@ test "the panel copes with no villages, or many" {
 
 test "the small maps show single trials, and no more than were run" {
   expect poster_of([]).count("Maw, 100 m³") == 3
+}
+
+fn site_on(columns: Int, rows: Int, meters: fn(Spot) -> Int) -> Volcano {
+  Volcano {
+    heights: Grid.filled_by(
+      columns,
+      rows,
+      spot => Height.of(F64(meters(spot))) else panic("too high"),
+    ),
+    plan: Plan {
+      cell_meters: 10.0,
+      vents: [Vent { name: "Maw", x: 1, y: 0, spread_meters: 10.0 }],
+      eruptions: [Eruption { cubic_meters: 1500.0 }],
+      villages: [Village { name: "Ash", x: 3, y: 1 }],
+    },
+  }
+}
+
+fn picture_of(site: Volcano, seed: Int, trials: Int) -> viewer.Picture {
+  viewer.view(draw(site, survey.run(site.heights, site.plan, seed, trials, 1), seed))
+}
+
+fn is_near(a: viewer.Point, b: viewer.Point) -> Bool { (a.x - b.x).abs() + (a.y - b.y).abs() < 0.1 }
+
+type Side = Int where 4 <= it <= 8
+type Trials = Int where 1 <= it <= 250
+
+test "on any ground, the large map matches its key, and the small ones are the first trials" (
+  columns: Side,
+  rows: Side,
+  trials: Trials,
+  seed: Int,
+) {
+  var rng = random.new(seed)
+  site = site_on(columns, rows, spot => rng.below(4) - spot.x - spot.y)
+  picture = picture_of(site, seed, trials)
+  flows = List.filled_by(trials, number => {
+    var field = survey.bare_field(site.heights, site.plan)
+    _ = survey.run_trial(edit field, site.plan, seed, number)
+    field
+  })
+
+  expect picture.insets.size == 1 + min(trials, 4)
+  large = picture.insets[0]
+  for y in 0..rows {
+    for x in 0..columns {
+      burials = flows.count(flow => flow.is_buried(Spot { x, y }))
+      expect large.paints_at(large.center(x, y, columns, rows)) == picture.key_for(burials, trials)
+      for number, small in picture.insets[1..] {
+        is_painted = not small.paints_at(small.center(x, y, columns, rows)).is_empty()
+        expect is_painted == flows[number].is_buried(Spot { x, y })
+      }
+    }
+  }
+
+  expect is_near(picture.circles[0], large.center(3, 1, columns, rows))
+}
+
+test "the relief's highest tint is on the summit, even if the ground was averaged" {
+  (columns, rows, summit) = each((9, 5, Spot { x: 6, y: 1 }), (1500, 12, Spot { x: 1201, y: 4 }))
+  site = site_on(
+    columns,
+    rows,
+    spot => 100 - 20 * min((spot.x - summit.x).abs() + (spot.y - summit.y).abs(), 5),
+  )
+  map = picture_of(site, 1, 1).insets[0]
+  tints = map.shapes.filter(
+    shape => shape.is_relief and not ["#1d2433", "#fffdf4"].has(shape.paint.color)
+  )
+  expect tints.all(tint => tint.covers(map.center(summit.x, summit.y, columns, rows)))
+  expect tints.count(tint => tint.covers(map.center(0, rows - 1, columns, rows))) == 1
 }

@@ -20,3 +20,14 @@ test "contours are a round number apart, on any ground" {
   expect relief(heights.parse("100 3000"), 10.0).contour_meters == 100
   expect relief(heights.parse("-100000\n100000"), 0.1).contour_meters == 10_000
 }
+
+type Trials = Int where 1 <= it <= 1_000_000_000
+
+test "one burial decides a cell's band, for any number of trials" (trials: Trials, band: Band) {
+  least = band.least_burials(trials)
+  painted = [least - 1, least].map(count => {
+    burial_bands(Grid.filled(1, 1, count), trials)[Int(band)].text().contains("'M")
+  })
+
+  expect painted == [false, true]
+}
