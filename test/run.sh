@@ -7,9 +7,22 @@ set -eu
 # A volcano from a seed gives the same answers once it's saved as files, and on one core or several.
 "$PROGRAM" heights 7 > heights.txt
 "$PROGRAM" plan 7 > plan.json
-STET_CORES=3 "$PROGRAM" map --volcano 7 > seeded.txt
-STET_CORES=1 "$PROGRAM" map --heights heights.txt --plan plan.json > saved.txt
+STET_CORES=3 "$PROGRAM" map --volcano 7 -o seeded.svg > seeded.txt
+STET_CORES=1 "$PROGRAM" map --heights heights.txt --plan plan.json -o saved.svg > saved.txt
 "$PROGRAM" map --volcano 7 --plan plan.json > mixed.txt
 grep -q 'Erupted in 2,000 trials' seeded.txt
 cmp seeded.txt saved.txt
 cmp seeded.txt mixed.txt
+cmp seeded.svg saved.svg
+
+# Another seed gives other eruptions.
+"$PROGRAM" map --volcano 7 --seed 2 > other.txt
+if cmp -s seeded.txt other.txt; then exit 1; fi
+
+# A table that can't be written is a failure.
+if [ -w /dev/full ]; then
+  code=0
+  "$PROGRAM" map --volcano 7 -n 1 > /dev/full 2> error.txt || code=$?
+  [ "$code" = 1 ]
+  grep -q 'the output is incomplete' error.txt
+fi
