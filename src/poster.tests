@@ -102,6 +102,11 @@ test "on any ground, the large map matches its key, and the small ones are the f
   }
 
   expect is_near(picture.circles[0], large.center(3, 1, columns, rows))
+  expect is_near(picture.triangles[0], large.center(1, 0, columns, rows))
+  for number, small in picture.insets[1..] {
+    opening = flows[number].vent
+    expect is_near(picture.triangles[1 + number], small.center(opening.x, opening.y, columns, rows))
+  }
 }
 
 test "the relief's highest tint is on the summit, even if the ground was averaged" {
@@ -117,4 +122,47 @@ test "the relief's highest tint is on the summit, even if the ground was average
   )
   expect tints.all(tint => tint.covers(map.center(summit.x, summit.y, columns, rows)))
   expect tints.count(tint => tint.covers(map.center(0, rows - 1, columns, rows))) == 1
+}
+
+fn is_labeled(picture: viewer.Picture, words: Str, x: F64, y: F64) -> Bool {
+  picture.labels.any(label => {
+    label.words == words and (label.at.x - x).abs() < 10.0 and (label.at.y - y).abs() < 10.0
+  })
+}
+
+test "the numbers along the edges are the plan's columns and rows" {
+  picture = picture_of(site_on(6, 4, _ => 0), 1, 1)
+  map = picture.insets[0]
+  for x in 0..6 {
+    expect is_labeled(picture, "{x}", map.center(x, 0, 6, 4).x, map.corner.y)
+  }
+
+  for y in 0..4 {
+    expect is_labeled(picture, "{y}", map.corner.x, map.center(0, y, 6, 4).y)
+  }
+}
+
+test "the wall gives the same ranks, shares and totals as the table" {
+  var site = site_on(6, 4, spot => -spot.x - spot.y)
+  site.plan.villages = List.filled_by(4, y => Village { name: "V{y}", x: 3, y })
+  outcome = survey.run(site.heights, site.plan, 1, 200, 1)
+  rows = report.standings(site.plan, outcome)
+  expect rows[0].burials < 200 and rows[0].burials > rows[3].burials > 0 and outcome.off_map > 0
+
+  picture = viewer.view(draw(site, outcome, 1))
+  words = picture.labels.map(label => label.words).join("|")
+  bars = picture.rectangles
+    .filter(shape => shape.paint.color == "#c8321e")
+    .map(bar => bar.loops[0][1].x - bar.loops[0][0].x)
+  for index, row in rows {
+    expect words.contains(
+      "|{row.rank}|{row.village.name}|{report.percent(row.burials, 200)}|{row.depth()} deep"
+    )
+    expect (bars[index] / bars[0] - F64(row.burials) / F64(rows[0].burials)).abs() < 1e-6
+    badge = picture.insets[0].center(3, row.village.y, 6, 4)
+    expect is_labeled(picture, "{row.rank}", badge.x, badge.y)
+  }
+
+  expect words.contains("Hardened on the map|{report.percent(outcome.on_map, outcome.erupted)}|")
+  expect words.contains("Left the map’s edge|{report.percent(outcome.off_map, outcome.erupted)}|")
 }

@@ -13,6 +13,7 @@ pub data Picture {
   insets: List<Inset> = [],
   rectangles: List<Shape> = [],
   circles: List<Point> = [],
+  triangles: List<Point> = [],
   labels: List<Label> = [],
 }
 
@@ -107,6 +108,10 @@ fn Picture.add(edit self, tag: Tag, context: Context) {
       loops: context.loops(tag.attributes["d"]),
       is_relief: context.is_relief,
     })
+    "path" if tag.attributes["d"].cut('m') is (start, some(_)) => {
+      [x, y] = numbers_in(start[1..]) else panic("a triangle starts at its center")
+      @triangles.push(context.place(x, y))
+    }
     "rect" if tag.attributes["width"] != "100%" and tag.paint().color != "none" => {
       (left, top) = (tag.number("x"), tag.number("y"))
       (right, bottom) = (left + tag.number("width"), top + tag.number("height"))
