@@ -132,7 +132,6 @@ pub fn Field.reset(edit self, vent: Spot) {
     @lava.cells[index] == 0 and @arrivals.cells[index] == :north
   } by {
     prove @lava.at(@lava.spot_at(index)) == 0
-    prove @arrivals.at(@lava.spot_at(index)) == :north
   }
 
   @buried.clear()

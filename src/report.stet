@@ -45,18 +45,9 @@ pub fn standings(plan: Plan, survey: Survey) -> List<Standing> {
 
   prove every i in 0..rows.size {
     every j in 0..rows.size { (rows[i].rank < rows[j].rank) == (counts[i] > counts[j]) }
-  } by {
-    ranks_follow_counts(counts, counts[i], counts[j])
-    ranks_follow_counts(counts, counts[j], counts[i])
   }
 
   rows.sorted_by(standing => -standing.burials)
-}
-
-proof fn ranks_follow_counts(counts: [Int], high: Int, low: Int) {
-  claim if counts.has(high) and high > low {
-    counts.count(count => count > high) < counts.count(count => count > low)
-  }
 }
 
 fn harm(plan: Plan, exposure: survey.Exposure) -> Harm? {

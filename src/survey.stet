@@ -91,7 +91,6 @@ fn Survey.record(edit self, plan: Plan, trial: Trial, field: Field) {
   }
 
   for index, village in plan.villages {
-    invariant @villages.size == old @villages.size
     invariant every i in 0..@villages.size {
       if i < index {
         adds_trial(
