@@ -5,11 +5,14 @@
   of them, and the curator's own plan can replace all but the heights.
 - When is a village buried? Here a village is one cell, and any lava on that cell buries it. So the
   table and the map always agree, but a flow through a large village's outskirts isn't counted.
+- How much lava has to pile up behind a ridge? Here it's enough that the lava on one cell beside the
+  ridge stands higher than it. So a flow can top a dam at one place before its pond is level.
 
 ## Rules that must always hold
 1. No lava is lost or made up: all that erupts is on the map, or is counted as having left its edge.
+   Only lava that went over the edge, or followed some that did, is counted that way.
 2. Lava crosses a ridge only after it has piled higher than the ridge behind it, even where the
-   ridge's cells touch only at their corners.
+   ridge's cells touch only at their corners, and however far below the vent it is.
 3. Every lobe buds from earlier lava, so a flow is one unbroken piece that leads back to its vent.
 4. Each trial starts from the original ground.
 5. The map and the table show how many trials really buried each spot.

@@ -46,19 +46,47 @@ longer. On four cores the first example takes about a second, and 2,000 trials o
 4,000 by 3,000 cells of 10 m take about seven.
 
 ## What's proved
-These are proved of any run that finishes:
+These are proved of any run that finishes.
+
+**No lava is lost.**
 - In each trial, the lava on the map plus the lava that left its edge is exactly what erupted, to the
   liter, and the totals over all trials add up too.
-- After every lobe, no cell on or beyond the rim of any basin around the vent is buried, unless some
-  lava in the basin stands higher than the rim's lowest cell. That includes rims joined only at corners.
-- Every buried cell but the vent has a buried neighbor that stands higher, so it leads back to the vent.
-- A trial never changes the ground, and clearing the field between trials leaves no lava behind.
-- Counting a trial adds one to each cell that it buried, and nothing to any other. The ranking is in
-  order of burials.
+- A lobe is counted as gone only if it steps off the map from a buried cell on the edge, or follows a
+  lobe that did. So a flow that stops short of the edge loses nothing. Which earlier lobe a tongue
+  breaks out of is only tested.
 
-That each new lobe fits below its parent is checked on every call, and the ridge proof rests on that.
+**Ridges hold,** after every lobe.
+- Apart from the vent, a cell only gets lava if the lava on a neighboring cell already stood higher.
+  To pass between two cells that meet at a corner, it had to stand higher than one of them too.
+- Draw any line around the vent, such as a crater's rim, or a valley's sides and a dam across it.
+  Nothing on or beyond the line is buried, unless lava inside stands higher than a cell of the line
+  that it touches. The line may rise and fall, and be far below the vent.
+- Every buried cell has an unbroken route that runs downhill from the vent, over the lava's surface.
+  Where that route crosses a ridge, even a spur that it could have gone around, the lava just behind
+  stands higher than the crest.
+
+That each new lobe has room below its parent is checked on every call, and these proofs rest on that.
+
+**The counts are those of the trials.**
+- As many trials are run as `--trials` asks for, with the given seed, ground and plan. Each erupts one
+  of the plan's sizes.
+- Each trial comes out just as it would alone, on the original ground.
+- Each cell's count is the number of those trials that buried it. The totals, each village's lava and
+  its count from each vent are exactly theirs too. So none depends on the number of cores, given that
+  Stet's threads work as they should.
+- The ranking has each village once, with the count of its own cell, and the most often buried first.
+  A rank is one more than the number of villages that were buried more often.
+
+The proofs stop at these numbers, which are handed unchanged to the table and the map.
 
 ## What's only tested
-Favoring steep ground, that a full basin does spill, that each trial is counted once on a cleared
-field, getting the same result on any number of cores, reading the files, turning meters into liters,
-making up a volcano, the table's other columns, and the drawing.
+- **The lava's habits:** that it favors steep ground, that lobes thin and cool, and that a full basin
+  or a dam does spill.
+- **The input:** reading the files and the options, making up a volcano, turning meters into liters,
+  and picking vents, openings and sizes as often as the plan says.
+- **The table:** its text, the order of ties, the shares, the mean depths and "Mostly from". Its rows
+  are compared with trials that are run one by one.
+- **The map:** the tests read the SVG back, and compare the shade at each cell's center with the key's
+  swatch for that cell's count. They also check the small maps, the markers and the panel's figures.
+  Between the centers, the outlines are only smoothed estimates.
+- **Saving:** that the map is saved whole or not at all, and never over an input.
