@@ -116,3 +116,17 @@ test "no two trials share their random numbers, even with seeds that are next to
 
   expect draws.size == 400
 }
+
+test "a flow that meets the edge runs over it, and spares a village further along it" {
+  // The slope falls to the south-east, so the lava's way leads over the east edge at y = 20.
+  ground = Grid.filled_by(each(100, 61), 100, spot => height(3000 - 14 * (spot.x + spot.y)))
+  plan = Plan {
+    cell_meters: 50.0,
+    vents: [Vent { name: "Maw", x: 50, y: 10 }],
+    eruptions: [Eruption { cubic_meters: 5e6 }],
+  }
+
+  burials = run(ground, plan, 1, 100, 1).burials
+  expect burials.at(Spot { x: 60, y: 20 }) > 50
+  expect burials.at(Spot { x: 60, y: 45 }) == 0
+}
