@@ -161,3 +161,34 @@ test "the oldest lobes cool first" {
   for lobe in lobes { warm.add(lobe) }
   expect warm.lobes.into_list() == lobes[2..]
 }
+
+type Side = Int where 2 <= it <= 7
+type Rise = Int where -400 <= it <= 400
+
+test "on an even slope, cutting the map changes nothing until a lobe steps over the cut" (
+  columns: Side,
+  rows: Side,
+  eastward: Rise,
+  southward: Rise,
+  seed: Int,
+) {
+  // The wide map has one more cell on every side.
+  cut = Grid.filled_by(columns, rows, spot => eastward * spot.x + southward * spot.y)
+  wide = Grid.filled_by(
+    columns + 2,
+    rows + 2,
+    spot => eastward * (spot.x - 1) + southward * (spot.y - 1),
+  )
+
+  var rng = random.new(seed)
+  vent = Spot { x: rng.below(columns), y: rng.below(rows) }
+  for liters in 100..=3000 by 100 {
+    on_cut = erupted_on(cut, vent, liters, seed)
+    on_wide = erupted_on(wide, Spot { x: vent.x + 1, y: vent.y + 1 }, liters, seed)
+    inside =
+      Grid.filled_by(columns, rows, spot => on_wide.lava.at(Spot { x: spot.x + 1, y: spot.y + 1 }))
+
+    expect (on_cut.off_map == 0) == (inside.cells.sum() == liters)
+    if on_cut.off_map == 0 { expect on_cut.lava == inside }
+  }
+}
