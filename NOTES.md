@@ -19,8 +19,9 @@
 6. The same inputs and seed give the same map and table, on any number of cores.
 
 ## Other rules
-- Beyond the map's edge the ground is level and bare. Lava that leaves never comes back, and the rest
-  of its tongue follows it, as do tongues that break out of it.
+- Beyond the map's edge the ground is bare, and keeps the slope of the last two cells, up or down.
+  Lava that leaves never comes back, and the rest of its tongue follows it, as do tongues that break
+  out of it.
 - A lobe with too little room is made thinner, down to a quarter of a whole one.
 - Heights and volumes are rounded to whole liters on a cell as they come in, and never afterward.
 - Heights are within 100 km of sea level, and there's no mark for a missing one. An eruption is 1 to

@@ -12,7 +12,7 @@ data Crossing { inner: Spot, dx: Int, dy: Int }
 // outside the map, where it can be clipped.
 fn value_at(values: Grid<F64>, spot: Spot) -> F64 {
   if not (-1 <= spot.x <= values.columns and -1 <= spot.y <= values.rows) { return -F64.infinity() }
-  values.at(Spot { x: spot.x.clamp(0, values.columns - 1), y: spot.y.clamp(0, values.rows - 1) })
+  values.at(values.nearest(spot))
 }
 
 fn Crossing.outer(self) -> Spot { Spot { x: @inner.x + @dx, y: @inner.y + @dy } }

@@ -160,23 +160,35 @@ pub fn Field.surface(self, spot: Spot) -> Int {
   @ground.at(spot) + @lava.at(spot)
 }
 
+// Just beyond the edge, the ground is bare and keeps the slope that it had. If it were level there,
+// it would be a shelf that turned flows along the edge.
+fn Field.ground_beyond(self, spot: Spot) -> Int {
+  edge = @ground.nearest(spot)
+  inner = @ground.nearest(Spot { x: 2 * edge.x - spot.x, y: 2 * edge.y - spot.y })
+  2 * @ground.at(edge) - @ground.at(inner)
+}
+
+// What a lobe would land on, at a spot that's on the map or next to it.
+fn Field.footing(self, spot: Spot) -> Int {
+  if @ground.has(spot) { @surface(spot) } else { @ground_beyond(spot) }
+}
+
 // The most that a lobe can hold if it buds from `parent` this way, since it has to stay below its
-// parent. Beyond the edge, the ground is taken to be level and bare.
+// parent.
 pub fn Field.room(self, parent: Spot, direction: Direction) -> Int {
   require @ground.has(parent)
 
   level = @surface(parent)
   child = direction.ahead(parent)
-  if not @ground.has(child) { return max(level - @ground.at(parent) - 1, 0) }
 
   // Two high cells that touch only at a corner are still a wall.
   if direction.is_diagonal()
-      and @surface(Spot { x: child.x, y: parent.y }) >= level
-      and @surface(Spot { x: parent.x, y: child.y }) >= level {
+      and @footing(Spot { x: child.x, y: parent.y }) >= level
+      and @footing(Spot { x: parent.x, y: child.y }) >= level {
     return 0
   }
 
-  max(level - @surface(child) - 1, 0)
+  max(level - @footing(child) - 1, 0)
 }
 
 // Lava wells up at the vent. This is the only way for it to get higher than it has been.

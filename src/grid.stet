@@ -36,6 +36,11 @@ pub spec fn Grid.is_on_edge(self, spot: Spot) -> Bool {
   @has(spot) and (spot.x == 0 or spot.y == 0 or spot.x == @columns - 1 or spot.y == @rows - 1)
 }
 
+// The closest cell to a spot that may be off the grid.
+pub fn Grid.nearest(self, spot: Spot) -> Spot {
+  Spot { x: spot.x.clamp(0, @columns - 1), y: spot.y.clamp(0, @rows - 1) }
+}
+
 pub fn Grid.index(self, spot: Spot) -> Int {
   require @has(spot)
   claim 0 <= result < @cells.size
