@@ -54,6 +54,15 @@ test "bad input is refused, with the file and the reason" with scenarios {
   })
 }
 
+test "a height that's marked as missing isn't mapped as a hole" with scenarios {
+  with_tool(() => {
+    write_file("gap", "50 50 50\n50 0 -9999\n50 50 50\n")
+    result = run_command("map --heights gap --plan plan -n 3")
+    expect result.exit_code == 2 and result.stdout == ""
+    expect result.stderr.starts_with("lava: gap: line 2, value 3: ")
+  })
+}
+
 test "the ground comes from just one place, and a file of heights needs a plan" with scenarios {
   with_tool(() => {
     for options in ["", "--heights pit", "--plan plan", "--volcano 1 --heights pit --plan plan"] {
