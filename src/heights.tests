@@ -16,3 +16,24 @@ test "what is written reads back" (first: Height, rest: List<Height>) {
   grid = Grid.of(row.size, 2, row + row.reversed())
   expect parse(format(grid)) == grid
 }
+
+// Land on Earth and on Mars lies between these, and so does all the sea floor but its trenches.
+type Land = Int where -9000 <= it <= 25_000
+type Beyond = Int where 1 <= it <= 100_000
+
+test "any land's height is read, and a number beyond that is refused wherever it stands" (
+  before: List<Land>,
+  land: Land,
+  beyond: Beyond,
+) {
+  start = before.map(meters => "{meters} ").join("")
+  for meters in [-9000, land, 25_000] {
+    expect parse("{start}{meters}").cells.last() == F64(meters)
+  }
+
+  usual_marks = ["-9999", "-9999.0", "-9999.99", "-32767", "-32768", "-99999", "32767", "65535"]
+  for mark in usual_marks.map(mark => Text(mark)) + ["{-9000 - beyond}", "{25_000 + beyond}"] {
+    expect parse("{start}{mark} {land}") fails :bad_height(1, position)
+      and position == before.size + 1
+  }
+}
