@@ -24,9 +24,8 @@
   out of it.
 - A lobe with too little room is made thinner, down to a quarter of a whole one.
 - Heights and volumes are rounded to whole liters on a cell as they come in, and never afterward.
-- Heights are within 100 km of sea level, and there's no mark for a missing one. An eruption is 1 to
-  10^13 m³, and the plan's other lengths are 0.1 m to 10 km, or up to 1,000 km for a spread. These
-  only keep the arithmetic in range.
+- An eruption is 1 to 10^13 m³, and the plan's other lengths are 0.1 m to 10 km, or up to 1,000 km
+  for a spread. These only keep the arithmetic in range.
 - A vent or a village off the map is refused, and so is an unknown field in the plan.
 - Villages that were buried equally often share a rank, and keep the plan's order.
 - A village's mean depth counts only the trials that buried it. "Mostly from" names the vent that

@@ -16,7 +16,8 @@ To use your own, start from a made-up one's files, and edit or replace them:
     ./lava map --heights heights.txt --plan plan.json --trials 5000 -o map.svg
 
 **The heights** are in meters, with a line for each row from the north, and spaces or commas between
-them. **The plan** looks like this, and also works with `--volcano`:
+them. Each has to be from -9,000 to 25,000, so a file that marks gaps with -9999 is refused until you
+fill them in. **The plan** looks like this, and also works with `--volcano`:
 
     {
       "title": "Mount Example",

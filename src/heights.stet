@@ -1,8 +1,9 @@
 // The file of ground heights: a line for each row, from the north, with a number for each cell.
 import ./grid { Grid }
 
-// Meters above sea level. The range is wider than any planet's, and keeps volumes within an Int.
-pub type Height = F64 where -100_000.0 <= it <= 100_000.0
+// Meters above sea level. The range holds any land on Earth or Mars, but not the numbers that
+// usually mark a missing height, such as -9999 and 32767.
+pub type Height = F64 where -9000.0 <= it <= 25_000.0
 
 pub type Error =
   | empty
@@ -13,8 +14,7 @@ pub Error is Shown {
   fn text(self) -> LogLine {
     match self {
       :empty => "there are no heights"
-      :bad_height(line, position) =>
-        "line {line}, value {position}: expected meters, from -100000 to 100000"
+      :bad_height(line, position) => "line {line}, value {position}: expected meters, from -9000 to 25000. Fill in any height that's missing"
       :uneven_row(line, found, expected) =>
         "line {line}: expected {expected} heights as in the first row, but found {found}"
     }

@@ -18,7 +18,7 @@ test "a fine ground is averaged, right up to its edge" {
 test "contours are a round number apart, on any ground" {
   expect relief(heights.parse("0"), 10.0).contour_meters == 1
   expect relief(heights.parse("100 3000"), 10.0).contour_meters == 100
-  expect relief(heights.parse("-100000\n100000"), 0.1).contour_meters == 10_000
+  expect relief(heights.parse("-9000\n25000"), 0.1).contour_meters == 1000
 }
 
 type Trials = Int where 1 <= it <= 1_000_000_000
