@@ -90,3 +90,17 @@ test "a mean depth keeps its part of a liter" {
   depth = harm(plan, survey.Exposure { burials_by_vent: [10], liters: 19 })?.mean_meters else 0.0
   expect depth.to_fixed(2) == "0.19"
 }
+
+test "a rift that's given as several vents of one name can be where the lava mostly came from" {
+  // All four open on the village, and the rift's three erupt twice as often as the summit.
+  rift = Vent { name: "Rift", x: 0, y: 0, weight: 2.0 }
+  plan = Plan {
+    cell_meters: 10.0,
+    vents: [rift, rift, rift, Vent { name: "Summit", x: 0, y: 0, weight: 3.0 }],
+    eruptions: [Eruption { cubic_meters: 150.0 }],
+    villages: [Village { name: "Ash", x: 0, y: 0 }],
+  }
+
+  rows = standings(plan, survey.run(heights.parse("0"), plan, 1, 1000, 1))
+  expect rows[0].harm?.worst_vent == "Rift"
+}
