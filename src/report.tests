@@ -104,3 +104,33 @@ test "a rift that's given as several vents of one name can be where the lava mos
   rows = standings(plan, survey.run(heights.parse("0"), plan, 1, 1000, 1))
   expect rows[0].harm?.worst_vent == "Rift"
 }
+
+test "no name buried a village more often than the one it's mostly from" (
+  vents: List<(Side, Side)>,
+  trials: Few,
+  seed: Int,
+) {
+  // Each vent has one of three names and one of three cells, and buries just its own cell.
+  ground = heights.parse("0 0 0")
+  listed =
+    [Vent { name: "N0", x: 0, y: 0 }] + vents.map(((name, x)) => Vent { name: "N{name}", x, y: 0 })
+  plan = Plan {
+    cell_meters: 10.0,
+    vents: listed,
+    eruptions: [Eruption { cubic_meters: 150.0 }],
+    villages: List.filled_by(3, x => Village { name: "V{x}", x, y: 0 }),
+  }
+
+  var field = survey.bare_field(ground, plan)
+  sources = List.filled_by(
+    5 * trials,
+    number => listed[survey.run_trial(edit field, plan, seed, number).vent],
+  )
+
+  for row in standings(plan, survey.run(ground, plan, seed, 5 * trials, 1)) {
+    hits = sources.filter(vent => vent.x == row.village.x)
+    counts = listed.map(vent => hits.count(hit => hit.name == vent.name))
+    first = counts.find_where(count => count > 0 and counts.all(other => other <= count))
+    expect row.harm?.worst_vent == first.map(index => listed[index].name)
+  }
+}
