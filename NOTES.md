@@ -29,7 +29,7 @@
 - A vent or a village off the map is refused, and so is an unknown field in the plan.
 - Villages that were buried equally often share a rank, and keep the plan's order.
 - A village's mean depth counts only the trials that buried it. "Mostly from" names the vent that
-  buried it most often, or the first in the plan if there's a tie.
+  buried it most often, or the first in the plan if there's a tie. Vents that share a name count as one.
 - A share is never rounded to 0% or 100%. It's shown as <0.1% or >99.9% instead.
 - The wall map lists the first 14 villages, and shortens long names there. The printed table has all.
 - The four small maps are the first four trials.

@@ -13,7 +13,7 @@ pub data Standing {
 
 pub data Harm {
   mean_meters: F64,  // The lava's depth, in the trials that buried the village.
-  worst_vent: Text,  // The vent that buried it most often.
+  worst_vent: Text,  // The vent that buried it most often. Those that share a name count as one.
 }
 
 // The most often buried village comes first. Ties keep the plan's order.
@@ -53,11 +53,15 @@ pub fn standings(plan: Plan, survey: Survey) -> List<Standing> {
 fn harm(plan: Plan, exposure: survey.Exposure) -> Harm? {
   burials = exposure.burials_by_vent.sum()
   if burials == 0 { return none }
-  worst = try exposure.burials_by_vent.find_max_by(count => count)
-  Harm {
-    mean_meters: plan.meters_of(F64(exposure.liters) / F64(burials)),
-    worst_vent: plan.vents[worst].name,
+
+  var by_name = Map<Text, Int>()
+  for index, vent in plan.vents {
+    by_name.get_or_insert(vent.name, 0) += exposure.burials_by_vent[index]
   }
+
+  sources = by_name.entry_list()
+  worst = sources.max_by(source => source.value) else panic("a plan has a vent")
+  Harm { mean_meters: plan.meters_of(F64(exposure.liters) / F64(burials)), worst_vent: worst.key }
 }
 
 // Rounding never turns "rarely" into "never", or "nearly always" into "always".
