@@ -67,7 +67,8 @@ pub type Field {
       if @lava.has(spot) and (old @lava).has(spot) and @lava.at(spot) != (old @lava).at(spot) {
         @lava.at(spot) > (old @lava).at(spot)
           and (spot == @vent
-            or can_spill(@ground, old @lava, @arrivals.at(spot).behind(spot), spot))
+            or (can_spill(@ground, old @lava, @arrivals.at(spot).behind(spot), spot)
+              and has_opening(@ground, old @lava, @arrivals.at(spot).behind(spot), spot)))
       }
     }
   }
@@ -92,6 +93,14 @@ spec fn touch(a: Spot, b: Spot) -> Bool { max((a.x - b.x).abs(), (a.y - b.y).abs
 
 spec fn can_spill(ground: Grid<Int>, lava: Grid<Int>, source: Spot, target: Spot) -> Bool {
   touch(source, target) and is_fed(ground, lava, target, source)
+}
+
+// Whether the lava at `source` is above one of the ways to `target`, counting what has hardened
+// there. Unlike `can_spill`, this needn't stay true, since later lobes may close the opening.
+spec fn has_opening(ground: Grid<Int>, lava: Grid<Int>, source: Spot, target: Spot) -> Bool {
+  level = top(ground, lava, source)
+  top(ground, lava, Spot { x: target.x, y: source.y }) < level
+    or top(ground, lava, Spot { x: source.x, y: target.y }) < level
 }
 
 pub fn Field.new(ground: Frozen<Grid<Int>>, vent: Spot) -> Field {
