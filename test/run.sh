@@ -15,6 +15,12 @@ cmp seeded.txt saved.txt
 cmp seeded.txt mixed.txt
 cmp seeded.svg saved.svg
 
+# The curator's plan takes the place of the made-up one.
+echo '{"cell_meters": 50, "vents": [{"name": "Maw", "x": 9, "y": 9}],
+  "eruptions": [{"cubic_meters": 5000}], "villages": [{"name": "Folly", "x": 9, "y": 9}]}' > own.json
+"$PROGRAM" map --volcano 7 --plan own.json -n 3 > own.txt
+grep -Eq '^ +1 +Folly +3 +100% +2\.0 m +Maw$' own.txt
+
 # Another seed gives other eruptions.
 "$PROGRAM" map --volcano 7 --seed 2 > other.txt
 if cmp -s seeded.txt other.txt; then exit 1; fi
