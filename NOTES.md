@@ -6,7 +6,17 @@
 - When is a village buried? Here a village is one cell, and any lava on that cell buries it. So the
   table and the map always agree, but a flow through a large village's outskirts isn't counted.
 - How much lava has to pile up behind a ridge? Here it's enough that the lava on one cell beside the
-  ridge stands higher than it. So a flow can top a dam at one place before its pond is level.
+  ridge stands higher than it. So a flow can top a dam at one place before its pond is level, and
+  more readily on finer cells, where it piles up more steeply. An eruption that would half fill a
+  crater, from a vent near its 10 m rim, never buries a village just outside on 50 m cells, but does
+  in 12% of the trials on 5 m cells. The alternative is a least slope in the plan, for any cell size.
+- What lies beyond the map? Here the slope carries on, and lava that leaves never comes back. So where
+  a flow would wander out and in again, the counts near the edge are low, by 10 to 20% on one made-up
+  volcano that was cut short. The alternative is to give more ground than the wall shows.
+- Can the heights have gaps, such as the sea? Here they can't, and the usual marks for one are refused.
+  A mark that could be a real height, such as 0, -999 or 9999, is read as one, and a false pit can
+  make a village below it look safe. The alternative is to name the mark in the plan, and say what
+  lava does there.
 
 ## Rules that must always hold
 1. No lava is lost or made up: all that erupts is on the map, or is counted as having left its edge.
@@ -27,11 +37,13 @@
 - An eruption is 1 to 10^13 m³, and the plan's other lengths are 0.1 m to 10 km, or up to 1,000 km
   for a spread. These only keep the arithmetic in range.
 - A vent or a village off the map is refused, and so is an unknown field in the plan.
+- A vent opens on any cell of the map within its spread, even one across a ridge from its mark.
 - Villages that were buried equally often share a rank, and keep the plan's order.
 - A village's mean depth counts only the trials that buried it. "Mostly from" names the vent that
   buried it most often, or the first in the plan if there's a tie. Vents that share a name count as one.
 - A share is never rounded to 0% or 100%. It's shown as <0.1% or >99.9% instead.
-- The wall map lists the first 14 villages, and shortens long names there. The printed table has all.
+- The wall map lists the first 14 villages, and shortens a long title or name in its lists and
+  captions. The printed table has them all.
 - The four small maps are the first four trials.
 - A ground of over 700 cells across is averaged for the relief, but not for the lava.
 - Without `--out`, only the table is printed. The map is saved whole or not at all, and never over an input.

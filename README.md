@@ -56,9 +56,11 @@ These are proved of any run that finishes.
   lobe that did. So a flow that stops short of the edge loses nothing. Which earlier lobe a tongue
   breaks out of is only tested.
 
-**Ridges hold,** after every lobe.
+**Ridges hold,** after every lobe. "The vent" here is the cell where the ground opened in that trial,
+which a wide `spread_meters` can put on the far side of a ridge.
 - Apart from the vent, a cell only gets lava if the lava on a neighboring cell already stood higher.
-  To pass between two cells that meet at a corner, it had to stand higher than one of them too.
+  To pass between two cells that meet at a corner, it had to stand higher than one of them too,
+  with any lava that had hardened on it.
 - Draw any line around the vent, such as a crater's rim, or a valley's sides and a dam across it.
   Nothing on or beyond the line is buried, unless lava inside stands higher than a cell of the line
   that it touches. The line may rise and fall, and be far below the vent.
@@ -67,6 +69,7 @@ These are proved of any run that finishes.
   stands higher than the crest.
 
 That each new lobe has room below its parent is checked on every call, and these proofs rest on that.
+They don't limit how high lava piles up. That it spreads out first is only tested.
 
 **The counts are those of the trials.**
 - As many trials are run as `--trials` asks for, with the given seed, ground and plan. Each erupts one
@@ -81,8 +84,8 @@ That each new lobe has room below its parent is checked on every call, and these
 The proofs stop at these numbers, which are handed unchanged to the table and the map.
 
 ## What's only tested
-- **The lava's habits:** that it favors steep ground, that lobes thin and cool, and that a full basin
-  or a dam does spill.
+- **The lava's habits:** that it favors steep ground, that lobes thin and cool, that a full basin or
+  a dam does spill, and that the map's edge doesn't turn a flow on an even slope.
 - **The input:** reading the files and the options, making up a volcano, turning meters into liters,
   and picking vents, openings and sizes as often as the plan says.
 - **The table:** its text, the order of ties, the shares, the mean depths and "Mostly from". Its rows
