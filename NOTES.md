@@ -1,22 +1,7 @@
 # Notes
 
 ## Open questions about the spec
-- Does a seed make only the heights, or the vents, villages and eruption sizes too? Here it makes all
-  of them, and the curator's own plan can replace all but the heights.
-- When is a village buried? Here a village is one cell, and any lava on that cell buries it. So the
-  table and the map always agree, but a flow through a large village's outskirts isn't counted.
-- How much lava has to pile up behind a ridge? Here it's enough that the lava on one cell beside the
-  ridge stands higher than it. So a flow can top a dam at one place before its pond is level, and
-  more readily on finer cells, where it piles up more steeply. An eruption that would half fill a
-  crater, from a vent near its 10 m rim, never buries a village just outside on 50 m cells, but does
-  in 12% of the trials on 5 m cells. The alternative is a least slope in the plan, for any cell size.
-- What lies beyond the map? Here the slope carries on, and lava that leaves never comes back. So where
-  a flow would wander out and in again, the counts near the edge are low, by 10 to 20% on one made-up
-  volcano that was cut short. The alternative is to give more ground than the wall shows.
-- Can the heights have gaps, such as the sea? Here they can't, and the usual marks for one are refused.
-  A mark that could be a real height, such as 0, -999 or 9999, is read as one, and a false pit can
-  make a village below it look safe. The alternative is to name the mark in the plan, and say what
-  lava does there.
+None.
 
 ## Rules that must always hold
 1. No lava is lost or made up: all that erupts is on the map, or is counted as having left its edge.
@@ -27,16 +12,24 @@
 4. Each trial starts from the original ground.
 5. The map and the table show how many trials really buried each spot.
 6. The same inputs and seed give the same map and table, on any number of cores.
+7. A village's count is exactly the number of trials that left lava on at least one of its cells.
+8. A radius changes no flow, no cell's count and no total of lava.
 
 ## Other rules
+The owner has settled these four:
+- A seed makes the whole plan as well as the heights.
+- One cell of lava higher than a ridge is enough to cross it. There's no least slope.
+- Lava that leaves the map never returns.
+- In plain rows of heights, every number in range is a real height.
+
+The rest:
 - Beyond the map's edge the ground is bare, and keeps the slope of the last two cells, up or down.
-  Lava that leaves never comes back, and the rest of its tongue follows it, as do tongues that break
-  out of it.
+  When lava leaves, the rest of its tongue follows it, as do tongues that break out of it.
 - A lobe with too little room is made thinner, down to a quarter of a whole one.
 - Heights and volumes are rounded to whole liters on a cell as they come in, and never afterward.
 - An eruption is 1 to 10^13 m³, and the plan's other lengths are 0.1 m to 10 km, or up to 1,000 km
   for a spread. These only keep the arithmetic in range.
-- A vent or a village off the map is refused, and so is an unknown field in the plan.
+- A vent or a village whose own cell is off the map is refused, and so is an unknown field in the plan.
 - A vent opens on any cell of the map within its spread, even one across a ridge from its mark.
 - Villages that were buried equally often share a rank, and keep the plan's order.
 - A village's mean depth counts only the trials that buried it. "Mostly from" names the vent that

@@ -40,7 +40,14 @@ fill them in. **The plan** looks like this, and also works with `--volcano`:
 A lobe covers one cell. It buds from a neighboring lobe, most likely the steepest way down, stays
 below its parent, and hardens into terrain. When a chain of lobes crusts over, the next breaks out of
 a lobe that's still warm. In a hollow, lava backs up toward the vent until it finds room. This is a
-model for an exhibit, and not a hazard forecast.
+model for an exhibit, and not a hazard forecast. Three things can mislead:
+
+- **Lava piles more steeply on finer cells, and tops a rim sooner.** One cell of lava that's higher
+  than a ridge is enough to cross it, so a crater that holds on 50 m cells may spill on 5 m cells.
+- **Counts near an edge can be low,** because lava that leaves the map never returns. Leave ground
+  beyond the outermost villages.
+- **A mark for a missing height, such as 0, -999 or 9999, is read as ground.** Every number in range is
+  a real height, and a false pit can make a village below it look safe. Fill in the gaps first.
 
 The time taken goes with the number of lobes, so halving `cell_meters` makes it about four times
 longer. On four cores the first example takes about a second, and 2,000 trials of 10 million m³ on
