@@ -32,3 +32,11 @@ if [ -w /dev/full ]; then
   [ "$code" = 1 ]
   grep -q 'the output is incomplete' error.txt
 fi
+
+# A mistyped folder is reported at once. These trials would take days.
+code=0
+timeout 20 "$PROGRAM" map --volcano 2 -n 1000000000 -o nope/map.svg > out.txt 2> error.txt || code=$?
+[ "$code" = 1 ]
+grep -q nope error.txt
+[ ! -s out.txt ]
+[ ! -e nope ]
