@@ -40,4 +40,6 @@ The rest:
 - The four small maps are the first four trials.
 - A ground of over 700 cells across is averaged for the relief, but not for the lava.
 - Without `--out`, only the table is printed. The map is saved whole or not at all, and never over an input.
+- An `--out` that's a folder, or a new file that can't be made, is refused before any trial, and nothing
+  is created. A full disk, or an old file that can't be replaced, is only found when the map is saved.
 - The exit code is 2 for bad input, and 1 if the output can't be written.

@@ -100,4 +100,5 @@ The proofs stop at these numbers, which are handed unchanged to the table and th
 - **The map:** the tests read the SVG back, and compare the shade at each cell's center with the key's
   swatch for that cell's count. They also check the small maps, the markers and the panel's figures.
   Between the centers, the outlines are only smoothed estimates.
-- **Saving:** that the map is saved whole or not at all, and never over an input.
+- **Saving:** that the map is saved whole or not at all, and never over an input, and that a missing
+  folder is reported before any trial.

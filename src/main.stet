@@ -80,6 +80,22 @@ fn refuse_to_overwrite(input: cli.File?, out: cli.File?) {
   }
 }
 
+type Abandoned {}
+
+// A new file is tried by starting a save and abandoning it. What exists isn't opened, since it may
+// be a pipe.
+fn check_can_save(file: cli.File) {
+  found = io.stat(file.path()) catch e { fail Failure.write_failed(e.unquoted()) }
+  if found?.kind == :folder { fail Failure.write_failed("{file.text()}: it's a folder") }
+  if found is not none { return }
+  io.save_with(file.path(), _ => fail Abandoned {}) catch failure {
+    match failure {
+      Abandoned(_) => {}
+      io.Error(e) => fail Failure.write_failed(e.unquoted())
+    }
+  }
+}
+
 fn save(file: cli.File, text: Str) {
   io.save_or_print(file.path(), add => add(text)) catch e {
     fail Failure.write_failed(e.unquoted())
@@ -105,6 +121,7 @@ fn run_map(options: MapOptions) {
   site = load_volcano(options)
   refuse_to_overwrite(options.heights, options.out)
   refuse_to_overwrite(options.plan, options.out)
+  if options.out is some(file) { check_can_save(file) }
   outcome = survey.run(site.heights, site.plan, options.seed, options.trials, cores.count())
   if options.out is some(file) { save(file, poster.draw(site, outcome, options.seed)) }
   print(report.text(site.plan, outcome))

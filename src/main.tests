@@ -87,6 +87,13 @@ test "the map is saved, but never over an input" with scenarios {
   })
 }
 
+test "a missing folder is reported without waiting for the trials" with scenarios {
+  with_tool(() => {
+    expect run_command("map --heights pit --plan plan -n 1000000000 -o nope/map.svg")
+      == CommandResult { exit_code: 1, stderr: "lava: nope/map.svg: no such file or folder\n" }
+  })
+}
+
 test "a crash or a failing disk never leaves half a map" with scenarios {
   with_tool(() => check_all_or_nothing("map --heights pit --plan plan -n 1 -o map.svg"))
 }
