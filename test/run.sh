@@ -40,3 +40,9 @@ timeout 20 "$PROGRAM" map --volcano 2 -n 1000000000 -o nope/map.svg > out.txt 2>
 grep -q nope error.txt
 [ ! -s out.txt ]
 [ ! -e nope ]
+
+# A map on standard output has it to itself, and the table goes to standard error.
+"$PROGRAM" map --volcano 2 -n 5 -o map.svg > table.txt
+"$PROGRAM" map --volcano 2 -n 5 -o /dev/stdout > out.svg 2> error.txt
+cmp out.svg map.svg
+cmp error.txt table.txt
