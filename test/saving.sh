@@ -44,3 +44,33 @@ map_to pipe > out.txt
 wait
 cmp piped.svg map.svg
 cmp out.txt table.txt
+
+# By any name, and whether it's a file or a pipe, standard output gets just the map.
+ln -s /dev/stdout to-stdout
+for out in /dev/stdout /dev/fd/1 /dev/./stdout to-stdout /dev/fd/3; do
+  map_to "$out" > direct.svg 2> direct.txt 3>&1
+  map_to "$out" 2> piped.txt 3>&1 | cat > piped.svg
+  for way in direct piped; do
+    cmp -s $way.svg map.svg || fail "$out, $way: standard output isn't the map"
+    cmp -s $way.txt table.txt || fail "$out, $way: standard error isn't the table"
+  done
+done
+
+map_to same.svg > same.svg 2> error.txt
+cmp same.svg map.svg
+cmp error.txt table.txt
+
+# The table stays on standard output if the map goes to another stream, or is thrown away.
+map_to /dev/stderr > out.txt 2> error.svg
+cmp error.svg map.svg
+cmp out.txt table.txt
+map_to /dev/null | cmp - table.txt
+map_to /dev/null > /dev/null 2> error.txt
+[ ! -s error.txt ] || fail "a run that was silenced printed its table"
+
+# A table that can't be written to standard error is a failure.
+if [ -w /dev/full ]; then
+  code=0
+  map_to /dev/stdout > out.svg 2> /dev/full || code=$?
+  [ "$code" = 1 ] || fail "a lost table: exited with $code"
+fi
