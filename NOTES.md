@@ -42,4 +42,6 @@ The rest:
 - Without `--out`, only the table is printed. The map is saved whole or not at all, and never over an input.
 - An `--out` that's a folder, or a new file that can't be made, is refused before any trial, and nothing
   is created. A full disk, or an old file that can't be replaced, is only found when the map is saved.
+- The table goes to standard error if `--out` leads to standard output by any name, such as a link or
+  the file that it's redirected to. `-o /dev/null` never moves the table.
 - The exit code is 2 for bad input, and 1 if the output can't be written.

@@ -8,6 +8,7 @@ often each spot was buried, and prints a table that ranks the villages.
 
 That makes up a volcano from the seed 2, with vents, villages and eruption sizes, and runs 2,000
 trials. `--trials` changes their number, and `--seed` picks other eruptions on the same ground.
+With `-o /dev/stdout`, the map goes to standard output, and the table to standard error.
 
 To use your own, start from a made-up one's files, and edit or replace them:
 
@@ -100,5 +101,5 @@ The proofs stop at these numbers, which are handed unchanged to the table and th
 - **The map:** the tests read the SVG back, and compare the shade at each cell's center with the key's
   swatch for that cell's count. They also check the small maps, the markers and the panel's figures.
   Between the centers, the outlines are only smoothed estimates.
-- **Saving:** that the map is saved whole or not at all, and never over an input, and that a missing
-  folder is reported before any trial.
+- **Saving:** that the map is saved whole or not at all, and never over an input, that a missing
+  folder is reported before any trial, and that a map on standard output has it to itself.

@@ -3,6 +3,7 @@ import cli
 import cores
 import io
 import system
+import unix { Stderr }
 import ./grid { Grid }
 import ./heights { Height }
 import ./plan
@@ -60,6 +61,12 @@ fn print(text: Str) {
   io.write_stdout(text) catch e { fail Failure.write_failed("the output is incomplete: {e}") }
 }
 
+fn print_to_stderr(text: Str) {
+  if Stderr.write(text) is :failed(reason) {
+    fail Failure.write_failed("the output is incomplete: {reason}")
+  }
+}
+
 fn load_volcano(options: MapOptions) -> Volcano {
   match (options.volcano, options.heights, options.plan) {
     (some(seed), none, none) => volcano.make(seed)
@@ -96,6 +103,16 @@ fn check_can_save(file: cli.File) {
   }
 }
 
+fn is_standard_output(file: cli.File) -> Bool {
+  match file.text() {
+    "/dev/stdout" | "/dev/fd/1" => true  // `save` prints to these even if the system lacks them.
+    "/dev/null" => false  // That discards the map, even if standard output is discarded too.
+    else => io.is_same_file(file.path(), "/dev/stdout") catch e {
+      fail Failure.write_failed(e.unquoted())
+    }
+  }
+}
+
 fn save(file: cli.File, text: Str) {
   io.save_or_print(file.path(), add => add(text)) catch e {
     fail Failure.write_failed(e.unquoted())
@@ -122,9 +139,12 @@ fn run_map(options: MapOptions) {
   refuse_to_overwrite(options.heights, options.out)
   refuse_to_overwrite(options.plan, options.out)
   if options.out is some(file) { check_can_save(file) }
+  is_map_printed = options.out is some(file) and is_standard_output(file)
+
   outcome = survey.run(site.heights, site.plan, options.seed, options.trials, cores.count())
   if options.out is some(file) { save(file, poster.draw(site, outcome, options.seed)) }
-  print(report.text(site.plan, outcome))
+  summary = report.text(site.plan, outcome)
+  if is_map_printed { print_to_stderr(summary) } else { print(summary) }
 }
 
 fn run(command: Command) {
