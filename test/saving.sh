@@ -4,6 +4,11 @@ set -eu
 
 fail() { echo "$1" >&2; exit 1; }
 
+echo '9 5 0' > heights.txt
+echo '{"cell_meters": 10, "vents": [{"name": "Maw", "x": 0, "y": 0}],
+  "eruptions": [{"cubic_meters": 1e6}], "villages": [{"name": "Ærø", "x": 1, "y": 0}]}' > plan.json
+map="map --heights heights.txt --plan plan.json"
+
 mkdir -p disk/folder
 touch disk/file
 ln -s folder disk/to-folder
@@ -12,12 +17,12 @@ ln -s loop disk/loop
 ls -AR disk > before.txt
 
 # If a place can't hold the map, that's said before any trial, and nothing is created. These trials
-# would take days.
+# would take hours.
 for out in nope/map.svg folder/nope/map.svg nope/deeper/map.svg nope/../map.svg nope/ file/map.svg \
   folder folder/ . to-folder to-nowhere loop
 do
   code=0
-  timeout 20 "$PROGRAM" map --volcano 2 -n 1000000000 -o "disk/$out" > out.txt 2> error.txt || code=$?
+  timeout 20 "$PROGRAM" $map -n 1000000000 -o "disk/$out" > out.txt 2> error.txt || code=$?
   [ "$code" = 1 ] || fail "$out: exited with $code"
   grep -qF "lava: disk/$out" error.txt || fail "$out: the message doesn't name it"
   [ ! -s out.txt ] || fail "$out: something was printed"
@@ -25,11 +30,11 @@ do
 done
 
 # A run that's stopped during its trials leaves nothing behind either.
-timeout 3 "$PROGRAM" map --volcano 2 -n 1000000000 -o disk/map.svg || [ $? = 124 ]
+timeout 3 "$PROGRAM" $map -n 1000000000 -o disk/map.svg || [ $? = 124 ]
 ls -AR disk | cmp - before.txt
 
 # Every other place gets the same map, and the table is printed.
-map_to() { "$PROGRAM" map --volcano 2 -n 5 -o "$1"; }
+map_to() { "$PROGRAM" $map -n 5 -o "$1"; }
 map_to map.svg > table.txt
 ln -s folder/linked.svg disk/to-new
 for out in file to-folder/map.svg to-new; do
