@@ -7,6 +7,7 @@ import ./grid { Grid, Spot }
 pub type Meters = F64 where 0.1 <= it <= 10_000.0
 pub type CubicMeters = F64 where 1.0 <= it <= 1e13
 pub type Spread = F64 where 0.0 <= it <= 1e6
+pub type Radius = F64 where 0.0 <= it <= 10_000.0
 pub type Weight = F64 where 0.0 < it <= 1e9
 
 pub type Name = Text where not it.is_blank(), "can't be blank"

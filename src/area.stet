@@ -1,0 +1,55 @@
+// A round patch of cells, such as a village's, and the lava that a flow left on it.
+import ./field { Field }
+import ./grid { Spot }
+import ./plan { Meters, Radius }
+
+// Part of an area may be off the map.
+pub data Area {
+  center: Spot,
+  radius_squared: Size,  // In cells. It's whole, as the squared distance between two centers is.
+}
+
+// A center that's exactly a radius away is inside, but 0.3 / 0.1 comes out just under 3. This
+// makes up for that rounding, and adds less than a nanometer to any radius.
+const rounding_allowance = 1.0 + 8.0 * F64.epsilon()
+
+pub fn Area.new(center: Spot, radius_meters: Radius, cell_meters: Meters) -> Area {
+  cells = radius_meters / cell_meters
+  squared = (cells * cells * rounding_allowance).to_int()
+    else panic("the plan's ranges keep this in an Int")
+  Area { center, radius_squared: squared }
+}
+
+fn Area.has(self, spot: Spot) -> Bool {
+  (dx, dy) = (spot.x - @center.x, spot.y - @center.y)
+  dx * dx + dy * dy <= @radius_squared
+}
+
+// The most lava on any one of the area's cells, in liters.
+pub fn Area.deepest(self, flow: Field) -> Int {
+  // This runs for each village in each trial, so it searches the smaller of the flow and the area.
+  reach = @radius_squared.isqrt()
+  if flow.buried.size < (2 * reach + 1).pow(2) { @search_flow(flow) } else { @search_square(flow) }
+}
+
+fn Area.search_flow(self, flow: Field) -> Int {
+  var most = 0
+  for spot in flow.buried {
+    if @has(spot) { most = max(most, flow.lava.at(spot)) }
+  }
+
+  most
+}
+
+fn Area.search_square(self, flow: Field) -> Int {
+  reach = @radius_squared.isqrt()
+  var most = 0
+  for y in max(@center.y - reach, 0)..min(@center.y + reach + 1, flow.lava.rows) {
+    for x in max(@center.x - reach, 0)..min(@center.x + reach + 1, flow.lava.columns) {
+      spot = Spot { x, y }
+      if @has(spot) { most = max(most, flow.lava.at(spot)) }
+    }
+  }
+
+  most
+}
