@@ -25,7 +25,7 @@ fill them in. **The plan** looks like this, and also works with `--volcano`:
       "cell_meters": 50,
       "vents": [{"name": "Summit", "x": 176, "y": 159, "weight": 3, "spread_meters": 600}],
       "eruptions": [{"cubic_meters": 3e6, "weight": 5}, {"cubic_meters": 5e7}],
-      "villages": [{"name": "Ashford", "x": 120, "y": 230}]
+      "villages": [{"name": "Ashford", "x": 120, "y": 230, "radius_meters": 300}]
     }
 
 | Field | Meaning |
@@ -34,8 +34,14 @@ fill them in. **The plan** looks like this, and also works with `--volcano`:
 | `x`, `y` | A column and a row, from 0 at the north-west corner, as numbered along the map's edges |
 | `weight` | How likely a vent or a size is, compared with the others. The default is 1 |
 | `spread_meters` | How far from its spot a vent may open. The default is 0 |
+| `radius_meters` | How far a village reaches, from 0 to 10,000. The default is 0, which is just its own cell |
 | `lobe_meters` | How thick a whole lobe is. The default is 2 |
 | `tongue_meters` | How far lava runs, on average, before it crusts over. The default is 400 |
+
+**A village's cells** are those whose centers are at most its radius from the center of its own cell.
+That cell has to be on the map, any part beyond the edge is ignored, and villages may share cells. A
+trial buries a village, once, if it leaves lava on any of them, so a village's count can exceed that
+of each of its cells. "Mean depth" is its deepest lava, averaged over the trials that buried it.
 
 ## How the lava moves
 A lobe covers one cell. It buds from a neighboring lobe, most likely the steepest way down, stays

@@ -25,8 +25,39 @@ fn Area.has(self, spot: Spot) -> Bool {
   dx * dx + dy * dy <= @radius_squared
 }
 
+spec fn Area.covers(self, spot: Spot) -> Bool {
+  (dx, dy) = (spot.x - @center.x, spot.y - @center.y)
+  dx * dx + dy * dy <= @radius_squared
+}
+
+pub spec fn Area.is_buried_by(self, flow: Field) -> Bool {
+  any spot: Spot { @covers(spot) and flow.is_buried(spot) }
+}
+
+// Whether one of the area's cells has this much lava, or it's 0, and none has more.
+spec fn Area.is_deepest(self, flow: Field, liters: Int) -> Bool {
+  (liters == 0 or any spot: Spot {
+    @covers(spot) and flow.is_buried(spot) and flow.lava.at(spot) == liters
+  })
+    and every spot: Spot {
+      if @covers(spot) and flow.is_buried(spot) { flow.lava.at(spot) <= liters }
+    }
+}
+
+pub spec fn Area.depth(self, flow: Field) -> Int {
+  claim @is_deepest(flow, result)
+
+  flow.buried
+      .map(spot => if @covers(spot) and flow.is_buried(spot) { flow.lava.at(spot) } else { 0 })
+      .max()
+    else 0
+}
+
 // The most lava on any one of the area's cells, in liters.
 pub fn Area.deepest(self, flow: Field) -> Int {
+  claim result == @depth(flow) and result >= 0
+  claim (result > 0) == @is_buried_by(flow)
+
   // This runs for each village in each trial, so it searches the smaller of the flow and the area.
   reach = @radius_squared.isqrt()
   if flow.buried.size < (2 * reach + 1).pow(2) { @search_flow(flow) } else { @search_square(flow) }

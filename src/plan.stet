@@ -1,5 +1,6 @@
 // The curator's plan: where the vents and villages are, and what erupts. It's a JSON file.
 import json { Json }
+import ./area { Area }
 import ./grid { Grid, Spot }
 
 // These ranges are far wider than any real volcano needs. They keep a lobe to at least a liter, and
@@ -16,7 +17,7 @@ pub type Name = Text where not it.is_blank(), "can't be blank"
 // anywhere within the vent's spread.
 pub data Vent { name: Name, x: Int, y: Int, weight: Weight = 1.0, spread_meters: Spread = 0.0 }
 pub data Eruption { cubic_meters: CubicMeters, weight: Weight = 1.0 }
-pub data Village { name: Name, x: Int, y: Int }
+pub data Village { name: Name, x: Int, y: Int, radius_meters: Radius = 0.0 }
 
 pub type Vents = List<Vent> where not it.is_empty(), "needs at least one vent"
 pub type Eruptions = List<Eruption> where not it.is_empty(), "needs at least one size"
@@ -35,6 +36,10 @@ pub Plan is Json
 
 pub fn Vent.spot(self) -> Spot { Spot { x: @x, y: @y } }
 pub fn Village.spot(self) -> Spot { Spot { x: @x, y: @y } }
+
+pub fn Plan.area_of(self, village: Village) -> Area {
+  Area(village.spot(), village.radius_meters, @cell_meters)
+}
 
 pub fn Eruption.liters(self) -> Int { whole_liters(@cubic_meters) }
 

@@ -9,6 +9,10 @@ const sample = `
 
 fn read(text: Str) -> Plan { parse(text, Grid.filled(4, 3, 0)) }
 
+fn with_radius(value: Str) -> Text {
+  sample.replace(`"y": 2`, `"y": 2, "radius_meters": ` + value)
+}
+
 test "a plan is read, and written back" {
   plan = read(sample)
   expect plan.vents == [Vent { name: "Summit", x: 3, y: 0, weight: 1.0 }]
@@ -16,6 +20,15 @@ test "a plan is read, and written back" {
   expect plan.liters_in(plan.lobe_meters) == 1_800_000
   expect plan.meters_of(450_000.0) == 0.5
   expect read(format(plan)) == plan
+}
+
+test "a village's radius is from 0 to 10 km, and is 0 if it's left out" {
+  expect read(sample).villages[0].radius_meters == 0.0
+  good = each(0.0, 0.01, 10_000.0)
+  expect read(with_radius("{good}")).villages[0].radius_meters == good
+  expect read(
+    with_radius(each("-0.001", "10000.001", "1e999", `"NaN"`, `"300"`, "null", "true"))
+  ) fails json.Error { .. }
 }
 
 test "a vent or a village has to be on the map" {

@@ -18,16 +18,19 @@ pub data Harm {
 
 // The most often buried village comes first. Ties keep the plan's order.
 pub fn standings(plan: Plan, survey: Survey) -> List<Standing> {
+  require survey.villages.size == plan.villages.size
   claim result.size == plan.villages.size
   claim every i in 1..result.size { result[i - 1].burials >= result[i].burials }
 
-  // Each village is there once, with the map's count for its own cell.
-  claim is_permutation(result.map(row => row.village), plan.villages)
-  claim every row in result { row.burials == survey.burials.at(row.village.spot()) }
+  // Each village is there once, with the survey's count for it.
+  claim is_permutation(
+    result.map(row => (row.village, row.burials)),
+    List.filled_by(plan.villages.size, i => (plan.villages[i], survey.villages[i].burials)),
+  )
 
   // A rank is one more than the number of villages that were buried more often.
   claim every row in result {
-    row.rank == 1 + plan.villages.count(other => survey.burials.at(other.spot()) > row.burials)
+    row.rank == 1 + survey.villages.count(other => other.burials > row.burials)
   }
 
   // So a village that was buried more often than another never looks as safe.
@@ -35,7 +38,7 @@ pub fn standings(plan: Plan, survey: Survey) -> List<Standing> {
     every b in result { (a.rank < b.rank) == (a.burials > b.burials) }
   }
 
-  counts = plan.villages.map(village => survey.burials.at(village.spot()))
+  counts = survey.villages.map(exposure => exposure.burials)
   rows = List.filled_by(counts.size, index => Standing {
     rank: 1 + counts.count(count => count > counts[index]),
     village: plan.villages[index],
@@ -51,7 +54,7 @@ pub fn standings(plan: Plan, survey: Survey) -> List<Standing> {
 }
 
 fn harm(plan: Plan, exposure: survey.Exposure) -> Harm? {
-  burials = exposure.burials_by_vent.sum()
+  burials = exposure.burials
   if burials == 0 { return none }
 
   var by_name = Map<Text, Int>()

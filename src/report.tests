@@ -1,6 +1,7 @@
 import ./grid { Spot }
 import ./heights
-import ./plan { Eruption, Vent }
+import ./model
+import ./plan { Eruption, Radius, Vent }
 
 test "a share is rounded, but never to all or nothing" {
   expect [0, 1, 5, 1234, 6665, 9994, 9999, 10_000].map(part => percent(part, 10_000))
@@ -34,11 +35,12 @@ test "villages are ranked by burials, and ties share a rank" {
 }
 
 type Side = Int where 0 <= it <= 2
+type Reach = Int where 0 <= it <= 30
 type Few = Int where 1 <= it <= 8
 
 // So few trials on so few cells make many ties, of villages and of vents.
 test "each row of the table is what the trials did to that village" (
-  places: List<(Side, Side)>,
+  places: List<(Side, Side, Reach)>,
   trials: Few,
   seed: Int,
 ) {
@@ -51,6 +53,7 @@ test "each row of the table is what the trials did to that village" (
       name: "V{i}",
       x: places[i].0,
       y: places[i].1,
+      radius_meters: Radius.of(F64(places[i].2)) else panic("it's in range"),
     }),
   }
 
@@ -64,11 +67,11 @@ test "each row of the table is what the trials did to that village" (
   for burials in reverse 0..=trials {
     rank = expected.size + 1
     for village in plan.villages {
-      hits = flows.filter(flow => flow.lava.at(village.spot()) > 0)
+      hits = flows.filter(flow => model.deepest(flow, village, 10.0) > 0)
       if hits.size != burials { continue }
       from_west = hits.count(flow => flow.vent == Spot { x: 0, y: 0 })
       vent = if burials == 0 { "-" } else if 2 * from_west >= burials { "West" } else { "East" }
-      meters = F64(hits.sum(flow => flow.lava.at(village.spot()))) / F64(burials) / 100_000.0
+      meters = F64(hits.sum(flow => model.deepest(flow, village, 10.0))) / F64(burials) / 100_000.0
       depth = if burials == 0 { "-" } else { "{meters.to_fixed(1)} m" }
       expected.push("{rank} {village.name} {burials} {percent(burials, trials)} {depth} {vent}")
     }
@@ -87,7 +90,12 @@ test "a mean depth keeps its part of a liter" {
     eruptions: [Eruption { cubic_meters: 1.0 }],
   }
 
-  depth = harm(plan, survey.Exposure { burials_by_vent: [10], liters: 19 })?.mean_meters else 0.0
+  depth = harm(plan, survey.Exposure {
+    burials: 10,
+    burials_by_vent: [10],
+    liters: 19,
+  })?.mean_meters else 0.0
+
   expect depth.to_fixed(2) == "0.19"
 }
 

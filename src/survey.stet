@@ -1,6 +1,7 @@
 // Runs the trials, and counts what they bury.
 import parallel
 import random { Rng }
+import ./area { Area }
 import ./eruption { Lava }
 import ./field { Field }
 import ./grid { Grid, Spot }
@@ -9,8 +10,9 @@ import ./plan { Plan, Vent }
 
 // What the trials did to one village.
 pub data Exposure {
+  burials: Int,  // How many trials left lava on any of its cells.
   burials_by_vent: List<Int>,
-  liters: i128,  // All the lava that was left on its cell.
+  liters: i128,  // The lava on its deepest cell in each trial, added up.
 }
 
 pub type Survey {
@@ -32,7 +34,7 @@ pub data Trial {
 }
 
 fn Survey.empty(columns: Int, rows: Int, plan: Plan) -> Survey {
-  unharmed = Exposure { burials_by_vent: List.filled(plan.vents.size, 0), liters: 0 }
+  unharmed = Exposure { burials: 0, burials_by_vent: List.filled(plan.vents.size, 0), liters: 0 }
   Survey {
     trials: 0,
     burials: Grid.filled(columns, rows, 0),
@@ -47,12 +49,20 @@ spec fn liters_at(field: Field, spot: Spot) -> Int {
   if field.lava.has(spot) { field.lava.at(spot) } else { 0 }
 }
 
-// Whether `now` is `earlier` with one more trial, in which `vent` left `liters` on the village.
-spec fn adds_trial(now: Exposure, earlier: Exposure, vent: Int, liters: Int) -> Bool {
-  now.liters == earlier.liters + liters
+// Whether `now` is `earlier` with one more trial, in which `flow` came from `vent`.
+spec fn adds_trial(
+  now: Exposure,
+  earlier: Exposure,
+  village: Area,
+  vent: Int,
+  flow: Field,
+) -> Bool {
+  more = if village.is_buried_by(flow) { 1 } else { 0 }
+  now.liters == earlier.liters + village.depth(flow)
+    and now.burials == earlier.burials + more
     and now.burials_by_vent.size == earlier.burials_by_vent.size
     and every each, burials in earlier.burials_by_vent {
-      now.burials_by_vent[each] == burials + if each == vent and liters > 0 { 1 } else { 0 }
+      now.burials_by_vent[each] == burials + if each == vent { more } else { 0 }
     }
 }
 
@@ -70,12 +80,7 @@ fn Survey.record(edit self, plan: Plan, trial: Trial, field: Field) {
   claim @villages.size == old @villages.size
   claim every index, village in plan.villages {
     if index < @villages.size {
-      adds_trial(
-        @villages[index],
-        (old @villages)[index],
-        trial.vent,
-        liters_at(field, village.spot()),
-      )
+      adds_trial(@villages[index], (old @villages)[index], plan.area_of(village), trial.vent, field)
     }
   }
 
@@ -96,17 +101,20 @@ fn Survey.record(edit self, plan: Plan, trial: Trial, field: Field) {
         adds_trial(
           @villages[i],
           (old @villages)[i],
+          plan.area_of(plan.villages[i]),
           trial.vent,
-          liters_at(field, plan.villages[i].spot()),
+          field,
         )
       } else {
         @villages[i] == (old @villages)[i]
       }
     }
 
-    if not field.is_buried(village.spot()) { continue }
+    liters = plan.area_of(village).deepest(field)
+    if liters == 0 { continue }
+    @villages[index].burials += 1
     @villages[index].burials_by_vent[trial.vent] += 1
-    @villages[index].liters += field.lava.at(village.spot())
+    @villages[index].liters += liters
   }
 
   @trials += 1
@@ -119,6 +127,7 @@ fn Exposure.plus(self, other: Exposure) -> Exposure {
   claim is_sum(result, self, other)
 
   Exposure {
+    burials: @burials + other.burials,
     burials_by_vent: List.filled_by(
       @burials_by_vent.size,
       vent => @burials_by_vent[vent] + other.burials_by_vent[vent],
@@ -129,6 +138,7 @@ fn Exposure.plus(self, other: Exposure) -> Exposure {
 
 spec fn is_sum(total: Exposure, a: Exposure, b: Exposure) -> Bool {
   total.liters == a.liters + b.liters
+    and total.burials == a.burials + b.burials
     and total.burials_by_vent.size == a.burials_by_vent.size
     and every vent, burials in a.burials_by_vent {
       b.burials_by_vent.get(vent) is some(more) and total.burials_by_vent[vent] == burials + more
@@ -230,8 +240,16 @@ spec fn liters_on(outcome: (Trial, Field)?, spot: Spot) -> Int {
   if outcome is some((_, flow)) { liters_at(flow, spot) } else { 0 }
 }
 
-spec fn is_buried_from(outcome: (Trial, Field)?, vent: Int, spot: Spot) -> Bool {
-  outcome is some((trial, flow)) and trial.vent == vent and liters_at(flow, spot) > 0
+spec fn depth_in(outcome: (Trial, Field)?, village: Area) -> Int {
+  if outcome is some((_, flow)) { village.depth(flow) } else { 0 }
+}
+
+spec fn is_buried(outcome: (Trial, Field)?, village: Area) -> Bool {
+  outcome is some((_, flow)) and village.is_buried_by(flow)
+}
+
+spec fn is_buried_from(outcome: (Trial, Field)?, vent: Int, village: Area) -> Bool {
+  outcome is some((trial, flow)) and trial.vent == vent and village.is_buried_by(flow)
 }
 
 spec fn liters_erupted(outcome: (Trial, Field)?) -> Int {
@@ -266,13 +284,15 @@ spec fn Survey.covers(
     }
     and @villages.size == plan.villages.size
     and every index, village in plan.villages {
-      @villages[index].liters
-          == numbers.sum(n => liters_on(lone_trial(ground, plan, seed, n), village.spot()))
+      cells = plan.area_of(village)
+      @villages[index].burials
+          == numbers.count(n => is_buried(lone_trial(ground, plan, seed, n), cells))
+        and @villages[index].liters
+          == numbers.sum(n => depth_in(lone_trial(ground, plan, seed, n), cells))
         and @villages[index].burials_by_vent.size == plan.vents.size
         and every vent, burials in @villages[index].burials_by_vent {
-          burials == numbers.count(
-            n => is_buried_from(lone_trial(ground, plan, seed, n), vent, village.spot())
-          )
+          burials
+            == numbers.count(n => is_buried_from(lone_trial(ground, plan, seed, n), vent, cells))
         }
     }
 }

@@ -1,3 +1,4 @@
+import ./model
 import ./plan { Eruption, Village }
 
 fn height(meters: Int) -> Height { Height.of(F64(meters)) else panic("it's in range") }
@@ -21,6 +22,16 @@ fn valley_plan() -> Plan {
   }
 }
 
+// These share cells, and some reach over the map's edge.
+fn wide_villages() -> List<Village> {
+  [
+    Village { name: "Both valleys", x: 10, y: 8, radius_meters: 50.0 },
+    Village { name: "Hillside", x: 7, y: 9, radius_meters: 15.0 },
+    Village { name: "Corner", x: 20, y: 29, radius_meters: 64.0 },
+    Village { name: "County", x: 0, y: 0, radius_meters: 10_000.0 },
+  ]
+}
+
 type Few = Int where 1 <= it <= 9
 
 test "a survey matches trials that are each run on a new field" (
@@ -29,7 +40,8 @@ test "a survey matches trials that are each run on a new field" (
   workers: Few,
 ) {
   ground = two_valleys()
-  plan = valley_plan()
+  var plan = valley_plan()
+  plan.villages += wide_villages()
   flows = List.filled_by(trials, number => {
     var field = bare_field(ground, plan)
     _ = run_trial(edit field, plan, seed, number)
@@ -43,12 +55,33 @@ test "a survey matches trials that are each run on a new field" (
   expect survey.on_map == flows.sum(flow => flow.lava.cells.sum())
   expect survey.off_map == flows.sum(flow => flow.off_map)
   for index, village in plan.villages {
-    hits = flows.filter(flow => flow.lava.at(village.spot()) > 0)
+    hits = flows.filter(flow => model.deepest(flow, village, 10.0) > 0)
     expect survey.villages[index] == Exposure {
+      burials: hits.size,
       burials_by_vent: plan.vents.map(vent => hits.count(flow => flow.vent == vent.spot())),
-      liters: hits.sum(flow => flow.lava.at(village.spot())),
+      liters: hits.sum(flow => model.deepest(flow, village, 10.0)),
     }
   }
+}
+
+test "a radius changes no cell's count and no total" (seed: Int, trials: Few) {
+  points = wide_villages().map(village => Village { ..village, radius_meters: 0.0 })
+  narrow = run(two_valleys(), Plan { ..valley_plan(), villages: points }, seed, trials, 1)
+  wide = run(two_valleys(), Plan { ..valley_plan(), villages: wide_villages() }, seed, trials, 1)
+  expect Survey { ..wide, villages: narrow.villages } == narrow
+}
+
+test "a village over two pits is buried in every trial, though each pit is in only half" {
+  plan = Plan {
+    cell_meters: 10.0,
+    vents: [Vent { name: "West", x: 1, y: 1 }, Vent { name: "East", x: 3, y: 1 }],
+    eruptions: [Eruption { cubic_meters: 1000.0 }],
+    villages: [Village { name: "Between", x: 2, y: 1, radius_meters: 10.0 }],
+  }
+
+  survey = run(heights.parse("99 99 99 99 99\n99 0 99 0 99\n99 99 99 99 99"), plan, 1, 1000, 3)
+  expect survey.villages[0].burials == 1000
+  expect plan.vents.all(vent => 450 < survey.burials.at(vent.spot()) < 550)
 }
 
 test "valleys are buried again and again, by their own vents, and the ridge is spared" {
