@@ -6,9 +6,9 @@ often each spot was buried, and prints a table that ranks the villages.
     stet build -o lava
     ./lava map --volcano 2 -o map.svg
 
-That makes up a volcano from the seed 2, with vents, villages and eruption sizes, and runs 2,000
-trials. `--trials` changes their number, and `--seed` picks other eruptions on the same ground.
-With `-o /dev/stdout`, the map goes to standard output, and the table to standard error.
+That makes up a volcano from the seed 2, with vents, eruption sizes and villages of radius 300 m, and
+runs 2,000 trials. `--trials` changes their number, and `--seed` picks other eruptions on the same
+ground. With `-o /dev/stdout`, the map goes to standard output, and the table to standard error.
 
 To use your own, start from a made-up one's files, and edit or replace them:
 

@@ -68,7 +68,7 @@ fn make_villages(land: Relief, names: [Text], edit rng: Rng) -> List<Village> {
     })
 
     spot = sites.max_by(site => land.catchment.at(site)) else panic("there's at least one site")
-    Village { name: names[index], x: spot.x, y: spot.y }
+    Village { name: names[index], x: spot.x, y: spot.y, radius_meters: 300.0 }
   })
 }
 

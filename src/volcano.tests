@@ -2,6 +2,7 @@ test "any seed makes a mountain, with a plan that fits it" (seed: Int) {
   volcano = make(seed, 24)
   expect plan.parse(plan.format(volcano.plan), volcano.heights) == volcano.plan
   expect Set.of(volcano.plan.villages.map(village => village.name)).size == 12
+  expect volcano.plan.villages.all(village => village.radius_meters == 300.0)
 
   summit = volcano.heights.at(volcano.plan.vents[0].spot())
   expect volcano.heights.cells[..24].all(edge => edge < summit)

@@ -21,6 +21,15 @@ echo '{"cell_meters": 50, "vents": [{"name": "Maw", "x": 9, "y": 9}],
 "$PROGRAM" map --volcano 7 --plan own.json -n 3 > own.txt
 grep -Eq '^ +1 +Folly +3 +100% +2\.0 m +Maw$' own.txt
 
+# Made-up villages reach 300 m, which counts the lava in their outskirts and moves none of it.
+[ "$(grep -c '"radius_meters": 300$' plan.json)" = 12 ]
+"$PROGRAM" map --volcano 2 > two.txt
+burials() { awk -v name="$1" '$2 == name { gsub(",", "", $3); print $3 }' two.txt; }
+[ "$(burials Foneda)" -ge 314 ]
+[ "$(burials Belina)" -ge 278 ]
+[ "$(burials Toreda)" -ge 157 ]
+grep -Eq "^Left the map's edge +5,146,761,480\.533 m³$" two.txt
+
 # Another seed gives other eruptions.
 "$PROGRAM" map --volcano 7 --seed 2 > other.txt
 if cmp -s seeded.txt other.txt; then exit 1; fi
