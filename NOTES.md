@@ -37,6 +37,8 @@ The rest:
 - A share is never rounded to 0% or 100%. It's shown as <0.1% or >99.9% instead.
 - The wall map lists the first 14 villages, and shortens a long title or name in its lists and
   captions. The printed table has them all.
+- A village's outline is a circle of its radius, on the large map only, and a cell is inside it if its
+  center is. It's never enlarged, so the rank's badge covers one that's smaller than the badge.
 - The four small maps are the first four trials.
 - A ground of over 700 cells across is averaged for the relief, but not for the lava.
 - Without `--out`, only the table is printed. The map is saved whole or not at all, and never over an input.

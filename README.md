@@ -41,7 +41,8 @@ fill them in. **The plan** looks like this, and also works with `--volcano`:
 **A village's cells** are those whose centers are at most its radius from the center of its own cell.
 That cell has to be on the map, any part beyond the edge is ignored, and villages may share cells. A
 trial buries a village, once, if it leaves lava on any of them, so a village's count can exceed that
-of each of its cells. "Mean depth" is its deepest lava, averaged over the trials that buried it.
+of each of its cells. "Mean depth" is its deepest lava, averaged over the trials that buried it. The
+wall map draws each radius as a circle, to scale.
 
 ## How the lava moves
 A lobe covers one cell. It buds from a neighboring lobe, most likely the steepest way down, stays
@@ -105,7 +106,7 @@ The proofs stop at these numbers, which are handed unchanged to the table and th
 - **The table:** its text, the order of ties, the shares, the mean depths and "Mostly from". Its rows
   are compared with trials that are run one by one.
 - **The map:** the tests read the SVG back, and compare the shade at each cell's center with the key's
-  swatch for that cell's count. They also check the small maps, the markers and the panel's figures.
-  Between the centers, the outlines are only smoothed estimates.
+  swatch for that cell's count. They also check the small maps, the markers, the villages' outlines and
+  the panel's figures. Between the centers, the edges of the shading are only smoothed estimates.
 - **Saving:** that the map is saved whole or not at all, and never over an input, that a missing
   folder is reported before any trial, and that a map on standard output has it to itself.

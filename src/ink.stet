@@ -32,3 +32,13 @@ pub fn rank_badge(x: F64, y: F64, rank: Int) -> Html {
 pub fn vent_mark(x: F64, y: F64) -> Html {
   "<path d='M{x} {y}m0-9 8 14h-16z' fill='#2b2623' stroke='#fff' stroke-width='1.5'/>\n"
 }
+
+// A village's edge, as a dark line on a pale one, so that it shows on any shade. `unit` is the
+// length of one of the page's units where it's drawn.
+pub fn village_outline(x: F64, y: F64, radius: F64, unit: F64) -> Html {
+  """
+    <circle cx="{x}" cy="{y}" r="{radius}" fill="none" stroke="#fff" stroke-opacity=".7" stroke-width="{2.6 * unit}"/>
+    <circle cx="{x}" cy="{y}" r="{radius}" fill="none" stroke="#12407a" stroke-width="{1.2 * unit}"/>
+
+    """
+}

@@ -1,7 +1,7 @@
 // The column beside the map: its key, the villages' ranking, and where all the lava ended up.
 import markup
 import unicode
-import ./ink { rank_badge, text, vent_mark }
+import ./ink { rank_badge, text, vent_mark, village_outline }
 import ./report { Standing }
 import ./shade { Band }
 import ./survey { Survey }
@@ -38,12 +38,24 @@ fn Panel.add_colors(edit self) {
   @y += 72.0
 }
 
-fn Panel.add_symbols(edit self, contour_meters: Int, meters_per_unit: F64) {
+fn Panel.add_symbols(edit self, has_outlines: Bool, contour_meters: Int, meters_per_unit: F64) {
   @parts.push(vent_mark(10.0, @y))
   @parts.push(text(26.0, @y + 4.0, "small", "Vent"))
   @parts.push(rank_badge(90.0, @y, 1))
   @parts.push(text(106.0, @y + 4.0, "small", "Village and its rank"))
   @parts.push(text(width, @y + 4.0, "small end", "Contours every {contour_meters.with_commas()} m"))
+  if has_outlines {
+    @y += 28.0
+    @parts.push(village_outline(10.0, @y, 9.0, 1.0))
+    @parts.push(
+      text(
+        26.0,
+        @y + 4.0,
+        "small",
+        "A village’s outline. Lava anywhere inside it counts as a burial.",
+      )
+    )
+  }
 
   meters = shade.round_number(110.0 * meters_per_unit)
   length = F64(meters) / meters_per_unit
@@ -125,7 +137,7 @@ pub fn draw(
 ) -> Panel {
   var panel = Panel {}
   panel.add_colors()
-  panel.add_symbols(contour_meters, meters_per_unit)
+  panel.add_symbols(standings.any(row => row.village.has_radius()), contour_meters, meters_per_unit)
   panel.add_ranking(standings, survey.trials)
   panel.add_ledger(survey)
   panel.add_explanation()

@@ -36,6 +36,7 @@ pub Plan is Json
 
 pub fn Vent.spot(self) -> Spot { Spot { x: @x, y: @y } }
 pub fn Village.spot(self) -> Spot { Spot { x: @x, y: @y } }
+pub fn Village.has_radius(self) -> Bool { @radius_meters > 0.0 }
 
 pub fn Plan.area_of(self, village: Village) -> Area {
   Area(village.spot(), village.radius_meters, @cell_meters)

@@ -4,7 +4,7 @@ import unicode
 import ./contour { units_per_cell }
 import ./field { Field }
 import ./grid { Spot }
-import ./ink { rank_badge, text, vent_mark }
+import ./ink { rank_badge, text, vent_mark, village_outline }
 import ./labels { Box, Marker }
 import ./panel
 import ./plan { Plan }
@@ -98,6 +98,21 @@ fn places(plan: Plan, standings: [Standing], frame: Frame) -> List<Html> {
   parts
 }
 
+// These are in the contour module's units, so that they're clipped along with the shading.
+fn outlines(plan: Plan, frame: Frame) -> List<Html> {
+  cell = F64(units_per_cell)
+  plan.villages
+    .filter(village => village.has_radius())
+    .map(
+      village => village_outline(
+        (F64(village.x) + 0.5) * cell,
+        (F64(village.y) + 0.5) * cell,
+        village.radius_meters / plan.cell_meters * cell,
+        cell / frame.cell_size,
+      )
+    )
+}
+
 const example_count = 4
 const example_gap = 20.0
 
@@ -137,8 +152,8 @@ pub fn draw(site: Volcano, survey: Survey, seed: Int) -> Text {
   relief = shade.relief(site.heights, site.plan.cell_meters)
   standings = report.standings(site.plan, survey)
   frame = Frame.fit(site, map_room)
-  layers: Html =
-    "<g id='relief'>{relief.layers}</g>{shade.burial_bands(survey.burials, survey.trials)}"
+  bands = shade.burial_bands(survey.burials, survey.trials)
+  layers: Html = "<g id='relief'>{relief.layers}</g>{bands}{outlines(site.plan, frame)}"
   lead = "Where the lava went in {report.counted(survey.trials, "simulated eruption")}, each on untouched ground"
   side =
     panel.draw(survey, standings, relief.contour_meters, site.plan.cell_meters / frame.cell_size)

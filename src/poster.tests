@@ -166,3 +166,47 @@ test "the wall gives the same ranks, shares and totals as the table" {
   expect words.contains("Hardened on the map|{report.percent(outcome.on_map, outcome.erupted)}|")
   expect words.contains("Left the map’s edge|{report.percent(outcome.off_map, outcome.erupted)}|")
 }
+
+test "a village with a radius is outlined to scale, by a thin line that's clipped to the map" {
+  (columns, rows) = each((6, 4), (40, 90))
+  var site = site_on(columns, rows, _ => 0)
+  site.plan.villages += [
+    Village { name: "Inland", x: 2, y: 1, radius_meters: 14.0 },
+    Village { name: "Coast", x: 0, y: 3, radius_meters: 35.0 },
+  ]
+
+  picture = picture_of(site, 1, 1)
+  map = picture.insets[0]
+  expect map.rings.size == 4  // Each has a pale line and a dark one.
+  for index, ring in map.rings {
+    village = site.plan.villages[1 + index / 2]
+    expect is_near(ring.center, map.center(village.x, village.y, columns, rows))
+    expect (ring.radius / map.width * F64(10 * columns) - village.radius_meters).abs() < 1e-6
+    expect 1.0 < ring.line_width < 3.0
+  }
+
+  // The only rings that aren't clipped are the key's, beside its words.
+  key = picture.labels.first_where(label => label.words.contains("anywhere inside it counts"))
+    else panic("the key explains the outline")
+  expect picture.rings.size == 2
+  expect picture.rings.all(
+    ring => is_labeled(picture, key.words, ring.center.x + ring.radius, ring.center.y)
+  )
+}
+
+test "if no village has a radius, neither the map nor its key has an outline" {
+  picture = picture_of(site_on(6, 4, _ => 0), 1, 1)
+  expect picture.rings.is_empty() and picture.insets[0].rings.is_empty()
+  expect not picture.labels.any(label => label.words.contains("outline"))
+}
+
+test "the wall counts lava in a village's outskirts" {
+  svg = poster_of([
+    Village { name: "Dot", x: 1, y: 0 },
+    Village { name: "Wide", x: 1, y: 0, radius_meters: 100.0 },
+  ])
+  words = viewer.view(svg).labels.map(label => label.words).join("|")
+  expect words.contains(
+    "|1|Wide|100%|0.0 m deep, mostly from Maw|2|Dot|0%|Not reached in any trial|"
+  )
+}

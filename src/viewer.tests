@@ -6,13 +6,24 @@ pub data Paint { color: Text, opacity: F64 }
 pub data Shape { paint: Paint, loops: List<List<Point>>, is_relief: Bool }
 pub data Label { words: Text, at: Point }
 
+// A circle that isn't filled.
+pub data Ring { center: Point, radius: F64, line_width: F64 }
+
 // The large map, or one of the small ones. Its shapes are in the order that they're painted.
-pub data Inset { corner: Point, width: F64, height: F64, shapes: List<Shape> = [] }
+// They and its rings are clipped to its frame.
+pub data Inset {
+  corner: Point,
+  width: F64,
+  height: F64,
+  shapes: List<Shape> = [],
+  rings: List<Ring> = [],
+}
 
 pub data Picture {
   insets: List<Inset> = [],
   rectangles: List<Shape> = [],
   circles: List<Point> = [],
+  rings: List<Ring> = [],
   triangles: List<Point> = [],
   labels: List<Label> = [],
 }
@@ -118,6 +129,19 @@ fn Picture.add(edit self, tag: Tag, context: Context) {
       corners: List<(F64, F64)> = [(left, top), (right, top), (right, bottom), (left, bottom)]
       outline = corners.map(((x, y)) => context.place(x, y))
       @rectangles.push(Shape { paint: tag.paint(), loops: [outline], is_relief: false })
+    }
+    "circle" if tag.paint().color == "none" => {
+      ring = Ring {
+        center: context.place(tag.number("cx"), tag.number("cy")),
+        radius: context.scale * tag.number("r"),
+        line_width: context.scale * tag.number("stroke-width"),
+      }
+
+      if context.is_in_inset {
+        @insets[@insets.size - 1].rings.push(ring)
+      } else {
+        @rings.push(ring)
+      }
     }
     "circle" => @circles.push(context.place(tag.number("cx"), tag.number("cy")))
     "text" => @labels.push(Label {
