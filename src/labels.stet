@@ -4,7 +4,8 @@ import unicode
 // A rectangle on the page.
 pub data Box { x: F64, y: F64, width: F64, height: F64 }
 
-pub data Marker { name: Text, x: F64, y: F64 }
+// Names keep `radius` away from it.
+pub data Marker { name: Text, x: F64, y: F64, radius: F64 = marker_radius }
 
 pub const marker_radius = 10.0
 pub const font_size = 16.0
@@ -16,8 +17,8 @@ fn Box.overlap(self, other: Box) -> F64 {
 }
 
 fn Marker.box(self) -> Box {
-  size = 2.0 * marker_radius
-  Box { x: @x - marker_radius, y: @y - marker_radius, width: size, height: size }
+  size = 2.0 * @radius
+  Box { x: @x - @radius, y: @y - @radius, width: size, height: size }
 }
 
 // To the right, to the left, above and below, in order of preference. The viewer chooses the font,
@@ -26,10 +27,10 @@ fn Marker.choices(self) -> List<Box> {
   width = 0.58 * font_size * F64(unicode.display_width(@name)) + 6.0
   height = font_size + 4.0
   [
-    (marker_radius, -height / 2.0),
-    (-marker_radius - width, -height / 2.0),
-    (-width / 2.0, -marker_radius - height),
-    (-width / 2.0, marker_radius),
+    (@radius, -height / 2.0),
+    (-@radius - width, -height / 2.0),
+    (-width / 2.0, -@radius - height),
+    (-width / 2.0, @radius),
   ].map(((dx, dy)) => Box { x: @x + dx, y: @y + dy, width, height })
 }
 

@@ -7,7 +7,7 @@ import ./grid { Spot }
 import ./ink { rank_badge, text, vent_mark, village_outline }
 import ./labels { Box, Marker }
 import ./panel
-import ./plan { Plan }
+import ./plan { Plan, Village }
 import ./report { Standing }
 import ./shade
 import ./survey { Survey }
@@ -64,6 +64,15 @@ fn Frame.marker(self, name: Str, spot: Spot) -> Marker {
   Marker { name, x: @x(spot.x), y: @y(spot.y) }
 }
 
+// A name would hide much of a small outline, so it goes outside. In a large one it stays by the
+// badge, where it can't be taken for another village's.
+fn Frame.village_marker(self, village: Village, cell_meters: F64) -> Marker {
+  var marker = @marker(village.name, village.spot())
+  outline = village.radius_meters / cell_meters * @cell_size
+  if marker.radius < outline <= 4.0 * marker.radius { marker.radius = outline }
+  marker
+}
+
 // The name may be narrower than its box, so it keeps to the side that's next to the marker.
 fn label(marker: Marker, box: Box, class: Str) -> Html {
   (x, anchor) = if box.x > marker.x {
@@ -79,7 +88,7 @@ fn label(marker: Marker, box: Box, class: Str) -> Html {
 
 // The villages at most risk get the first choice of where their names go, and are drawn on top.
 fn places(plan: Plan, standings: [Standing], frame: Frame) -> List<Html> {
-  markers = standings.map(row => frame.marker(row.village.name, row.village.spot()))
+  markers = standings.map(row => frame.village_marker(row.village, plan.cell_meters))
     + plan.vents.map(vent => frame.marker(vent.name, vent.spot()))
   boxes = labels.place(markers, frame.box)
   var parts = List<Html>()

@@ -210,3 +210,11 @@ test "the wall counts lava in a village's outskirts" {
     "|1|Wide|100%|0.0 m deep, mostly from Maw|2|Dot|0%|Not reached in any trial|"
   )
 }
+
+test "a name goes outside a small outline, and stays by the badge in a large one" {
+  // A meter is 6 units on the page, and a name starts 3 units beyond what it keeps clear of.
+  (meters, clearance) = each((1.0, 10.0), (3.0, 18.0), (30.0, 10.0))
+  picture = viewer.view(poster_of([Village { name: "Ash", x: 1, y: 0, radius_meters: meters }]))
+  name = picture.labels.first_where(label => label.words == "Ash") else panic("it's named")
+  expect name.at.x == picture.circles[0].x + clearance + 3.0
+}
