@@ -90,10 +90,11 @@ They don't limit how high lava piles up. That it spreads out first is only teste
 - As many trials are run as `--trials` asks for, with the given seed, ground and plan. Each erupts one
   of the plan's sizes.
 - Each trial comes out just as it would alone, on the original ground.
-- Each cell's count is the number of those trials that buried it. The totals, each village's lava and
-  its count from each vent are exactly theirs too. So none depends on the number of cores, given that
-  Stet's threads work as they should.
-- The ranking has each village once, with the count of its own cell, and the most often buried first.
+- Each cell's count is the number of those trials that buried it, and a village's is the number that
+  left lava on at least one of its cells. The totals, a village's count from each vent and the sum of
+  its deepest lava are exactly theirs too. So none depends on the number of cores, given that Stet's
+  threads work as they should. Turning a village's radius from meters into cells is only tested.
+- The ranking has each village once, with that count, and the most often buried first.
   A rank is one more than the number of villages that were buried more often.
 
 The proofs stop at these numbers, which are handed unchanged to the table and the map.

@@ -14,6 +14,8 @@ pub data Area {
 const rounding_allowance = 1.0 + 8.0 * F64.epsilon()
 
 pub fn Area.new(center: Spot, radius_meters: Radius, cell_meters: Meters) -> Area {
+  claim never panics
+
   cells = radius_meters / cell_meters
   squared = (cells * cells * rounding_allowance).to_int()
     else panic("the plan's ranges keep this in an Int")
@@ -34,14 +36,17 @@ pub spec fn Area.is_buried_by(self, flow: Field) -> Bool {
   any spot: Spot { @covers(spot) and flow.is_buried(spot) }
 }
 
-// Whether one of the area's cells has this much lava, or it's 0, and none has more.
-spec fn Area.is_deepest(self, flow: Field, liters: Int) -> Bool {
-  (liters == 0 or any spot: Spot {
+// Whether one of the area's cells has this much lava, or it's 0.
+spec fn Area.has_depth(self, flow: Field, liters: Int) -> Bool {
+  liters == 0 or any spot: Spot {
     @covers(spot) and flow.is_buried(spot) and flow.lava.at(spot) == liters
-  })
-    and every spot: Spot {
-      if @covers(spot) and flow.is_buried(spot) { flow.lava.at(spot) <= liters }
-    }
+  }
+}
+
+spec fn Area.is_deepest(self, flow: Field, liters: Int) -> Bool {
+  @has_depth(flow, liters) and every spot: Spot {
+    if @covers(spot) and flow.is_buried(spot) { flow.lava.at(spot) <= liters }
+  }
 }
 
 pub spec fn Area.depth(self, flow: Field) -> Int {
@@ -64,8 +69,15 @@ pub fn Area.deepest(self, flow: Field) -> Int {
 }
 
 fn Area.search_flow(self, flow: Field) -> Int {
+  claim @is_deepest(flow, result)
+
   var most = 0
-  for spot in flow.buried {
+  for done, spot in flow.buried {
+    invariant @has_depth(flow, most)
+    invariant every other in flow.buried[..done] {
+      if @covers(other) { flow.lava.at(other) <= most }
+    }
+
     if @has(spot) { most = max(most, flow.lava.at(spot)) }
   }
 
@@ -73,10 +85,30 @@ fn Area.search_flow(self, flow: Field) -> Int {
 }
 
 fn Area.search_square(self, flow: Field) -> Int {
+  claim @is_deepest(flow, result)
+
   reach = @radius_squared.isqrt()
+  prove every spot: Spot {
+    if @covers(spot) {
+      (spot.x - @center.x).abs() <= reach and (spot.y - @center.y).abs() <= reach
+    }
+  }
+
   var most = 0
   for y in max(@center.y - reach, 0)..min(@center.y + reach + 1, flow.lava.rows) {
+    invariant @has_depth(flow, most)
+    invariant every other: Spot {
+      if @covers(other) and flow.is_buried(other) and other.y < y { flow.lava.at(other) <= most }
+    }
+
     for x in max(@center.x - reach, 0)..min(@center.x + reach + 1, flow.lava.columns) {
+      invariant @has_depth(flow, most)
+      invariant every other: Spot {
+        if @covers(other) and flow.is_buried(other) and (other.y, other.x) < (y, x) {
+          flow.lava.at(other) <= most
+        }
+      }
+
       spot = Spot { x, y }
       if @has(spot) { most = max(most, flow.lava.at(spot)) }
     }

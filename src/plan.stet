@@ -39,6 +39,8 @@ pub fn Village.spot(self) -> Spot { Spot { x: @x, y: @y } }
 pub fn Village.has_radius(self) -> Bool { @radius_meters > 0.0 }
 
 pub fn Plan.area_of(self, village: Village) -> Area {
+  claim result.center == Spot { x: village.x, y: village.y }
+
   Area(village.spot(), village.radius_meters, @cell_meters)
 }
 

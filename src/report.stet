@@ -50,6 +50,11 @@ pub fn standings(plan: Plan, survey: Survey) -> List<Standing> {
     every j in 0..rows.size { (rows[i].rank < rows[j].rank) == (counts[i] > counts[j]) }
   }
 
+  prove identical(
+    rows.map(row => (row.village, row.burials)),
+    List.filled_by(plan.villages.size, i => (plan.villages[i], survey.villages[i].burials)),
+  )
+
   rows.sorted_by(standing => -standing.burials)
 }
 
