@@ -94,7 +94,9 @@ They don't limit how high lava piles up. That it spreads out first is only teste
   left lava on at least one of its cells. The totals, a village's count from each vent and the sum of
   its deepest lava are exactly theirs too. So none depends on the number of cores, given that Stet's
   threads work as they should. Turning a village's radius from meters into cells is only tested.
-- The ranking has each village once, with that count, and the most often buried first.
+- So a village's count is never below that of any of its cells.
+- The villages and their radii change no flow, no cell's count and no total of lava.
+- The ranking has each village once, with its own count, and the most often buried first.
   A rank is one more than the number of villages that were buried more often.
 
 The proofs stop at these numbers, which are handed unchanged to the table and the map.

@@ -27,7 +27,7 @@ fn Area.has(self, spot: Spot) -> Bool {
   dx * dx + dy * dy <= @radius_squared
 }
 
-spec fn Area.covers(self, spot: Spot) -> Bool {
+pub spec fn Area.covers(self, spot: Spot) -> Bool {
   (dx, dy) = (spot.x - @center.x, spot.y - @center.y)
   dx * dx + dy * dy <= @radius_squared
 }

@@ -6,7 +6,7 @@ import ./eruption { Lava }
 import ./field { Field }
 import ./grid { Grid, Spot }
 import ./heights { Height }
-import ./plan { Plan, Vent }
+import ./plan { Plan, Vent, Village }
 
 // What the trials did to one village.
 pub data Exposure {
@@ -331,6 +331,15 @@ pub fn run(heights: Grid<Height>, plan: Plan, seed: Int, trials: Int, workers: I
   claim result.trials == trials
   claim result.covers(ground_of(heights, plan), plan, seed, 0, trials)
 
+  // A village never looks safer than any spot in it.
+  claim every index, village in plan.villages {
+    every spot: Spot {
+      if result.burials.has(spot) and plan.area_of(village).covers(spot) {
+        result.villages[index].burials >= result.burials.at(spot)
+      }
+    }
+  }
+
   ground = ground_of(heights, plan)
   shares = min(workers, trials)
   starts = List.filled_by(shares + 1, share => share_start(share, shares, trials))
@@ -349,4 +358,47 @@ pub fn run(heights: Grid<Height>, plan: Plan, seed: Int, trials: Int, workers: I
   }
 
   survey
+}
+
+// The villages only watch. Whatever their radii, each trial's flow is the same.
+pub proof fn villages_change_no_flow(
+  ground: Frozen<Grid<Int>>,
+  plan: Plan,
+  villages: List<Village>,
+  seed: Int,
+  number: Int,
+) {
+  claim identical(
+    lone_trial(ground, Plan { ..plan, villages }, seed, number),
+    lone_trial(ground, plan, seed, number),
+  )
+}
+
+// So each cell's count and each total is the same too, in any two surveys such as `run` gives.
+pub proof fn villages_change_no_count(
+  heights: Grid<Height>,
+  plan: Plan,
+  villages: List<Village>,
+  seed: Int,
+  trials: Int,
+  a: Survey,
+  b: Survey,
+) {
+  spec other = Plan { ..plan, villages }
+
+  require a.covers(ground_of(heights, plan), plan, seed, 0, trials)
+  require b.covers(ground_of(heights, other), other, seed, 0, trials)
+
+  claim a.erupted == b.erupted and a.on_map == b.on_map and a.off_map == b.off_map
+  claim every spot: Spot {
+    if heights.has(spot) { a.burials.at(spot) == b.burials.at(spot) }
+  }
+
+  ground = ground_of(heights, plan)
+  prove identical(ground, ground_of(heights, other))
+  prove every n in 0..trials {
+    identical(lone_trial(ground, other, seed, n), lone_trial(ground, plan, seed, n))
+  } by {
+    villages_change_no_flow(ground, plan, villages, seed, n)
+  }
 }
