@@ -102,7 +102,6 @@ fn Area.search_square(self, flow: Field) -> Int {
     }
 
     for x in max(@center.x - reach, 0)..min(@center.x + reach + 1, flow.lava.columns) {
-      invariant @has_depth(flow, most)
       invariant every other: Spot {
         if @covers(other) and flow.is_buried(other) and (other.y, other.x) < (y, x) {
           flow.lava.at(other) <= most

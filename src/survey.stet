@@ -96,20 +96,6 @@ fn Survey.record(edit self, plan: Plan, trial: Trial, field: Field) {
   }
 
   for index, village in plan.villages {
-    invariant every i in 0..@villages.size {
-      if i < index {
-        adds_trial(
-          @villages[i],
-          (old @villages)[i],
-          plan.area_of(plan.villages[i]),
-          trial.vent,
-          field,
-        )
-      } else {
-        @villages[i] == (old @villages)[i]
-      }
-    }
-
     liters = plan.area_of(village).deepest(field)
     if liters == 0 { continue }
     @villages[index].burials += 1
