@@ -59,7 +59,8 @@ model for an exhibit, and not a hazard forecast. Three things can mislead:
 
 The time taken goes with the number of lobes, so halving `cell_meters` makes it about four times
 longer. On four cores the first example takes about a second, and 2,000 trials of 10 million m³ on
-4,000 by 3,000 cells of 10 m take about seven.
+4,000 by 3,000 cells of 10 m take about seven. Wide villages add to that: 200 of radius 10 km add about
+half a minute there.
 
 ## What's proved
 These are proved of any run that finishes.

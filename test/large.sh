@@ -15,10 +15,16 @@ cat > plan.json <<'PLAN'
   "cell_meters": 15,
   "vents": [{"name": "Top & <bottom>", "x": 1700, "y": 750, "spread_meters": 300}],
   "eruptions": [{"cubic_meters": 1e7}],
-  "villages": [{"name": "Ærø", "x": 1900, "y": 760}]
+  "villages": [
+    {"name": "Ærø", "x": 1900, "y": 760},
+    {"name": "County", "x": 1999, "y": 300, "radius_meters": 10000}
+  ]
 }
 PLAN
 "$PROGRAM" map --heights heights.txt --plan plan.json -n 200 -o map.svg > table.txt
+
+# The widest radius that's allowed takes in every spot where the vent can open.
+grep -Eq '^ +1 +County +200 +100% ' table.txt
 
 python3 - <<'CHECK'
 import os, re, xml.dom.minidom
