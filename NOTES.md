@@ -4,8 +4,8 @@
 None.
 
 ## Rules that must always hold
-1. No lava is lost or made up: all that erupts is on the map, or is counted as having left its edge.
-   Only lava that went over the edge, or followed some that did, is counted that way.
+1. No lava is lost or made up: what's on land, in the sea and past the edge adds up to what erupted, to
+   the liter. Only lava that went over the edge, or followed some that did, is counted as past it.
 2. Lava crosses a ridge only after it has piled higher than the ridge behind it, even where the
    ridge's cells touch only at their corners, and however far below the vent it is.
 3. Every lobe buds from earlier lava, so a flow is one unbroken piece that leads back to its vent.
@@ -14,6 +14,9 @@ None.
 6. The same inputs and seed give the same map and table, on any number of cores.
 7. A village's count is exactly the number of trials that left lava on at least one of its cells.
 8. A radius changes no flow, no cell's count and no total of lava.
+9. No sea cell is ever buried. Lava counts as entering the sea only if it stepped down into it from a
+   buried shore cell, or followed some that did.
+10. The same ground and places give the same table, whichever form they're written in.
 
 ## Other rules
 The owner has settled these four:
@@ -25,12 +28,19 @@ The owner has settled these four:
 The rest:
 - Beyond the map's edge the ground is bare, and keeps the slope of the last two cells, up or down.
   When lava leaves, the rest of its tongue follows it, as do tongues that break out of it.
+- Water passes only between cells that share a side, but lava can also step into the sea across a
+  corner, as it can onto land. Lava in the sea never goes on to leave the map's edge.
 - A lobe with too little room is made thinner, down to a quarter of a whole one.
 - Heights and volumes are rounded to whole liters on a cell as they come in, and never afterward.
 - An eruption is 1 to 10^13 m³, and the plan's other lengths are 0.1 m to 10 km, or up to 1,000 km
   for a spread. These only keep the arithmetic in range.
 - A vent or a village whose own cell is off the map is refused, and so is an unknown field in the plan.
-- A vent opens on any cell of the map within its spread, even one across a ridge from its mark.
+- A vent opens on any land within its spread, even across a ridge or the sea from its mark.
+- A survey grid's `ncols` has to come first, and its keys end at the first line that starts with a
+  number. Giving both a corner and a center for one axis counts as repeating a key.
+- A value is missing if it's the same number as `NODATA_value`, however it's spelled. `nan` is refused.
+- Map coordinates are compared as the decimals that they're written in, to 15 digits, so rounding never
+  moves a point across a line.
 - Villages that were buried equally often share a rank, and keep the plan's order.
 - A village's mean depth counts only the trials that buried it. "Mostly from" names the vent that
   buried it most often, or the first in the plan if there's a tie. Vents that share a name count as one.
@@ -39,6 +49,7 @@ The rest:
   captions. The printed table has them all.
 - A village's outline is a circle of its radius, on the large map only, and a cell is inside it if its
   center is. It's never enlarged, so the rank's badge covers one that's smaller than the badge.
+- The coastline is drawn on the sea's side, and the north arrow beside the map, so neither hides land.
 - The four small maps are the first four trials.
 - A ground of over 700 cells across is averaged for the relief, but not for the lava.
 - Without `--out`, only the table is printed. The map is saved whole or not at all, and never over an input.
