@@ -1,6 +1,7 @@
 import random
 import ./eruption { Lava }
 import ./grid { Grid }
+import ./sample
 
 const origin = Spot { x: 0, y: 0 }
 
@@ -47,7 +48,7 @@ test "the deepest lava is found, whether the flow or the area is the larger" (
   seed: Int,
 ) {
   var rng = random.new(seed)
-  ground = Frozen.of(Grid.filled_by(12, 9, _ => rng.below(30)))
+  ground = sample.dry(Grid.filled_by(12, 9, _ => rng.below(30)))
   lava = Lava { lobe_liters: 10, tongue_cells: 6.0 }
   flow = eruption.on_new_field(ground, Spot { x: 7, y: 3 }, 10 * lobes, lava, rng)
   for radius_squared in [0, 1, 2, 3, 4, 5, 8, 9, 24, 25, 200] {

@@ -2,7 +2,8 @@
 // the last, until it crusts over. The next one breaks out of a lobe that's still warm.
 import random { Rng }
 import ./field { Direction, Field, Lobe }
-import ./grid { Grid, Spot }
+import ./grid { Spot }
+import ./ground { Ground }
 
 pub data Lava {
   lobe_liters: Int,   // A whole lobe. One that has less room is thinner.
@@ -50,17 +51,33 @@ fn lay_lobe(edit field: Field, previous: Lobe, most: Int, edit rng: Rng) -> Lobe
   }
 
   // A lobe is counted as gone only if it follows one that left, or else leaves by a cell of the
-  // edge that's no lower than the lobe before it.
+  // edge that's no lower than the lobe before it. The same goes for the sea and its shore.
   claim match result {
-    :on_map(_) => previous is :on_map(_) and field.off_map == old field.off_map
-    :off_map(exit) => field.lava == old field.lava and match previous {
-      :on_map(start) => field.surface(exit.last_cell) >= field.surface(start)
-      :off_map(earlier) => exit == earlier
-    }
+    :on_land(_) => previous is :on_land(_)
+      and field.in_sea == old field.in_sea
+      and field.off_map == old field.off_map
+    :in_sea(exit) => field.lava == old field.lava
+      and field.off_map == old field.off_map
+      and match previous {
+        :on_land(start) => field.surface(exit.last_cell) >= field.surface(start)
+        :in_sea(earlier) => exit == earlier
+        :off_map(_) => false
+      }
+    :off_map(exit) => field.lava == old field.lava
+      and field.in_sea == old field.in_sea
+      and match previous {
+        :on_land(start) => field.surface(exit.last_cell) >= field.surface(start)
+        :in_sea(_) => false
+        :off_map(earlier) => exit == earlier
+      }
   }
 
   var parent = match previous {
-    :on_map(spot) => spot
+    :on_land(spot) => spot
+    :in_sea(exit) => {
+      field.sink(exit, most)
+      return previous
+    }
     :off_map(exit) => {
       field.drain(exit, most)
       return previous
@@ -76,19 +93,27 @@ fn lay_lobe(edit field: Field, previous: Lobe, most: Int, edit rng: Rng) -> Lobe
   }
 
   field.swell_vent(most)
-  :on_map(field.vent)
+  :on_land(field.vent)
 }
 
 // Clears the field, and pours `liters` out of the vent.
 pub fn erupt(edit field: Field, vent: Spot, liters: Int, lava: Lava, rng: Rng) {
-  require field.ground.has(vent), liters >= 1
-  claim field.lava.cells.sum() + field.off_map == liters
+  require field.ground.is_land(vent), liters >= 1
+  claim field.lava.cells.sum() + field.in_sea + field.off_map == liters
   claim field.ground == old field.ground and field.vent == vent
   claim field.is_buried(vent)
 
-  // A flow that stops short of the edge loses nothing.
+  // A flow that stops short of the edge loses nothing, except to a sea that it has reached.
   claim if not field.buried.any(spot => field.lava.is_on_edge(spot)) {
-    field.lava.cells.sum() == liters
+    field.lava.cells.sum() + field.in_sea == liters
+  }
+
+  claim field.in_sea == 0 or any shore: Spot, water: Spot {
+    field.is_buried(shore)
+      and field.ground.is_sea(water)
+      and (shore.x - water.x).abs() <= 1
+      and (shore.y - water.y).abs() <= 1
+      and field.surface(shore) > field.ground.at(water)
   }
 
   // It makes no difference what was on the field before.
@@ -100,7 +125,7 @@ pub fn erupt(edit field: Field, vent: Spot, liters: Int, lava: Lava, rng: Rng) {
 
 // What `erupt` has to match. It's too slow for each trial, since it makes a whole map.
 pub fn on_new_field(
-  ground: Frozen<Grid<Int>>,
+  ground: Frozen<Ground>,
   vent: Spot,
   liters: Int,
   lava: Lava,
@@ -120,7 +145,7 @@ fn pour(edit field: Field, liters: Int, lava: Lava, first_rng: Rng) {
 
   warm_liters = liters.isqrt() * cooling_liters.isqrt()
   var warm = WarmLobes { lobes: Deque.of([]), limit: warm_liters.ceil_div(lava.lobe_liters) }
-  var tip = Lobe.on_map(field.vent), rng = copy first_rng
+  var tip = Lobe.on_land(field.vent), rng = copy first_rng
   while field.erupted() < liters {
     invariant field.has_laid(tip) and every lobe in warm.lobes { field.has_laid(lobe) }
 

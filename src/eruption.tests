@@ -1,9 +1,10 @@
 import ./grid { Grid }
+import ./sample
 
 const runny = Lava { lobe_liters: 100, tongue_cells: 8.0 }
 
 fn erupted_on(ground: Grid<Int>, vent: Spot, liters: Int, seed: Int) -> Field {
-  var field = Field.new(Frozen.of(ground), vent)
+  var field = Field.new(sample.dry(ground), vent)
   rng = random.new(seed)
   erupt(edit field, vent, liters, runny, rng)
   field
@@ -120,7 +121,7 @@ test "a tongue that leaves the map takes the rest of its lava along, and no othe
   // From the vent, one way leads over the west edge, and one as steep into a pit that holds it all.
   ground = Grid.of(4, 3, [9000, 9000, 9000, 9000, -9000, 0, -9000, 9000, 9000, 9000, 9000, 9000])
   (vent, edge, pit) = (Spot { x: 1, y: 1 }, Spot { x: 0, y: 1 }, Spot { x: 2, y: 1 })
-  var field = Field.new(Frozen.of(ground), vent)
+  var field = Field.new(sample.dry(ground), vent)
   rng = random.new(each(0..10))
   erupt(edit field, vent, 5000, Lava { ..runny, tongue_cells: 1e18 }, rng)
 
@@ -131,32 +132,32 @@ test "a tongue that leaves the map takes the rest of its lava along, and no othe
 
 test "a tongue that breaks out on the map hardens there, however much lava has left" {
   // The vent can only feed a deep cell on the edge, and that can only feed what lies beyond.
-  ground = Frozen.of(Grid.of(3, 3, [9000, 9000, 9000, -9000, 0, 9000, 9000, 9000, 9000]))
+  ground = sample.dry(Grid.of(3, 3, [9000, 9000, 9000, -9000, 0, 9000, 9000, 9000, 9000]))
   vent = Spot { x: 1, y: 1 }
-  on_map = List.filled_by(1000, seed => {
+  on_land = List.filled_by(1000, seed => {
     var field = Field.new(ground, vent)
     rng = random.new(seed)
     erupt(edit field, vent, 5000, Lava { ..runny, tongue_cells: 1.0 }, rng)
-    field.on_map
+    field.on_land
   })
 
   // Each lobe breaks out of any earlier one, so after k lobes the vent's chance is 1 in k. On
   // average, 1 + (1 + 1/2 + ... + 1/49) = 5.48 of the 50 lobes stay on the map.
-  expect 530 < on_map.sum() / 1000 < 566
+  expect 530 < on_land.sum() / 1000 < 566
 }
 
 test "a lobe is thinned to fit, down to a quarter of a whole one" {
   // The vent's first lobe stands at 100, so its one low neighbor has room for 99 less its ground.
   (neighbor, cells) = each((74, [100, 25]), (75, [200, 0]))
   ground = Grid.of(4, 3, [9000, 9000, 9000, 9000, 9000, 0, neighbor, 9000, 9000, 9000, 9000, 9000])
-  var field = Field.new(Frozen.of(ground), Spot { x: 1, y: 1 }), rng = random.new(1)
+  var field = Field.new(sample.dry(ground), Spot { x: 1, y: 1 }), rng = random.new(1)
   field.swell_vent(100)
-  _ = lay_lobe(edit field, :on_map(field.vent), 100, edit rng)
+  _ = lay_lobe(edit field, :on_land(field.vent), 100, edit rng)
   expect field.lava.cells[5..7] == cells
 }
 
 test "the oldest lobes cool first" {
-  lobes = List.filled_by(5, x => Lobe.on_map(Spot { x, y: 0 }))
+  lobes = List.filled_by(5, x => Lobe.on_land(Spot { x, y: 0 }))
   var warm = WarmLobes { lobes: Deque.of([]), limit: 3 }
   for lobe in lobes { warm.add(lobe) }
   expect warm.lobes.into_list() == lobes[2..]
@@ -190,5 +191,52 @@ test "on an even slope, cutting the map changes nothing until a lobe steps over 
 
     expect (on_cut.off_map == 0) == (inside.cells.sum() == liters)
     if on_cut.off_map == 0 { expect on_cut.lava == inside }
+  }
+}
+
+test "a tongue that enters the sea takes the rest of its lava along, and the sea never fills" {
+  // From the vent, the one way leads over a shore cell to a single cell of sea.
+  ground =
+    sample.coast(Grid.of(4, 3, [9000, 9000, 9000, 9000, 9000, 900, 400, 0, 9000, 9000, 9000, 9000]))
+  lava = Lava { ..runny, tongue_cells: 1e18 }
+  field = on_new_field(ground, Spot { x: 1, y: 1 }, 500_000, lava, random.new(each(0..5)))
+  expect field.lava.cells[4..8] == [0, 100, 100, 0]
+  expect field.in_sea == 499_800 and field.off_map == 0
+}
+
+test "a tongue that breaks out of the sea stays in it, and one that breaks out on land hardens" {
+  // The vent can only feed a low shore cell, and that can only feed the sea.
+  ground = sample.coast(Grid.of(4, 3, [
+    90_000, 90_000, 90_000, 90_000, 90_000, 9000, 1, 0, 90_000, 90_000, 90_000, 90_000,
+  ]))
+  lava = Lava { ..runny, tongue_cells: 1.0 }
+  flows = List.filled_by(
+    1000,
+    seed => on_new_field(ground, Spot { x: 1, y: 1 }, 5000, lava, random.new(seed)),
+  )
+
+  // As at the map's edge, 5.48 of the 50 lobes stay on land, on average.
+  expect 530 < flows.sum(flow => flow.on_land) / 1000 < 566
+  expect flows.all(flow => flow.on_land + flow.in_sea == 5000)
+}
+
+test "the sea is like land of its height until a lobe steps into it, and is never buried" (
+  columns: Small,
+  rows: Small,
+  seed: Int,
+) {
+  var rng = random.new(seed)
+  var levels = Grid.filled_by(columns, rows, _ => 150 * rng.between(-1, 2))
+  vent = Spot { x: rng.below(columns), y: rng.below(rows) }
+  levels.set(vent, -1)
+  ground = sample.coast(levels)
+  var wet = Field.new(ground, vent)
+  for liters in reverse 1..30 {
+    erupt(edit wet, vent, 100 * liters, runny, random.new(seed))
+    dry = erupted_on(levels, vent, 100 * liters, seed)
+    expect wet.lava.cells.sum() + wet.in_sea + wet.off_map == 100 * liters
+    expect wet.buried.all(spot => levels.at(spot) != 0)
+    expect (wet.in_sea > 0) == dry.buried.any(spot => levels.at(spot) == 0)
+    if wet.in_sea == 0 { expect wet.lava == dry.lava }
   }
 }

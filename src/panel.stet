@@ -101,7 +101,7 @@ fn Panel.add_ranking(edit self, standings: [Standing], trials: Int) {
 fn Panel.add_ledger(edit self, survey: Survey) {
   @heading("Where all the lava ended up")
   for (place, liters) in [
-    ("Hardened on the map", survey.on_map),
+    ("Hardened on the map", survey.on_land),
     ("Left the map’s edge", survey.off_map),
   ] {
     @parts.push(text(0.0, @y + 12.0, "", place))

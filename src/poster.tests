@@ -163,7 +163,7 @@ test "the wall gives the same ranks, shares and totals as the table" {
     expect is_labeled(picture, "{row.rank}", badge.x, badge.y)
   }
 
-  expect words.contains("Hardened on the map|{report.percent(outcome.on_map, outcome.erupted)}|")
+  expect words.contains("Hardened on the map|{report.percent(outcome.on_land, outcome.erupted)}|")
   expect words.contains("Left the map’s edge|{report.percent(outcome.off_map, outcome.erupted)}|")
 }
 

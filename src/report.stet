@@ -117,7 +117,7 @@ fn ledger(survey: Survey) -> Text {
   unicode.format_table(
     [
       ["Erupted in {counted(survey.trials, "trial")}", cubic_meters(survey.erupted)],
-      ["Hardened on the map", cubic_meters(survey.on_map)],
+      ["Hardened on the map", cubic_meters(survey.on_land)],
       ["Left the map's edge", cubic_meters(survey.off_map)],
     ],
     [:left, :right],

@@ -5,6 +5,7 @@ import ./area { Area }
 import ./eruption { Lava }
 import ./field { Field }
 import ./grid { Grid, Spot }
+import ./ground { Ground }
 import ./heights { Height }
 import ./plan { Plan, Vent, Village }
 
@@ -19,11 +20,12 @@ pub type Survey {
   pub readonly trials: Int,
   pub readonly burials: Grid<Int>,        // How many trials buried each cell.
   pub readonly villages: List<Exposure>,  // In the plan's order.
-  pub readonly erupted: i128,             // These three are in liters, over all the trials.
-  pub readonly on_map: i128,
+  pub readonly erupted: i128,             // These four are in liters, over all the trials.
+  pub readonly on_land: i128,
+  pub readonly in_sea: i128,
   pub readonly off_map: i128,
 }
-  claim @erupted == @on_map + @off_map
+  claim @erupted == @on_land + @in_sea + @off_map
 
 // What chance chose for one trial. The vent is a position in the plan's list.
 pub data Trial {
@@ -40,7 +42,8 @@ fn Survey.empty(columns: Int, rows: Int, plan: Plan) -> Survey {
     burials: Grid.filled(columns, rows, 0),
     villages: List.filled(plan.villages.size, unharmed),
     erupted: 0,
-    on_map: 0,
+    on_land: 0,
+    in_sea: 0,
     off_map: 0,
   }
 }
@@ -68,9 +71,9 @@ spec fn adds_trial(
 
 fn Survey.record(edit self, plan: Plan, trial: Trial, field: Field) {
   require field.lava.columns == @burials.columns, field.lava.rows == @burials.rows
-  proved require field.lava.cells.sum() + field.off_map == trial.liters
+  proved require field.lava.cells.sum() + field.in_sea + field.off_map == trial.liters
   claim @trials == old @trials + 1 and @erupted == old @erupted + trial.liters
-  claim @on_map == old @on_map + field.lava.cells.sum()
+  claim @on_land == old @on_land + field.lava.cells.sum() and @in_sea == old @in_sea + field.in_sea
   claim every spot: Spot {
     if @burials.has(spot) {
       @burials.at(spot) == (old @burials).at(spot) + if field.lava.at(spot) > 0 { 1 } else { 0 }
@@ -105,7 +108,8 @@ fn Survey.record(edit self, plan: Plan, trial: Trial, field: Field) {
 
   @trials += 1
   @erupted += trial.liters
-  @on_map += field.on_map
+  @on_land += field.on_land
+  @in_sea += field.in_sea
   @off_map += field.off_map
 }
 
@@ -135,7 +139,7 @@ fn Survey.merge(edit self, other: Survey) {
   require other.villages.size == @villages.size
   require other.burials.columns == @burials.columns, other.burials.rows == @burials.rows
   claim @trials == old @trials + other.trials and @erupted == old @erupted + other.erupted
-  claim @on_map == old @on_map + other.on_map
+  claim @on_land == old @on_land + other.on_land and @in_sea == old @in_sea + other.in_sea
   claim every spot: Spot {
     if @burials.has(spot) {
       @burials.at(spot) == (old @burials).at(spot) + other.burials.at(spot)
@@ -150,18 +154,19 @@ fn Survey.merge(edit self, other: Survey) {
   @villages = List.filled_by(@villages.size, i => @villages[i].plus(other.villages[i]))
   @trials += other.trials
   @erupted += other.erupted
-  @on_map += other.on_map
+  @on_land += other.on_land
+  @in_sea += other.in_sea
   @off_map += other.off_map
 }
 
 // The original ground, in the field's units.
-fn ground_of(heights: Grid<Height>, plan: Plan) -> Frozen<Grid<Int>> {
-  claim result.columns == heights.columns and result.rows == heights.rows
+fn ground_of(heights: Grid<Height>, plan: Plan) -> Frozen<Ground> {
+  claim result.levels.columns == heights.columns and result.levels.rows == heights.rows
   claim every spot: Spot {
     if heights.has(spot) { result.at(spot) == plan.liters_in(heights.at(spot)) }
   }
 
-  Frozen.of(heights.map(height => plan.liters_in(height)))
+  Frozen.of(Ground(heights.map(height => plan.liters_in(height)), heights.map(_ => false)))
 }
 
 fn lava_of(plan: Plan) -> Lava {
@@ -176,21 +181,21 @@ pub fn bare_field(heights: Grid<Height>, plan: Plan) -> Field {
 }
 
 // Picks any cell of the map that's within the vent's spread, each as likely as the others.
-fn choose_opening(ground: Grid<Int>, vent: Vent, cell_meters: F64, edit rng: Rng) -> Spot {
+fn choose_opening(ground: Ground, vent: Vent, cell_meters: F64, edit rng: Rng) -> Spot {
   require ground.has(vent.spot())
 
   radius = vent.spread_meters / cell_meters
   reach = radius.to_int() else panic("the plan's ranges keep this in an Int")
   loop {
-    x = rng.between(max(vent.x - reach, 0), min(vent.x + reach, ground.columns - 1))
-    y = rng.between(max(vent.y - reach, 0), min(vent.y + reach, ground.rows - 1))
+    x = rng.between(max(vent.x - reach, 0), min(vent.x + reach, ground.levels.columns - 1))
+    y = rng.between(max(vent.y - reach, 0), min(vent.y + reach, ground.levels.rows - 1))
     if F64((x - vent.x).pow(2) + (y - vent.y).pow(2)) <= radius * radius { return Spot { x, y } }
   }
 }
 
 // Each trial has random numbers of its own, so it comes out the same whichever others are run, and
 // in whatever order.
-fn choose_trial(ground: Grid<Int>, plan: Plan, seed: Int, number: Int) -> Trial {
+fn choose_trial(ground: Ground, plan: Plan, seed: Int, number: Int) -> Trial {
   claim 0 <= result.vent < plan.vents.size
   claim any size in plan.eruptions { size.liters() == result.liters }
 
@@ -204,14 +209,14 @@ fn choose_trial(ground: Grid<Int>, plan: Plan, seed: Int, number: Int) -> Trial 
 // A trial that's run all by itself, on untouched ground. The claims measure a survey by these. The
 // result is optional so that they can add such calls up: to a proof, it's none if one never
 // returns.
-fn lone_trial(ground: Frozen<Grid<Int>>, plan: Plan, seed: Int, number: Int) -> (Trial, Field)? {
+fn lone_trial(ground: Frozen<Ground>, plan: Plan, seed: Int, number: Int) -> (Trial, Field)? {
   trial = choose_trial(ground.value, plan, seed, number)
   (trial, eruption.on_new_field(ground, trial.opening, trial.liters, lava_of(plan), trial.rng))
 }
 
 // Leaves one trial's lava on the field.
 pub fn run_trial(edit field: Field, plan: Plan, seed: Int, number: Int) -> Trial {
-  claim field.lava.cells.sum() + field.off_map == result.liters
+  claim field.lava.cells.sum() + field.in_sea + field.off_map == result.liters
   claim field.ground == old field.ground
   claim lone_trial(field.ground, plan, seed, number) is some((trial, flow))
     and identical(trial, result)
@@ -242,6 +247,10 @@ spec fn liters_erupted(outcome: (Trial, Field)?) -> Int {
   if outcome is some((trial, _)) { trial.liters } else { 0 }
 }
 
+spec fn liters_in_sea(outcome: (Trial, Field)?) -> Int {
+  if outcome is some((_, flow)) { flow.in_sea } else { 0 }
+}
+
 spec fn liters_gone(outcome: (Trial, Field)?) -> Int {
   if outcome is some((_, flow)) { flow.off_map } else { 0 }
 }
@@ -249,7 +258,7 @@ spec fn liters_gone(outcome: (Trial, Field)?) -> Int {
 // Whether this is a survey of the trials from `first` up to `end`, each counted once.
 spec fn Survey.covers(
   self,
-  ground: Frozen<Grid<Int>>,
+  ground: Frozen<Ground>,
   plan: Plan,
   seed: Int,
   first: Int,
@@ -258,9 +267,10 @@ spec fn Survey.covers(
   numbers = range_list(first, end)
   first <= end
     and @trials == end - first
-    and @burials.columns == ground.columns
-    and @burials.rows == ground.rows
+    and @burials.columns == ground.levels.columns
+    and @burials.rows == ground.levels.rows
     and @erupted == numbers.sum(n => liters_erupted(lone_trial(ground, plan, seed, n)))
+    and @in_sea == numbers.sum(n => liters_in_sea(lone_trial(ground, plan, seed, n)))
     and @off_map == numbers.sum(n => liters_gone(lone_trial(ground, plan, seed, n)))
     and every spot: Spot {
       if @burials.has(spot) {
@@ -284,11 +294,11 @@ spec fn Survey.covers(
 }
 
 // One worker's share of the trials, which all use the same field.
-fn run_share(ground: Frozen<Grid<Int>>, plan: Plan, seed: Int, first: Int, end: Int) -> Survey {
+fn run_share(ground: Frozen<Ground>, plan: Plan, seed: Int, first: Int, end: Int) -> Survey {
   require 0 <= first <= end
   claim result.covers(ground, plan, seed, first, end)
 
-  var survey = Survey.empty(ground.columns, ground.rows, plan)
+  var survey = Survey.empty(ground.levels.columns, ground.levels.rows, plan)
   var field = Field.new(ground, plan.vents[0].spot())
   for number in first..end {
     invariant field.ground == ground
@@ -334,7 +344,7 @@ pub fn run(heights: Grid<Height>, plan: Plan, seed: Int, trials: Int, workers: I
     share => run_share(ground, plan, seed, starts[share], starts[share + 1]),
   )
 
-  var survey = Survey.empty(ground.columns, ground.rows, plan)
+  var survey = Survey.empty(ground.levels.columns, ground.levels.rows, plan)
   for share, part in parts {
     invariant survey.covers(ground, plan, seed, 0, starts[share])
 
@@ -348,7 +358,7 @@ pub fn run(heights: Grid<Height>, plan: Plan, seed: Int, trials: Int, workers: I
 
 // The villages only watch. Whatever their radii, each trial's flow is the same.
 pub proof fn villages_change_no_flow(
-  ground: Frozen<Grid<Int>>,
+  ground: Frozen<Ground>,
   plan: Plan,
   villages: List<Village>,
   seed: Int,
@@ -375,7 +385,10 @@ pub proof fn villages_change_no_count(
   require a.covers(ground_of(heights, plan), plan, seed, 0, trials)
   require b.covers(ground_of(heights, other), other, seed, 0, trials)
 
-  claim a.erupted == b.erupted and a.on_map == b.on_map and a.off_map == b.off_map
+  claim a.erupted == b.erupted
+    and a.on_land == b.on_land
+    and a.in_sea == b.in_sea
+    and a.off_map == b.off_map
   claim every spot: Spot {
     if heights.has(spot) { a.burials.at(spot) == b.burials.at(spot) }
   }

@@ -1,5 +1,6 @@
 import ./model
 import ./plan { Eruption, Village }
+import ./sample
 
 fn height(meters: Int) -> Height { Height.of(F64(meters)) else panic("it's in range") }
 
@@ -52,7 +53,7 @@ test "a survey matches trials that are each run on a new field" (
   expect survey.trials == trials
   expect survey.burials
     == Grid.filled_by(21, 30, spot => flows.count(flow => flow.lava.at(spot) > 0))
-  expect survey.on_map == flows.sum(flow => flow.lava.cells.sum())
+  expect survey.on_land == flows.sum(flow => flow.lava.cells.sum())
   expect survey.off_map == flows.sum(flow => flow.off_map)
   for index, village in plan.villages {
     hits = flows.filter(flow => model.deepest(flow, village, 10.0) > 0)
@@ -105,7 +106,8 @@ test "another seed gives other flows" {
 test "a vent opens anywhere in its spread that's on the map" {
   var rng = random.new(1)
   vent = Vent { name: "Fissure", x: 0, y: 1, spread_meters: 20.0 }
-  openings = List.filled_by(200, _ => choose_opening(Grid.filled(9, 9, 0), vent, 10.0, edit rng))
+  openings =
+    List.filled_by(200, _ => choose_opening(sample.dry(Grid.filled(9, 9, 0)), vent, 10.0, edit rng))
   expect Set.of(openings.map(spot => (spot.x, spot.y)))
     == Set.of([(0, 0), (1, 0), (0, 1), (1, 1), (2, 1), (0, 2), (1, 2), (0, 3)])
 }
@@ -114,7 +116,7 @@ test "a vent opens anywhere in its spread that's on the map" {
 test "meters become the nearest liter on a cell, and each height stays in its place" {
   plan = Plan { ..valley_plan(), cell_meters: 2.0, lobe_meters: 0.5, tongue_meters: 30.0 }
   expect lava_of(plan) == Lava { lobe_liters: 2000, tongue_cells: 15.0 }
-  expect ground_of(heights.parse("1 -2 0\n0.0001 0.0002 -0.0002"), plan).value
+  expect ground_of(heights.parse("1 -2 0\n0.0001 0.0002 -0.0002"), plan).levels
     == Grid.of(3, 2, [4000, -8000, 0, 0, 1, -1])
 }
 
@@ -124,7 +126,7 @@ test "vents and sizes are picked by their weights, and apart from each other" {
     eruptions: [Eruption { cubic_meters: 1.0 }, Eruption { cubic_meters: 2.0, weight: 4.0 }],
   }
 
-  ground = Grid.filled(21, 30, 0)
+  ground = sample.dry(Grid.filled(21, 30, 0))
   trials = List.filled_by(10_000, number => choose_trial(ground, plan, 1, number))
   expect trials.all(trial => trial.opening == plan.vents[trial.vent].spot())
   for (vent, liters, expected) in [
@@ -142,7 +144,7 @@ test "no two trials share their random numbers, even with seeds that are next to
   var draws = Set<Int>()
   for seed in 0..20 {
     for number in 0..20 {
-      var rng = choose_trial(Grid.filled(21, 30, 0), valley_plan(), seed, number).rng
+      var rng = choose_trial(sample.dry(Grid.filled(21, 30, 0)), valley_plan(), seed, number).rng
       draws.add(rng.below(1 << 60))
     }
   }
