@@ -3,6 +3,16 @@
 // A cell's column and row, counted from 0 at the north-west corner. It may be off the grid.
 pub data Spot { x: Int, y: Int }
 
+// The four spots that share a side with this one.
+pub fn Spot.sides(self) -> [Spot; 4] {
+  [
+    Spot { x: @x, y: @y - 1 },
+    Spot { x: @x + 1, y: @y },
+    Spot { x: @x, y: @y + 1 },
+    Spot { x: @x - 1, y: @y },
+  ]
+}
+
 pub type Grid<T> { pub readonly columns: Int, pub readonly rows: Int, pub readonly cells: List<T> }
   claim @columns >= 1 and @rows >= 1 and @cells.size == @columns * @rows
 
@@ -32,7 +42,7 @@ pub fn Grid.map<T, U>(self, convert: fn(T) -> U) -> Grid<U> {
 
 pub fn Grid.has(self, spot: Spot) -> Bool { 0 <= spot.x < @columns and 0 <= spot.y < @rows }
 
-pub spec fn Grid.is_on_edge(self, spot: Spot) -> Bool {
+pub fn Grid.is_on_edge(self, spot: Spot) -> Bool {
   @has(spot) and (spot.x == 0 or spot.y == 0 or spot.x == @columns - 1 or spot.y == @rows - 1)
 }
 

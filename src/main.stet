@@ -10,6 +10,7 @@ import ./plan
 import ./poster
 import ./report
 import ./survey
+import ./terrain { Terrain }
 import ./volcano { Volcano }
 
 // Sends lava flows down a volcano, and finds how often each spot is buried.
@@ -54,7 +55,7 @@ fn read_heights(file: cli.File) -> Grid<Height> {
 fn with_plan(take ground: Grid<Height>, file: cli.File) -> Volcano {
   text = read_text(file)
   parsed = plan.parse(text, ground) catch e { fail Failure.bad_input("{file.text()}: {e}") }
-  Volcano { heights: ground, plan: parsed }
+  Volcano { terrain: Terrain(ground), plan: parsed }
 }
 
 fn print(text: Str) {
@@ -70,7 +71,7 @@ fn print_to_stderr(text: Str) {
 fn load_volcano(options: MapOptions) -> Volcano {
   match (options.volcano, options.heights, options.plan) {
     (some(seed), none, none) => volcano.make(seed)
-    (some(seed), none, some(plan_file)) => with_plan(volcano.make(seed).heights, plan_file)
+    (some(seed), none, some(plan_file)) => with_plan(volcano.make(seed).terrain.heights, plan_file)
     (none, some(file), some(plan_file)) => with_plan(read_heights(file), plan_file)
     else => fail Failure.bad_input("give either --volcano, or --heights and --plan")
   }
@@ -121,9 +122,9 @@ fn save(file: cli.File, text: Str) {
 
 fn run_map(options: MapOptions) {
   // The table and the map show the trials that were asked for, on the volcano that was given.
-  claim before survey.run(heights, plan, seed, trials, _) {
+  claim before survey.run(terrain, plan, seed, trials, _) {
     seed == options.seed and trials == options.trials and any load_volcano(_) returned site {
-      identical(site.heights, heights) and identical(site.plan, plan)
+      identical(site.terrain, terrain) and identical(site.plan, plan)
     }
   }
 
@@ -141,7 +142,7 @@ fn run_map(options: MapOptions) {
   if options.out is some(file) { check_can_save(file) }
   is_map_printed = options.out is some(file) and is_standard_output(file)
 
-  outcome = survey.run(site.heights, site.plan, options.seed, options.trials, cores.count())
+  outcome = survey.run(site.terrain, site.plan, options.seed, options.trials, cores.count())
   if options.out is some(file) { save(file, poster.draw(site, outcome, options.seed)) }
   summary = report.text(site.plan, outcome)
   if is_map_printed { print_to_stderr(summary) } else { print(summary) }
@@ -151,7 +152,7 @@ fn run(command: Command) {
   match command {
     :map(options) => run_map(options)
     :plan(seed) => print(plan.format(volcano.make(seed).plan))
-    :heights(seed) => print(heights.format(volcano.make(seed).heights))
+    :heights(seed) => print(heights.format(volcano.make(seed).terrain.heights))
   }
 }
 

@@ -23,7 +23,7 @@ data Frame { box: Box, cell_size: F64 }
 
 // The largest frame that fits in `room`, centered along its top.
 fn Frame.fit(site: Volcano, room: Box) -> Frame {
-  (columns, rows) = (F64(site.heights.columns), F64(site.heights.rows))
+  (columns, rows) = (F64(site.terrain.heights.columns), F64(site.terrain.heights.rows))
   cell_size = min(room.width / columns, room.height / rows)
   (width, height) = (columns * cell_size, rows * cell_size)
   Frame { box: Box { x: room.x + (room.width - width) / 2.0, y: room.y, width, height }, cell_size }
@@ -35,7 +35,8 @@ fn Frame.bottom(self) -> F64 { @box.y + @box.height }
 
 // Shows layers that are in the contour module's units, and clips them to the map.
 fn Frame.show(self, site: Volcano, layers: Html) -> Html {
-  (across, down) = (site.heights.columns * units_per_cell, site.heights.rows * units_per_cell)
+  (across, down) =
+    (site.terrain.heights.columns * units_per_cell, site.terrain.heights.rows * units_per_cell)
   """
     <svg x="{@box.x}" y="{@box.y}" width="{@box.width}" height="{@box.height}" viewBox="0 0 {across} {down}">{layers}</svg>
     <rect x="{@box.x}" y="{@box.y}" width="{@box.width}" height="{@box.height}" fill="none" stroke="#2b2623"/>
@@ -47,12 +48,12 @@ fn Frame.show(self, site: Volcano, layers: Html) -> Html {
 fn ticks(site: Volcano, frame: Frame) -> List<Html> {
   step = shade.round_number(100.0 / frame.cell_size)
   var parts = List<Html>()
-  for column in 0..site.heights.columns by step {
+  for column in 0..site.terrain.heights.columns by step {
     parts.push("<path d='M{frame.x(column)} {frame.box.y}v-5' stroke='#2b2623'/>")
     parts.push(text(frame.x(column), frame.box.y - 8.0, "small middle", "{column}"))
   }
 
-  for row in 0..site.heights.rows by step {
+  for row in 0..site.terrain.heights.rows by step {
     parts.push("<path d='M{frame.box.x} {frame.y(row)}h-5' stroke='#2b2623'/>")
     parts.push(text(frame.box.x - 7.0, frame.y(row) + 4.0, "small end", "{row}"))
   }
@@ -139,7 +140,7 @@ fn single_flow(field: Field) -> Html {
 
 // Runs the survey's first few trials again, to show what the large map is made of.
 fn examples(site: Volcano, seed: Int, trials: Int, main: Frame) -> List<Html> {
-  var field = survey.bare_field(site.heights, site.plan)
+  var field = survey.bare_field(site.terrain, site.plan)
   var parts: List<Html> = [text(margin, main.bottom() + 44.0, "heading", "One eruption at a time")]
   for number in 0..min(trials, example_count) {
     trial = survey.run_trial(edit field, site.plan, seed, number)
@@ -158,7 +159,7 @@ fn examples(site: Volcano, seed: Int, trials: Int, main: Frame) -> List<Html> {
 
 // `seed` is the one that the survey was run with.
 pub fn draw(site: Volcano, survey: Survey, seed: Int) -> Text {
-  relief = shade.relief(site.heights, site.plan.cell_meters)
+  relief = shade.relief(site.terrain.heights, site.plan.cell_meters)
   standings = report.standings(site.plan, survey)
   frame = Frame.fit(site, map_room)
   bands = shade.burial_bands(survey.burials, survey.trials)

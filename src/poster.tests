@@ -2,6 +2,7 @@ import random
 import ./grid { Grid }
 import ./heights { Height }
 import ./plan { Eruption, Vent, Village }
+import ./terrain { Terrain }
 import ./viewer
 
 // Two cells, each 600 units wide on the page. Every eruption buries just the west one.
@@ -14,8 +15,8 @@ fn poster_of(villages: List<Village>) -> Text {
     villages,
   }
 
-  site = Volcano { heights: heights.parse("0 50"), plan }
-  draw(site, survey.run(site.heights, plan, 1, 3, 1), 1)
+  site = Volcano { terrain: Terrain(heights.parse("0 50")), plan }
+  draw(site, survey.run(site.terrain, plan, 1, 3, 1), 1)
 }
 
 test "vents and villages are marked at the centers of their cells" {
@@ -50,10 +51,8 @@ test "the small maps show single trials, and no more than were run" {
 
 fn site_on(columns: Int, rows: Int, meters: fn(Spot) -> Int) -> Volcano {
   Volcano {
-    heights: Grid.filled_by(
-      columns,
-      rows,
-      spot => Height.of(F64(meters(spot))) else panic("too high"),
+    terrain: Terrain(
+      Grid.filled_by(columns, rows, spot => Height.of(F64(meters(spot))) else panic("too high"))
     ),
     plan: Plan {
       cell_meters: 10.0,
@@ -65,7 +64,7 @@ fn site_on(columns: Int, rows: Int, meters: fn(Spot) -> Int) -> Volcano {
 }
 
 fn picture_of(site: Volcano, seed: Int, trials: Int) -> viewer.Picture {
-  viewer.view(draw(site, survey.run(site.heights, site.plan, seed, trials, 1), seed))
+  viewer.view(draw(site, survey.run(site.terrain, site.plan, seed, trials, 1), seed))
 }
 
 fn is_near(a: viewer.Point, b: viewer.Point) -> Bool { (a.x - b.x).abs() + (a.y - b.y).abs() < 0.1 }
@@ -83,7 +82,7 @@ test "on any ground, the large map matches its key, and the small ones are the f
   site = site_on(columns, rows, spot => rng.below(4) - spot.x - spot.y)
   picture = picture_of(site, seed, trials)
   flows = List.filled_by(trials, number => {
-    var field = survey.bare_field(site.heights, site.plan)
+    var field = survey.bare_field(site.terrain, site.plan)
     _ = survey.run_trial(edit field, site.plan, seed, number)
     field
   })
@@ -145,7 +144,7 @@ test "the numbers along the edges are the plan's columns and rows" {
 test "the wall gives the same ranks, shares and totals as the table" {
   var site = site_on(6, 4, spot => -spot.x - spot.y)
   site.plan.villages = List.filled_by(4, y => Village { name: "V{y}", x: 3, y })
-  outcome = survey.run(site.heights, site.plan, 1, 200, 1)
+  outcome = survey.run(site.terrain, site.plan, 1, 200, 1)
   rows = report.standings(site.plan, outcome)
   expect rows[0].burials < 200 and rows[0].burials > rows[3].burials > 0 and outcome.off_map > 0
 

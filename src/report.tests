@@ -2,6 +2,7 @@ import ./grid { Spot }
 import ./heights
 import ./model
 import ./plan { Eruption, Radius, Vent }
+import ./terrain { Terrain }
 
 test "a share is rounded, but never to all or nothing" {
   expect [0, 1, 5, 1234, 6665, 9994, 9999, 10_000].map(part => percent(part, 10_000))
@@ -27,7 +28,7 @@ test "villages are ranked by burials, and ties share a rank" {
     ],
   }
 
-  rows = standings(plan, survey.run(heights.parse("0 0 0"), plan, 1, 100, 1))
+  rows = standings(plan, survey.run(Terrain(heights.parse("0 0 0")), plan, 1, 100, 1))
   expect rows.map(row => "{row.rank} {row.village.name} {row.depth()}")
     == ["1 Twin B 1.5 m", "1 Twin A 1.5 m", "3 Edge 1.5 m", "4 Safe -"]
   expect rows.map(row => row.harm?.worst_vent else "-") == ["Busy", "Busy", "Rare", "-"]
@@ -44,7 +45,7 @@ test "each row of the table is what the trials did to that village" (
   trials: Few,
   seed: Int,
 ) {
-  ground = heights.parse("9 9 9 30\n6 5 6 30\n3 2 1 30")
+  ground = Terrain(heights.parse("9 9 9 30\n6 5 6 30\n3 2 1 30"))
   plan = Plan {
     cell_meters: 10.0,
     vents: [Vent { name: "West", x: 0, y: 0 }, Vent { name: "East", x: 2, y: 0 }],
@@ -109,7 +110,7 @@ test "a rift that's given as several vents of one name can be where the lava mos
     villages: [Village { name: "Ash", x: 0, y: 0 }],
   }
 
-  rows = standings(plan, survey.run(heights.parse("0"), plan, 1, 1000, 1))
+  rows = standings(plan, survey.run(Terrain(heights.parse("0")), plan, 1, 1000, 1))
   expect rows[0].harm?.worst_vent == "Rift"
 }
 
@@ -119,7 +120,7 @@ test "no name buried a village more often than the one it's mostly from" (
   seed: Int,
 ) {
   // Each vent has one of three names and one of three cells, and buries just its own cell.
-  ground = heights.parse("0 0 0")
+  ground = Terrain(heights.parse("0 0 0"))
   listed =
     [Vent { name: "N0", x: 0, y: 0 }] + vents.map(((name, x)) => Vent { name: "N{name}", x, y: 0 })
   plan = Plan {

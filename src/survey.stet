@@ -6,8 +6,8 @@ import ./eruption { Lava }
 import ./field { Field }
 import ./grid { Grid, Spot }
 import ./ground { Ground }
-import ./heights { Height }
 import ./plan { Plan, Vent, Village }
+import ./terrain { Terrain }
 
 // What the trials did to one village.
 pub data Exposure {
@@ -160,13 +160,15 @@ fn Survey.merge(edit self, other: Survey) {
 }
 
 // The original ground, in the field's units.
-fn ground_of(heights: Grid<Height>, plan: Plan) -> Frozen<Ground> {
-  claim result.levels.columns == heights.columns and result.levels.rows == heights.rows
+fn ground_of(terrain: Terrain, plan: Plan) -> Frozen<Ground> {
+  claim result.levels.columns == terrain.heights.columns
+    and result.levels.rows == terrain.heights.rows
+  claim identical(result.sea, terrain.sea)
   claim every spot: Spot {
-    if heights.has(spot) { result.at(spot) == plan.liters_in(heights.at(spot)) }
+    if terrain.heights.has(spot) { result.at(spot) == plan.liters_in(terrain.heights.at(spot)) }
   }
 
-  Frozen.of(Ground(heights.map(height => plan.liters_in(height)), heights.map(_ => false)))
+  Frozen.of(Ground(terrain.heights.map(height => plan.liters_in(height)), terrain.sea))
 }
 
 fn lava_of(plan: Plan) -> Lava {
@@ -176,8 +178,8 @@ fn lava_of(plan: Plan) -> Lava {
   }
 }
 
-pub fn bare_field(heights: Grid<Height>, plan: Plan) -> Field {
-  Field.new(ground_of(heights, plan), plan.vents[0].spot())
+pub fn bare_field(terrain: Terrain, plan: Plan) -> Field {
+  Field.new(ground_of(terrain, plan), plan.vents[0].spot())
 }
 
 // Picks any cell of the map that's within the vent's spread, each as likely as the others.
@@ -322,10 +324,10 @@ fn share_start(share: Int, shares: Int, trials: Int) -> Int {
 }
 
 // The work is shared among `workers` threads, which can't change the result.
-pub fn run(heights: Grid<Height>, plan: Plan, seed: Int, trials: Int, workers: Int) -> Survey {
+pub fn run(terrain: Terrain, plan: Plan, seed: Int, trials: Int, workers: Int) -> Survey {
   require trials >= 1, workers >= 1
   claim result.trials == trials
-  claim result.covers(ground_of(heights, plan), plan, seed, 0, trials)
+  claim result.covers(ground_of(terrain, plan), plan, seed, 0, trials)
 
   // A village never looks safer than any spot in it.
   claim every index, village in plan.villages {
@@ -336,7 +338,7 @@ pub fn run(heights: Grid<Height>, plan: Plan, seed: Int, trials: Int, workers: I
     }
   }
 
-  ground = ground_of(heights, plan)
+  ground = ground_of(terrain, plan)
   shares = min(workers, trials)
   starts = List.filled_by(shares + 1, share => share_start(share, shares, trials))
   parts = parallel.filled_by(
@@ -372,7 +374,7 @@ pub proof fn villages_change_no_flow(
 
 // So each cell's count and each total is the same too, in any two surveys such as `run` gives.
 pub proof fn villages_change_no_count(
-  heights: Grid<Height>,
+  terrain: Terrain,
   plan: Plan,
   villages: List<Village>,
   seed: Int,
@@ -382,19 +384,19 @@ pub proof fn villages_change_no_count(
 ) {
   spec other = Plan { ..plan, villages }
 
-  require a.covers(ground_of(heights, plan), plan, seed, 0, trials)
-  require b.covers(ground_of(heights, other), other, seed, 0, trials)
+  require a.covers(ground_of(terrain, plan), plan, seed, 0, trials)
+  require b.covers(ground_of(terrain, other), other, seed, 0, trials)
 
   claim a.erupted == b.erupted
     and a.on_land == b.on_land
     and a.in_sea == b.in_sea
     and a.off_map == b.off_map
   claim every spot: Spot {
-    if heights.has(spot) { a.burials.at(spot) == b.burials.at(spot) }
+    if terrain.heights.has(spot) { a.burials.at(spot) == b.burials.at(spot) }
   }
 
-  ground = ground_of(heights, plan)
-  prove identical(ground, ground_of(heights, other))
+  ground = ground_of(terrain, plan)
+  prove identical(ground, ground_of(terrain, other))
   prove every n in 0..trials {
     identical(lone_trial(ground, other, seed, n), lone_trial(ground, plan, seed, n))
   } by {

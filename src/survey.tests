@@ -1,3 +1,4 @@
+import ./heights { Height }
 import ./model
 import ./plan { Eruption, Village }
 import ./sample
@@ -5,8 +6,8 @@ import ./sample
 fn height(meters: Int) -> Height { Height.of(F64(meters)) else panic("it's in range") }
 
 // Two valleys run south, on either side of a high ridge at x = 10. A vent is at the head of each.
-fn two_valleys() -> Grid<Height> {
-  Grid.filled_by(21, 30, spot => height(10 * ((spot.x - 10).abs() - 5).abs() - 3 * spot.y))
+fn two_valleys() -> Terrain {
+  Terrain(Grid.filled_by(21, 30, spot => height(10 * ((spot.x - 10).abs() - 5).abs() - 3 * spot.y)))
 }
 
 fn valley_plan() -> Plan {
@@ -80,7 +81,8 @@ test "a village over two pits is buried in every trial, though each pit is in on
     villages: [Village { name: "Between", x: 2, y: 1, radius_meters: 10.0 }],
   }
 
-  survey = run(heights.parse("99 99 99 99 99\n99 0 99 0 99\n99 99 99 99 99"), plan, 1, 1000, 3)
+  survey =
+    run(Terrain(heights.parse("99 99 99 99 99\n99 0 99 0 99\n99 99 99 99 99")), plan, 1, 1000, 3)
   expect survey.villages[0].burials == 1000
   expect plan.vents.all(vent => 450 < survey.burials.at(vent.spot()) < 550)
 }
@@ -116,7 +118,7 @@ test "a vent opens anywhere in its spread that's on the map" {
 test "meters become the nearest liter on a cell, and each height stays in its place" {
   plan = Plan { ..valley_plan(), cell_meters: 2.0, lobe_meters: 0.5, tongue_meters: 30.0 }
   expect lava_of(plan) == Lava { lobe_liters: 2000, tongue_cells: 15.0 }
-  expect ground_of(heights.parse("1 -2 0\n0.0001 0.0002 -0.0002"), plan).levels
+  expect ground_of(Terrain(heights.parse("1 -2 0\n0.0001 0.0002 -0.0002")), plan).levels
     == Grid.of(3, 2, [4000, -8000, 0, 0, 1, -1])
 }
 
@@ -154,7 +156,8 @@ test "no two trials share their random numbers, even with seeds that are next to
 
 test "a flow that meets the edge runs over it, and spares a village further along it" {
   // The slope falls to the south-east, so the lava's way leads over the east edge at y = 20.
-  ground = Grid.filled_by(each(100, 61), 100, spot => height(3000 - 14 * (spot.x + spot.y)))
+  ground =
+    Terrain(Grid.filled_by(each(100, 61), 100, spot => height(3000 - 14 * (spot.x + spot.y))))
   plan = Plan {
     cell_meters: 50.0,
     vents: [Vent { name: "Maw", x: 50, y: 10 }],

@@ -1,12 +1,13 @@
 // Makes up a whole volcano from a seed: its heights, and a plan to go with them.
 import math { tau }
 import random { Rng }
-import ./grid { Grid, Spot }
+import ./grid { Spot }
 import ./heights { Height }
 import ./plan { Eruption, Plan, Vent, Village }
 import ./relief { Place, Relief, heading }
+import ./terrain { Terrain }
 
-pub data Volcano { heights: Grid<Height>, plan: Plan }
+pub data Volcano { terrain: Terrain, plan: Plan }
 
 const name_starts = [
   "Al", "Bel", "Cas", "Dor", "Fon", "Gal", "Lin", "Mar", "Nic", "Pal", "Ran", "Sol", "Tor", "Val",
@@ -95,5 +96,5 @@ pub fn make(seed: Int, columns: Int = 400) -> Volcano {
     Height.of((meters * 10.0).round() / 10.0) else panic("the volcano is a few kilometers high")
   })
 
-  Volcano { heights, plan }
+  Volcano { terrain: Terrain(heights), plan }
 }

@@ -1,14 +1,14 @@
 test "any seed makes a mountain, with a plan that fits it" (seed: Int) {
   volcano = make(seed, 24)
-  expect plan.parse(plan.format(volcano.plan), volcano.heights) == volcano.plan
+  expect plan.parse(plan.format(volcano.plan), volcano.terrain.heights) == volcano.plan
   expect Set.of(volcano.plan.villages.map(village => village.name)).size == 12
   expect volcano.plan.villages.all(village => village.radius_meters == 300.0)
 
-  summit = volcano.heights.at(volcano.plan.vents[0].spot())
-  expect volcano.heights.cells[..24].all(edge => edge < summit)
+  summit = volcano.terrain.heights.at(volcano.plan.vents[0].spot())
+  expect volcano.terrain.heights.cells[..24].all(edge => edge < summit)
 }
 
 test "a seed always makes the same volcano, and the next seed another" {
   expect make(7, 40) == make(7, 40)
-  expect make(7, 40).heights != make(8, 40).heights
+  expect make(7, 40).terrain.heights != make(8, 40).terrain.heights
 }

@@ -1,0 +1,37 @@
+import random
+import ./model
+
+fn sketch(terrain: Terrain) -> List<Text> {
+  terrain.sea.cells.chunks(terrain.sea.columns)
+    .map(row => row.map(is_sea => if is_sea { "~" } else { "." }).join(""))
+}
+
+test "the sea comes in from the edge, up to its level, and not through a corner" {
+  given = heights.parse("""
+    9 9   9 9  9   9
+    9 -40 9 2  -70 2
+    0 9   9 2  9   9
+    9 9   9 2.1 9  9
+    """)
+  terrain = Terrain(given, 2.0)
+  expect sketch(terrain) == ["......", "...~~~", "~..~..", "......"]
+  expect terrain.heights.cells[6..13] == [9.0, -40.0, 9.0, 2.0, 2.0, 2.0, 2.0]
+}
+
+test "without a level there's no sea, however low the ground is" {
+  given = heights.parse("-9000 0\n5 -1")
+  expect sketch(Terrain(given)) == ["..", ".."] and Terrain(given).heights == given
+}
+
+type Side = Int where 1 <= it <= 9
+
+test "on any ground, the sea is what the rule makes it" (columns: Side, rows: Side, seed: Int) {
+  var rng = random.new(seed)
+  given =
+    Grid.filled_by(columns, rows, _ => Height.of(F64(rng.below(5))) else panic("it's in range"))
+  terrain = Terrain(given, 2.0)
+  expect terrain.sea == model.sea(given, 2.0)
+  for index, is_sea in terrain.sea.cells {
+    expect terrain.heights.cells[index] == if is_sea { 2.0 } else { given.cells[index] }
+  }
+}
