@@ -31,6 +31,7 @@ fill them in. **The plan** looks like this, and also works with `--volcano`:
 | Field | Meaning |
 |-|-|
 | `cell_meters` | The width of one cell of the heights |
+| `sea_meters` | The height of the sea, from -9,000 to 25,000. Without it, there's no sea |
 | `x`, `y` | A column and a row, from 0 at the north-west corner, as numbered along the map's edges |
 | `weight` | How likely a vent or a size is, compared with the others. The default is 1 |
 | `spread_meters` | How far from its spot a vent may open. The default is 0 |
@@ -43,6 +44,12 @@ That cell has to be on the map, any part beyond the edge is ignored, and village
 trial buries a village, once, if it leaves lava on any of them, so a village's count can exceed that
 of each of its cells. "Mean depth" is its deepest lava, averaged over the trials that buried it. The
 wall map draws each radius as a circle, to scale.
+
+**The sea** comes in from the map's edge, over cells that are at most `sea_meters` high and share a
+side. All else is land, even a hollow below sea level. A vent's or a village's own cell has to be land,
+and a vent opens only on land. To a lobe, the sea is as high as `sea_meters` whatever its depth. One
+that steps into it doesn't harden, and the rest of its tongue follows, so the sea never fills. The
+totals are then "Hardened on land", "Entered the sea" and "Left the map's edge".
 
 ## How the lava moves
 A lobe covers one cell. It buds from a neighboring lobe, most likely the steepest way down, stays

@@ -55,7 +55,9 @@ fn read_heights(file: cli.File) -> Grid<Height> {
 fn with_plan(take ground: Grid<Height>, file: cli.File) -> Volcano {
   text = read_text(file)
   parsed = plan.parse(text, ground) catch e { fail Failure.bad_input("{file.text()}: {e}") }
-  Volcano { terrain: Terrain(ground), plan: parsed }
+  terrain = Terrain(ground, parsed.sea_meters)
+  parsed.check_on_land(terrain) catch e { fail Failure.bad_input("{file.text()}: {e}") }
+  Volcano { terrain, plan: parsed }
 }
 
 fn print(text: Str) {

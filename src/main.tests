@@ -285,3 +285,76 @@ test "a radius out of range is refused, and so is a village whose own cell is of
     }
   })
 }
+
+test "a hollow below sea level is land, and the sea's total is shown even when it's zero"
+    with scenarios {
+  ground = """
+    0 100 100 100
+    100 -20 100 100
+    100 100 100 100
+    """
+  towns = `
+    {
+      "cell_meters": 10,
+      "sea_meters": 0,
+      "vents": [{"name": "Maw", "x": 1, "y": 1}],
+      "eruptions": [{"cubic_meters": 5000}],
+      "villages": [{"name": "Hollow", "x": 1, "y": 1}]
+    }
+    `
+  expected = """
+    Rank  Village  Buried  Share  Mean depth  Mostly from
+       1  Hollow        2   100%      50.0 m  Maw
+
+    Erupted in 2 trials  10,000.000 m³
+    Hardened on land     10,000.000 m³
+    Entered the sea           0.000 m³
+    Left the map's edge       0.000 m³
+
+    """
+  with_tool(() => {
+    expect map_of(ground, towns, 2) == CommandResult { stdout: expected }
+  })
+}
+
+const rock = """
+  12 12 0 12 12
+  12 -3000 12 12 12
+  5 12 15 11.5 12
+  12 12 12 12 12
+  12 12 12 12 -40
+  """
+const rock_plan = `
+  {
+    "cell_meters": 10,
+    "sea_meters": 12,
+    "vents": [{"name": "Maw", "x": 2, "y": 2, "spread_meters": 1000}],
+    "eruptions": [{"cubic_meters": 50000}],
+    "villages": [{"name": "Rock", "x": 2, "y": 2, "radius_meters": 100}]
+  }
+  `
+
+test "a vent opens on the only land, and the sea around it never fills" with scenarios {
+  expected = """
+    Rank  Village  Buried  Share  Mean depth  Mostly from
+       1  Rock        100   100%       2.0 m  Maw
+
+    Erupted in 100 trials  5,000,000.000 m³
+    Hardened on land          20,000.000 m³
+    Entered the sea        4,980,000.000 m³
+    Left the map's edge            0.000 m³
+
+    """
+  with_tool(() => {
+    expect map_of(rock, rock_plan, 100) == CommandResult { stdout: expected }
+  })
+}
+
+test "a vent or a village in the sea is refused, though it reaches land" with scenarios {
+  with_tool(() => {
+    for name in ["Maw", "Rock"] {
+      adrift = rock_plan.replace("{name}\", \"x\": 2", "{name}\", \"x\": 3")
+      expect map_of(rock, adrift, 1) == refusal("plan.json: \"{name}\" at x 3, y 2 is in the sea")
+    }
+  })
+}

@@ -2,6 +2,7 @@
 import markup
 import unicode
 import ./ink { rank_badge, text, vent_mark, village_outline }
+import ./plan { Plan }
 import ./report { Standing }
 import ./shade { Band }
 import ./survey { Survey }
@@ -98,13 +99,10 @@ fn Panel.add_ranking(edit self, standings: [Standing], trials: Int) {
   @y += 14.0
 }
 
-fn Panel.add_ledger(edit self, survey: Survey) {
+fn Panel.add_ledger(edit self, plan: Plan, survey: Survey) {
   @heading("Where all the lava ended up")
-  for (place, liters) in [
-    ("Hardened on the map", survey.on_land),
-    ("Left the map’s edge", survey.off_map),
-  ] {
-    @parts.push(text(0.0, @y + 12.0, "", place))
+  for (place, liters) in report.totals(plan, survey) {
+    @parts.push(text(0.0, @y + 12.0, "", place.replace("'", "’")))
     @parts.push(text(width, @y + 12.0, "end", report.percent(liters, survey.erupted)))
     @y += 26.0
   }
@@ -130,6 +128,7 @@ fn Panel.add_explanation(edit self) {
 
 // `meters_per_unit` is the map's scale on the page.
 pub fn draw(
+  plan: Plan,
   survey: Survey,
   standings: [Standing],
   contour_meters: Int,
@@ -139,7 +138,7 @@ pub fn draw(
   panel.add_colors()
   panel.add_symbols(standings.any(row => row.village.has_radius()), contour_meters, meters_per_unit)
   panel.add_ranking(standings, survey.trials)
-  panel.add_ledger(survey)
+  panel.add_ledger(plan, survey)
   panel.add_explanation()
   panel
 }

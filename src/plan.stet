@@ -2,6 +2,8 @@
 import json { Json }
 import ./area { Area }
 import ./grid { Grid, Spot }
+import ./heights { Height }
+import ./terrain { Terrain }
 
 // These ranges are far wider than any real volcano needs. They keep a lobe to at least a liter, and
 // every volume within an Int.
@@ -25,6 +27,7 @@ pub type Eruptions = List<Eruption> where not it.is_empty(), "needs at least one
 pub data Plan {
   title: Name = "Where the Lava Goes",
   cell_meters: Meters,
+  sea_meters: Height? = none,     // Without this, there's no sea.
   lobe_meters: Meters = 2.0,      // The thickness of a whole lobe.
   tongue_meters: Meters = 400.0,  // How far a tongue runs, on average, before it crusts over.
   vents: Vents,
@@ -32,11 +35,13 @@ pub data Plan {
   villages: List<Village> = [],
 }
 
-pub Plan is Json
+pub Plan is Json { null_is_none = false }
 
 pub fn Vent.spot(self) -> Spot { Spot { x: @x, y: @y } }
 pub fn Village.spot(self) -> Spot { Spot { x: @x, y: @y } }
 pub fn Village.has_radius(self) -> Bool { @radius_meters > 0.0 }
+
+pub fn Plan.has_sea(self) -> Bool { @sea_meters is not none }
 
 pub fn Plan.area_of(self, village: Village) -> Area {
   claim result.center == Spot { x: village.x, y: village.y }
@@ -77,6 +82,23 @@ pub fn parse<T>(text: Str, ground: Grid<T>) -> Plan {
 fn check_on_map<T>(name: Str, spot: Spot, ground: Grid<T>) {
   if not ground.has(spot) {
     fail OffTheMap { name, spot, columns: ground.columns, rows: ground.rows }
+  }
+}
+
+pub data InTheSea { name: Text, spot: Spot }
+
+pub InTheSea is Shown {
+  fn text(self) -> LogLine { "{@name} at x {@spot.x}, y {@spot.y} is in the sea" }
+}
+
+// `terrain` is the ground that the plan was read for.
+pub fn Plan.check_on_land(self, terrain: Terrain) {
+  for vent in @vents {
+    if terrain.sea.at(vent.spot()) { fail InTheSea { name: vent.name, spot: vent.spot() } }
+  }
+
+  for village in @villages {
+    if terrain.sea.at(village.spot()) { fail InTheSea { name: village.name, spot: village.spot() } }
   }
 }
 

@@ -13,6 +13,8 @@ fn with_radius(value: Str) -> Text {
   sample.replace(`"y": 2`, `"y": 2, "radius_meters": ` + value)
 }
 
+fn with_sea(value: Str) -> Text { sample.replace("30,", `30, "sea_meters": ` + value + ",") }
+
 test "a plan is read, and written back" {
   plan = read(sample)
   expect plan.vents == [Vent { name: "Summit", x: 3, y: 0, weight: 1.0 }]
@@ -29,6 +31,14 @@ test "a village's radius is from 0 to 10 km, and is 0 if it's left out" {
   expect read(
     with_radius(each("-0.001", "10000.001", "1e999", `"NaN"`, `"300"`, "null", "true"))
   ) fails json.Error { .. }
+}
+
+test "the sea's level has a height's range, and there's no sea if it's left out" {
+  expect not read(sample).has_sea() and not format(read(sample)).contains("sea_meters")
+  for good in [-9000.0, 0.0, 25_000.0] { expect read(with_sea("{good}")).sea_meters == good }
+  for bad in ["-9000.1", "25000.1", `"NaN"`, "null"] {
+    expect read(with_sea(bad)) fails json.Error { path: "sea_meters", .. }
+  }
 }
 
 test "a vent or a village has to be on the map" {

@@ -165,8 +165,13 @@ pub fn draw(site: Volcano, survey: Survey, seed: Int) -> Text {
   bands = shade.burial_bands(survey.burials, survey.trials)
   layers: Html = "<g id='relief'>{relief.layers}</g>{bands}{outlines(site.plan, frame)}"
   lead = "Where the lava went in {report.counted(survey.trials, "simulated eruption")}, each on untouched ground"
-  side =
-    panel.draw(survey, standings, relief.contour_meters, site.plan.cell_meters / frame.cell_size)
+  side = panel.draw(
+    site.plan,
+    survey,
+    standings,
+    relief.contour_meters,
+    site.plan.cell_meters / frame.cell_size,
+  )
   page_height = max(example_frame(site, frame, 0).bottom() + 18.0, map_room.y + side.y) + margin
   page: Html = """
     <svg xmlns="http://www.w3.org/2000/svg" viewBox="0 0 {page_width} {page_height}">

@@ -113,18 +113,22 @@ fn village_table(plan: Plan, survey: Survey) -> Text {
   unicode.format_table(rows, [:right, :left, :right, :right, :right, :left])
 }
 
-fn ledger(survey: Survey) -> Text {
-  unicode.format_table(
-    [
-      ["Erupted in {counted(survey.trials, "trial")}", cubic_meters(survey.erupted)],
-      ["Hardened on the map", cubic_meters(survey.on_land)],
-      ["Left the map's edge", cubic_meters(survey.off_map)],
-    ],
-    [:left, :right],
-  )
+// Where the lava ended up, and how many liters. The table and the wall both list these.
+pub fn totals(plan: Plan, survey: Survey) -> List<(Text, i128)> {
+  gone: (Text, i128) = ("Left the map's edge", survey.off_map)
+  if not plan.has_sea() { return [("Hardened on the map", survey.on_land), gone] }
+  [("Hardened on land", survey.on_land), ("Entered the sea", survey.in_sea), gone]
+}
+
+fn ledger(plan: Plan, survey: Survey) -> Text {
+  var rows: List<List<Text>> = [
+    ["Erupted in {counted(survey.trials, "trial")}", cubic_meters(survey.erupted)],
+  ]
+  for (place, liters) in totals(plan, survey) { rows.push([place, cubic_meters(liters)]) }
+  unicode.format_table(rows, [:left, :right])
 }
 
 pub fn text(plan: Plan, survey: Survey) -> Text {
-  if plan.villages.is_empty() { return ledger(survey) }
-  "{village_table(plan, survey)}\n{ledger(survey)}"
+  if plan.villages.is_empty() { return ledger(plan, survey) }
+  "{village_table(plan, survey)}\n{ledger(plan, survey)}"
 }

@@ -182,16 +182,19 @@ pub fn bare_field(terrain: Terrain, plan: Plan) -> Field {
   Field.new(ground_of(terrain, plan), plan.vents[0].spot())
 }
 
-// Picks any cell of the map that's within the vent's spread, each as likely as the others.
+// Picks any land that's within the vent's spread, each cell as likely as the others. Drawing only
+// from the land's bounds keeps this quick for a small island in a wide sea.
 fn choose_opening(ground: Ground, vent: Vent, cell_meters: F64, edit rng: Rng) -> Spot {
-  require ground.has(vent.spot())
+  require ground.is_land(vent.spot())
+  claim ground.is_land(result)
 
   radius = vent.spread_meters / cell_meters
   reach = radius.to_int() else panic("the plan's ranges keep this in an Int")
   loop {
-    x = rng.between(max(vent.x - reach, 0), min(vent.x + reach, ground.levels.columns - 1))
-    y = rng.between(max(vent.y - reach, 0), min(vent.y + reach, ground.levels.rows - 1))
-    if F64((x - vent.x).pow(2) + (y - vent.y).pow(2)) <= radius * radius { return Spot { x, y } }
+    x = rng.between(max(vent.x - reach, ground.land.west), min(vent.x + reach, ground.land.east))
+    y = rng.between(max(vent.y - reach, ground.land.north), min(vent.y + reach, ground.land.south))
+    is_in_reach = F64((x - vent.x).pow(2) + (y - vent.y).pow(2)) <= radius * radius
+    if is_in_reach and ground.is_land(Spot { x, y }) { return Spot { x, y } }
   }
 }
 

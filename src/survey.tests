@@ -41,8 +41,9 @@ test "a survey matches trials that are each run on a new field" (
   trials: Few,
   workers: Few,
 ) {
-  ground = two_valleys()
   var plan = valley_plan()
+  plan.sea_meters = each(none, -60.0)  // This floods the mouth of each valley.
+  ground = Terrain(two_valleys().heights, plan.sea_meters)
   plan.villages += wide_villages()
   flows = List.filled_by(trials, number => {
     var field = bare_field(ground, plan)
@@ -55,6 +56,7 @@ test "a survey matches trials that are each run on a new field" (
   expect survey.burials
     == Grid.filled_by(21, 30, spot => flows.count(flow => flow.lava.at(spot) > 0))
   expect survey.on_land == flows.sum(flow => flow.lava.cells.sum())
+  expect survey.in_sea == flows.sum(flow => flow.in_sea)
   expect survey.off_map == flows.sum(flow => flow.off_map)
   for index, village in plan.villages {
     hits = flows.filter(flow => model.deepest(flow, village, 10.0) > 0)
@@ -112,6 +114,28 @@ test "a vent opens anywhere in its spread that's on the map" {
     List.filled_by(200, _ => choose_opening(sample.dry(Grid.filled(9, 9, 0)), vent, 10.0, edit rng))
   expect Set.of(openings.map(spot => (spot.x, spot.y)))
     == Set.of([(0, 0), (1, 0), (0, 1), (1, 1), (2, 1), (0, 2), (1, 2), (0, 3)])
+}
+
+test "a vent opens only on land in its spread, and on each cell as often as another" {
+  ground = sample.coast(Grid.of(6, 4, [
+    0, 0, 0, 0, 0, 0, 0, 1, 0, 1, 1, 0, 0, 0, 0, 1, 0, 0, 0, 0, 1, 0, 0, 0,
+  ]))
+  var rng = random.new(1)
+  vent = Vent { name: "Fissure", x: 3, y: 1, spread_meters: 20.0 }
+  openings = List.filled_by(4000, _ => choose_opening(ground.value, vent, 10.0, edit rng))
+  counts =
+    [(1, 1), (3, 1), (4, 1), (3, 2)].map(((x, y)) => openings.count(spot => spot == Spot { x, y }))
+  expect counts.sum() == 4000 and counts.all(count => 900 < count < 1100)
+}
+
+test "a vent with a wide spread finds a lone rock in a wide sea at once" {
+  rock = Spot { x: 200, y: 300 }
+  ground = sample.coast(Grid.filled_by(500, 500, spot => if spot == rock { 1 } else { 0 }))
+  var rng = random.new(1)
+  vent = Vent { name: "Rock", x: rock.x, y: rock.y, spread_meters: 1e6 }
+  for _ in 0..100_000 {
+    expect choose_opening(ground.value, vent, 10.0, edit rng) == rock
+  }
 }
 
 // The claims on `run` take these helpers as given, so they're checked against numbers by hand.
