@@ -18,6 +18,9 @@ pub const style: Html = """
   </style>
   """
 
+pub const sea_color = "#a4cbe8"
+pub const coast_color = "#1f5a94"
+
 pub fn text(x: F64, y: F64, class: Str, words: Str) -> Html {
   "<text x='{x.to_fixed(1)}' y='{y.to_fixed(1)}' class='{class}'>{words}</text>\n"
 }

@@ -39,13 +39,13 @@ fn Panel.add_colors(edit self) {
   @y += 72.0
 }
 
-fn Panel.add_symbols(edit self, has_outlines: Bool, contour_meters: Int, meters_per_unit: F64) {
+fn Panel.add_symbols(edit self, plan: Plan, contour_meters: Int, meters_per_unit: F64) {
   @parts.push(vent_mark(10.0, @y))
   @parts.push(text(26.0, @y + 4.0, "small", "Vent"))
   @parts.push(rank_badge(90.0, @y, 1))
   @parts.push(text(106.0, @y + 4.0, "small", "Village and its rank"))
   @parts.push(text(width, @y + 4.0, "small end", "Contours every {contour_meters.with_commas()} m"))
-  if has_outlines {
+  if plan.villages.any(village => village.has_radius()) {
     @y += 28.0
     @parts.push(village_outline(10.0, @y, 9.0, 1.0))
     @parts.push(
@@ -56,6 +56,14 @@ fn Panel.add_symbols(edit self, has_outlines: Bool, contour_meters: Int, meters_
         "A village’s outline. Lava anywhere inside it counts as a burial.",
       )
     )
+  }
+
+  if plan.has_sea() {
+    @y += 28.0
+    @parts.push(
+      "<rect x='1' y='{@y - 7.0}' width='18' height='14' fill='{ink.sea_color}' stroke='{ink.coast_color}'/>"
+    )
+    @parts.push(text(26.0, @y + 4.0, "small", "The sea. Lava that enters it buries nothing."))
   }
 
   meters = shade.round_number(110.0 * meters_per_unit)
@@ -136,7 +144,7 @@ pub fn draw(
 ) -> Panel {
   var panel = Panel {}
   panel.add_colors()
-  panel.add_symbols(standings.any(row => row.village.has_radius()), contour_meters, meters_per_unit)
+  panel.add_symbols(plan, contour_meters, meters_per_unit)
   panel.add_ranking(standings, survey.trials)
   panel.add_ledger(plan, survey)
   panel.add_explanation()

@@ -33,6 +33,9 @@ fn Frame.x(self, column: Int) -> F64 { @box.x + (F64(column) + 0.5) * @cell_size
 fn Frame.y(self, row: Int) -> F64 { @box.y + (F64(row) + 0.5) * @cell_size }
 fn Frame.bottom(self) -> F64 { @box.y + @box.height }
 
+// One of the page's units, in the contour module's.
+fn Frame.unit(self) -> F64 { F64(units_per_cell) / @cell_size }
+
 // Shows layers that are in the contour module's units, and clips them to the map.
 fn Frame.show(self, site: Volcano, layers: Html) -> Html {
   (across, down) =
@@ -118,7 +121,7 @@ fn outlines(plan: Plan, frame: Frame) -> List<Html> {
         (F64(village.x) + 0.5) * cell,
         (F64(village.y) + 0.5) * cell,
         village.radius_meters / plan.cell_meters * cell,
-        cell / frame.cell_size,
+        frame.unit(),
       )
     )
 }
@@ -133,9 +136,10 @@ fn example_frame(site: Volcano, main: Frame, number: Int) -> Frame {
   Frame.fit(site, Box { x, y: main.bottom() + 58.0, width, height: 0.75 * width })
 }
 
-fn single_flow(field: Field) -> Html {
+fn single_flow(field: Field, has_sea: Bool, frame: Frame) -> Html {
   outline = contour.path(field.lava.map(liters => if liters > 0 { 1.0 } else { 0.0 }), 0.5)
-  "<use href='#relief'/><path fill='#e0320f' stroke='#8c1608' stroke-width='8' d='{outline}'/>"
+  sea: Html = if has_sea { "<use href='#water'/>{shade.coastline(0.6 * frame.unit())}" } else { "" }
+  "<use href='#relief'/><path fill='#e0320f' stroke='#8c1608' stroke-width='8' d='{outline}'/>{sea}"
 }
 
 // Runs the survey's first few trials again, to show what the large map is made of.
@@ -147,7 +151,7 @@ fn examples(site: Volcano, seed: Int, trials: Int, main: Frame) -> List<Html> {
     frame = example_frame(site, main, number)
     vent = unicode.truncate(site.plan.vents[trial.vent].name, 22, "…")
     caption = "{vent}, {trial.liters.ceil_div(1000).with_commas()} m³"
-    parts.push(frame.show(site, single_flow(field)))
+    parts.push(frame.show(site, single_flow(field, site.plan.has_sea(), frame)))
     parts.push(vent_mark(frame.x(field.vent.x), frame.y(field.vent.y)))
     parts.push(
       text(frame.box.x + frame.box.width / 2.0, frame.bottom() + 18.0, "small middle", caption)
@@ -162,8 +166,14 @@ pub fn draw(site: Volcano, survey: Survey, seed: Int) -> Text {
   relief = shade.relief(site.terrain.heights, site.plan.cell_meters)
   standings = report.standings(site.plan, survey)
   frame = Frame.fit(site, map_room)
-  bands = shade.burial_bands(survey.burials, survey.trials)
-  layers: Html = "<g id='relief'>{relief.layers}</g>{bands}{outlines(site.plan, frame)}"
+  bands = shade.burial_bands(survey.burials, site.terrain.sea, survey.trials)
+  sea: Html = if site.plan.has_sea() {
+    "{shade.water(site.terrain.sea)}{shade.coastline(frame.unit())}"
+  } else {
+    ""
+  }
+
+  layers: Html = "<g id='relief'>{relief.layers}</g>{bands}{sea}{outlines(site.plan, frame)}"
   lead = "Where the lava went in {report.counted(survey.trials, "simulated eruption")}, each on untouched ground"
   side = panel.draw(
     site.plan,

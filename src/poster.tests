@@ -217,3 +217,81 @@ test "a name goes outside a small outline, and stays by the badge in a large one
   name = picture.labels.first_where(label => label.words == "Ash") else panic("it's named")
   expect name.at.x == picture.circles[0].x + clearance + 3.0
 }
+
+fn with_sea(site: Volcano, sea_meters: Height) -> Volcano {
+  Volcano {
+    terrain: Terrain(site.terrain.heights, sea_meters),
+    plan: Plan { ..site.plan, sea_meters },
+  }
+}
+
+fn sea_swatch(picture: viewer.Picture) -> viewer.Paint? {
+  name = try picture.labels.first_where(label => label.words.starts_with("The sea"))
+  beside = viewer.Point { x: name.at.x - 15.0, y: name.at.y - 4.0 }
+  picture.rectangles.last_where(shape => shape.covers(beside))?.paint
+}
+
+test "on all five maps the sea is as in the key, and the land beside it keeps its shade" (
+  columns: Side,
+  rows: Side,
+  seed: Int,
+) {
+  var rng = random.new(seed)
+  site = with_sea(
+    site_on(columns, rows, spot => if spot == Spot { x: 1, y: 0 } { 4 } else { rng.below(5) - 1 }),
+    0.0,
+  )
+  burials = survey.run(site.terrain, site.plan, seed, 40, 1).burials
+  picture = picture_of(site, seed, 40)
+  water = sea_swatch(picture) else panic("the key names the sea")
+  expect water == viewer.Paint { color: "#a4cbe8", opacity: 1.0 }
+  expect picture.insets.size == 5 and picture.insets.all(map => 0.5 < map.coast_width < 1.5)
+  for index, is_sea in site.terrain.sea.cells {
+    spot = burials.spot_at(index)
+    paints = picture.insets.map(map => map.paints_at(map.center(spot.x, spot.y, columns, rows)))
+    if is_sea {
+      expect paints.all(stack => stack.last() == water)
+    } else {
+      expect paints[0] == picture.key_for(burials.at(spot), 40)
+      expect not paints.any(stack => stack.has(water))
+    }
+  }
+}
+
+test "the shading runs right up to the coast, and not over the water to the far shore" {
+  // The vent is on the west shore of a channel, which no lava can cross.
+  var site = with_sea(site_on(6, 3, spot => if spot.x == 3 { -500 } else { 30 - 5 * spot.x }), 0.0)
+  site.plan.vents = [Vent { name: "Maw", x: 2, y: 0 }]
+  picture = picture_of(site, 1, 20)
+  map = picture.insets[0]
+
+  // These are a tenth of a cell from the water.
+  expect map.paints_at(map.center(14, 2, 30, 15)) == picture.key_for(20, 20)
+  expect map.paints_at(map.center(20, 2, 30, 15)).is_empty()
+}
+
+test "the sea's depth doesn't show in the relief" {
+  maps = [0, -9000].map(depth => {
+    site = with_sea(site_on(6, 4, spot => if spot.x > 3 { depth } else { 9 - spot.x }), 0.0)
+    draw(site, survey.run(site.terrain, site.plan, 1, 3, 1), 1)
+  })
+
+  expect maps[0] == maps[1]
+}
+
+test "the wall gives all three shares if the plan has a sea, and otherwise doesn't mention it" {
+  dry = site_on(6, 4, spot => 5 - spot.x - spot.y)
+  expect not picture_of(dry, 1, 1).labels.any(label => label.words.contains("sea"))
+
+  site = with_sea(dry, each(1.0, -100.0))
+  outcome = survey.run(site.terrain, site.plan, 1, 50, 1)
+  shares = [outcome.on_land, outcome.in_sea, outcome.off_map].map(
+    liters => report.percent(liters, outcome.erupted)
+  )
+  expect picture_of(site, 1, 50).labels
+    .map(label => label.words)
+    .join("|")
+    .contains(
+      "|Hardened on land|{shares[0]}|Entered the sea|{shares[1]}|Left the map’s edge|{shares[2]}|"
+    )
+}

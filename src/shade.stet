@@ -1,8 +1,10 @@
-// Draws the ground and the burial frequency as layers of SVG, in the contour module's units.
+// Draws the ground, the sea and the burial frequency as layers of SVG, in the contour module's
+// units.
 import markup
 import ./contour
 import ./grid { Grid, Spot }
 import ./heights { Height }
+import ./ink
 
 // Each band runs from its own share of the trials up to the next band's. The rare ones are faint,
 // so that the ground shows through them.
@@ -27,14 +29,39 @@ pub fn Band.least_burials(self, trials: Int) -> Int {
 }
 
 // The bands are painted in order, each over the last.
-pub fn burial_bands(burials: Grid<Int>, trials: Int) -> List<Html> {
+pub fn burial_bands(burials: Grid<Int>, sea: Grid<Bool>, trials: Int) -> List<Html> {
+  require sea.cells.size == burials.cells.size
+
   // Counts rise steeply from a flow's edge, and their logarithms give smoother outlines.
-  logs = burials.map(count => (F64(count) + 0.5).ln())
+  var logs = burials.map(count => (F64(count) + 0.5).ln())
   Band.all.map(band => {
-    outline = contour.path(logs, F64(band.least_burials(trials)).ln())
+    level = F64(band.least_burials(trials)).ln()
+
+    // The sea is put just short of the band, which then runs on under the water. Otherwise it would
+    // fade toward the coast.
+    for index, is_sea in sea.cells {
+      if is_sea { logs.set(logs.spot_at(index), level - 1e-9) }
+    }
+
+    outline = contour.path(logs, level)
     layer: Html = "<path fill='{band.color}' opacity='{band.opacity}' d='{outline}'/>\n"
     layer
   })
+}
+
+// This goes over the relief and the lava, and hides them. The other maps reuse it as #water.
+pub fn water(sea: Grid<Bool>) -> Html {
+  outline = contour.path(sea.map(is_sea => if is_sea { 1.0 } else { 0.0 }), 0.5)
+  """
+    <path id="water" fill="{ink.sea_color}" d="{outline}"/>
+    <clipPath id="offshore"><use href="#water"/></clipPath>
+
+    """
+}
+
+// The line is clipped to the water, since on a fine ground it's wider than a cell of land.
+pub fn coastline(width: F64) -> Html {
+  "<use href='#water' clip-path='url(#offshore)' stroke='{ink.coast_color}' stroke-width='{2.0 * width}' stroke-linejoin='round'/>\n"
 }
 
 pub data Relief { layers: Html, contour_meters: Int }

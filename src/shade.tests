@@ -1,6 +1,7 @@
 test "a cell is painted in each band up to its own share of the trials" {
   (count, top_band) = each((0, -1), (1, 0), (4, 0), (5, 1), (99, 4), (100, 5), (499, 6), (1000, 7))
-  painted = burial_bands(Grid.filled(1, 1, count), 1000).map(layer => layer.text().contains("'M"))
+  painted = burial_bands(Grid.filled(1, 1, count), Grid.filled(1, 1, false), 1000)
+    .map(layer => layer.text().contains("'M"))
   expect painted == Band.all.map(band => Int(band) <= top_band)
 }
 
@@ -26,7 +27,9 @@ type Trials = Int where 1 <= it <= 1_000_000_000
 test "one burial decides a cell's band, for any number of trials" (trials: Trials, band: Band) {
   least = band.least_burials(trials)
   painted = [least - 1, least].map(count => {
-    burial_bands(Grid.filled(1, 1, count), trials)[Int(band)].text().contains("'M")
+    burial_bands(Grid.filled(1, 1, count), Grid.filled(1, 1, false), trials)[Int(band)]
+      .text()
+      .contains("'M")
   })
 
   expect painted == [false, true]

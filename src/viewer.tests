@@ -17,6 +17,7 @@ pub data Inset {
   height: F64,
   shapes: List<Shape> = [],
   rings: List<Ring> = [],
+  coast_width: F64 = 0.0,  // How far the coastline reaches into the water.
 }
 
 pub data Picture {
@@ -119,6 +120,8 @@ fn Picture.add(edit self, tag: Tag, context: Context) {
       loops: context.loops(tag.attributes["d"]),
       is_relief: context.is_relief,
     })
+    "use" if tag.attributes["href"] == "#water" and tag.attributes.has("clip-path") =>
+      @insets[@insets.size - 1].coast_width = context.scale * tag.number("stroke-width") / 2.0
     "path" if tag.attributes["d"].cut('m') is (start, some(_)) => {
       [x, y] = numbers_in(start[1..]) else panic("a triangle starts at its center")
       @triangles.push(context.place(x, y))
@@ -153,7 +156,7 @@ fn Picture.add(edit self, tag: Tag, context: Context) {
 }
 
 pub fn view(svg: Str) -> Picture {
-  var picture = Picture {}, open: List<Context> = [Context {}]
+  var picture = Picture {}, open: List<Context> = [Context {}], water: Tag? = none
   for source in svg.split('<').list()[1..] {
     if source.starts_with("/") {
       open.pop()
@@ -163,6 +166,11 @@ pub fn view(svg: Str) -> Picture {
     tag = Tag.parse(source)
     context = open[open.size - 1].inside(tag)
     picture.add(tag, context)
+    if tag.attributes.get("href") == "#water" {
+      picture.add(water else panic("the water isn't defined"), context)
+    }
+
+    if tag.attributes.get("id") == "water" { water = tag }
     if not tag.is_empty { open.push(context) }
   }
 
