@@ -18,7 +18,24 @@ To use your own, start from a made-up one's files, and edit or replace them:
 
 **The heights** are in meters, with a line for each row from the north, and spaces or commas between
 them. Each has to be from -9,000 to 25,000, so a file that marks gaps with -9999 is refused until you
-fill them in. **The plan** looks like this, and also works with `--volcano`:
+fill them in.
+
+**A survey grid** in ESRI's ASCII format also works as `--heights`:
+
+    ncols 400
+    nrows 300
+    xllcorner 500000
+    yllcorner 3150000
+    cellsize 50
+    NODATA_value -9999
+    -9999 -9999 412.5 415.1 ...
+
+`ncols` comes first, and the other keys in any order, all in any letter case. `xllcenter` and
+`yllcenter` may give the south-west cell's center in place of its corner. `cellsize` is meters, from 0.1
+to 10,000, so a grid in degrees needs reprojecting. The heights follow from the north, with line breaks
+anywhere. One that equals the optional `NODATA_value` is missing, and is refused unless it's sea.
+
+**The plan** looks like this, and also works with `--volcano`:
 
     {
       "title": "Mount Example",
@@ -30,7 +47,7 @@ fill them in. **The plan** looks like this, and also works with `--volcano`:
 
 | Field | Meaning |
 |-|-|
-| `cell_meters` | The width of one cell of the heights |
+| `cell_meters` | The width of one cell of the heights. For a survey grid, leave it out or give its `cellsize` |
 | `sea_meters` | The height of the sea, from -9,000 to 25,000. Without it, there's no sea |
 | `x`, `y` | A column and a row, from 0 at the north-west corner, as numbered along the map's edges |
 | `weight` | How likely a vent or a size is, compared with the others. The default is 1 |
@@ -45,8 +62,8 @@ trial buries a village, once, if it leaves lava on any of them, so a village's c
 of each of its cells. "Mean depth" is its deepest lava, averaged over the trials that buried it. The
 wall map draws each radius as a circle, to scale.
 
-**The sea** comes in from the map's edge, over cells that are at most `sea_meters` high and share a
-side. All else is land, even a hollow below sea level. A vent's or a village's own cell has to be land,
+**The sea** comes in from the map's edge, over cells that are at most `sea_meters` high, or missing,
+and share a side. All else is land, even a hollow below sea level. A vent's or a village's own cell has to be land,
 and a vent opens only on land. To a lobe, the sea is as high as `sea_meters` whatever its depth. One
 that steps into it doesn't harden, and the rest of its tongue follows, so the sea never fills. The
 totals are then "Hardened on land", "Entered the sea" and "Left the map's edge".
@@ -55,14 +72,18 @@ totals are then "Hardened on land", "Entered the sea" and "Left the map's edge".
 A lobe covers one cell. It buds from a neighboring lobe, most likely the steepest way down, stays
 below its parent, and hardens into terrain. When a chain of lobes crusts over, the next breaks out of
 a lobe that's still warm. In a hollow, lava backs up toward the vent until it finds room. This is a
-model for an exhibit, and not a hazard forecast. Three things can mislead:
+model for an exhibit, and not a hazard forecast. Four things can mislead:
 
 - **Lava piles more steeply on finer cells, and tops a rim sooner.** One cell of lava that's higher
   than a ridge is enough to cross it, so a crater that holds on 50 m cells may spill on 5 m cells.
 - **Counts near an edge can be low,** because lava that leaves the map never returns. Leave ground
   beyond the outermost villages.
 - **A mark for a missing height, such as 0, -999 or 9999, is read as ground.** Every number in range is
-  a real height, and a false pit can make a village below it look safe. Fill in the gaps first.
+  a real height, and a false pit can make a village below it look safe. Fill in the gaps first, or
+  name the mark as a survey grid's `NODATA_value`.
+- **Gaps at the edge are taken for sea.** With `sea_meters`, any missing height on the map's edge or
+  joined to the sea is water, even where the survey only stopped short of high land. Lava that reaches
+  it goes no further, so a village beyond can look safe. Check the coastline on the map.
 
 The time taken goes with the number of lobes, so halving `cell_meters` makes it about four times
 longer. On four cores the first example takes about a second, and 2,000 trials of 10 million m³ on

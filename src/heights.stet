@@ -3,7 +3,9 @@ import ./grid { Grid }
 
 // Meters above sea level. The range holds any land on Earth or Mars, but not the numbers that
 // usually mark a missing height, such as -9999 and 32767.
-pub type Height = F64 where -9000.0 <= it <= 25_000.0
+pub type Height = F64 where lowest_height <= it <= 25_000.0
+
+pub const lowest_height = -9000.0
 
 pub type Error =
   | empty

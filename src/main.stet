@@ -4,9 +4,11 @@ import cores
 import io
 import system
 import unix { Stderr }
+import ./coordinates { Placement }
+import ./esri
 import ./grid { Grid }
 import ./heights { Height }
-import ./plan
+import ./plan { Plan }
 import ./poster
 import ./report
 import ./survey
@@ -21,7 +23,7 @@ type Command =
 
 data MapOptions {
   volcano: Int?,          // make the ground and a plan from this seed
-  heights: cli.File?,     // or read the ground, as rows of heights in meters
+  heights: cli.File?,     // or read the ground, as rows of meters or an ESRI ASCII grid
   plan: cli.File?,        // read the vents, villages and eruption sizes, as JSON
   out: cli.File?,         // save the map here, as SVG
   trials: Trials = 2000,  // how many eruptions to try
@@ -47,17 +49,30 @@ fn read_text(file: cli.File) -> Text {
   io.read_text(file.path()) catch e { fail Failure.bad_input(e.unquoted()) }
 }
 
-fn read_heights(file: cli.File) -> Grid<Height> {
+fn read_plan<T>(file: cli.File, ground: Grid<T>, placement: Placement?) -> Plan {
   text = read_text(file)
-  heights.parse(text) catch e { fail Failure.bad_input("{file.text()}: {e}") }
+  plan.parse(text, ground, placement) catch e { fail Failure.bad_input("{file.text()}: {e}") }
 }
 
 fn with_plan(take ground: Grid<Height>, file: cli.File) -> Volcano {
+  parsed = read_plan(file, ground, none)
+  Volcano { terrain: Terrain(ground, parsed.sea_meters), plan: parsed }
+}
+
+fn read_volcano(file: cli.File, plan_file: cli.File) -> Volcano {
   text = read_text(file)
-  parsed = plan.parse(text, ground) catch e { fail Failure.bad_input("{file.text()}: {e}") }
-  terrain = Terrain(ground, parsed.sea_meters)
-  parsed.check_on_land(terrain) catch e { fail Failure.bad_input("{file.text()}: {e}") }
-  Volcano { terrain, plan: parsed }
+  if not esri.is_survey_grid(text) {
+    ground = heights.parse(text) catch e { fail Failure.bad_input("{file.text()}: {e}") }
+    return with_plan(ground, plan_file)
+  }
+
+  given = esri.parse(text) catch e { fail Failure.bad_input("{file.text()}: {e}") }
+  parsed = read_plan(plan_file, given.heights, given.placement)
+  terrain = Terrain.with_gaps(given.heights, parsed.sea_meters) catch e {
+    fail Failure.bad_input("{file.text()}: {e}")
+  }
+
+  Volcano { terrain, plan: parsed, placement: given.placement }
 }
 
 fn print(text: Str) {
@@ -71,12 +86,18 @@ fn print_to_stderr(text: Str) {
 }
 
 fn load_volcano(options: MapOptions) -> Volcano {
-  match (options.volcano, options.heights, options.plan) {
-    (some(seed), none, none) => volcano.make(seed)
-    (some(seed), none, some(plan_file)) => with_plan(volcano.make(seed).terrain.heights, plan_file)
-    (none, some(file), some(plan_file)) => with_plan(read_heights(file), plan_file)
+  (site, plan_file) = match (options.volcano, options.heights, options.plan) {
+    (some(seed), none, none) => return volcano.make(seed)
+    (some(seed), none, some(file)) => (with_plan(volcano.make(seed).terrain.heights, file), file)
+    (none, some(heights_file), some(file)) => (read_volcano(heights_file, file), file)
     else => fail Failure.bad_input("give either --volcano, or --heights and --plan")
   }
+
+  site.plan.check_on_land(site.terrain) catch e {
+    fail Failure.bad_input("{plan_file.text()}: {e}")
+  }
+
+  site
 }
 
 fn refuse_to_overwrite(input: cli.File?, out: cli.File?) {

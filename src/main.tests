@@ -358,3 +358,54 @@ test "a vent or a village in the sea is refused, though it reaches land" with sc
     }
   })
 }
+
+const maw_plan =
+  `{"vents": [{"name": "Maw", "x": 1, "y": 1}], "eruptions": [{"cubic_meters": 1000}]}`
+
+test "a missing height that only meets the sea at a corner is refused" with scenarios {
+  ground = """
+    ncols 4
+    nrows 3
+    xllcorner 0
+    yllcorner 0
+    cellsize 10
+    NODATA_value -999
+    100 100 100 -999
+    100 50 -999 100
+    100 100 100 100
+    """
+  with_tool(() => {
+    for (sea, first) in [(`"sea_meters": 0, `, "x 2, y 1"), ("", "x 3, y 0")] {
+      result = map_of(ground, maw_plan.replace(`"vents"`, sea + `"vents"`), 1)
+      expect result.exit_code == 2 and result.stdout == ""
+      expect result.stderr.contains(first) and result.stderr.contains("sea_meters")
+    }
+  })
+}
+
+test "a grid in degrees is refused" with scenarios {
+  ground = """
+    ncols 3
+    nrows 3
+    xllcorner 14.9
+    yllcorner 37.7
+    cellsize 0.000277777778
+    100 100 100
+    100 0 100
+    100 100 100
+    """
+  with_tool(() => {
+    expect map_of(ground, maw_plan, 1) == refusal(
+      "heights.txt: cellsize has to be meters, from 0.1 to 10000. A grid in degrees needs reprojecting"
+    )
+  })
+}
+
+test "a survey grid gives the same table as its plain rows" with scenarios {
+  header = "ncols 5\nnrows 5\nxllcorner 0\nyllcorner 0\ncellsize 10\nNODATA_value -3000\n"
+  with_tool(() => {
+    plain = map_of(rock, rock_plan, 3)
+    expect plain.exit_code == 0
+    expect map_of(header + rock, rock_plan.replace(`"cell_meters": 10,`, ""), 3) == plain
+  })
+}

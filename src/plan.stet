@@ -1,6 +1,7 @@
 // The curator's plan: where the vents and villages are, and what erupts. It's a JSON file.
 import json { Json }
 import ./area { Area }
+import ./coordinates { Placement }
 import ./grid { Grid, Spot }
 import ./heights { Height }
 import ./terrain { Terrain }
@@ -24,18 +25,37 @@ pub data Village { name: Name, x: Int, y: Int, radius_meters: Radius = 0.0 }
 pub type Vents = List<Vent> where not it.is_empty(), "needs at least one vent"
 pub type Eruptions = List<Eruption> where not it.is_empty(), "needs at least one size"
 
+const default_title = "Where the Lava Goes"
+const default_lobe_meters = 2.0
+const default_tongue_meters = 400.0
+
 pub data Plan {
-  title: Name = "Where the Lava Goes",
+  title: Name = default_title,
   cell_meters: Meters,
-  sea_meters: Height? = none,     // Without this, there's no sea.
-  lobe_meters: Meters = 2.0,      // The thickness of a whole lobe.
-  tongue_meters: Meters = 400.0,  // How far a tongue runs, on average, before it crusts over.
+  sea_meters: Height? = none,                 // Without this, there's no sea.
+  lobe_meters: Meters = default_lobe_meters,  // The thickness of a whole lobe.
+  // How far a tongue runs, on average, before it crusts over.
+  tongue_meters: Meters = default_tongue_meters,
   vents: Vents,
   eruptions: Eruptions,
   villages: List<Village> = [],
 }
 
-pub Plan is Json { null_is_none = false }
+pub Plan is Json
+
+// A plan as its file may give it, which can leave to a survey grid what the grid already says.
+data WrittenPlan {
+  title: Name = default_title,
+  cell_meters: Meters? = none,
+  sea_meters: Height? = none,
+  lobe_meters: Meters = default_lobe_meters,
+  tongue_meters: Meters = default_tongue_meters,
+  vents: Vents,
+  eruptions: Eruptions,
+  villages: List<Village> = [],
+}
+
+WrittenPlan is Json { null_is_none = false }
 
 pub fn Vent.spot(self) -> Spot { Spot { x: @x, y: @y } }
 pub fn Village.spot(self) -> Spot { Spot { x: @x, y: @y } }
@@ -71,9 +91,37 @@ pub OffTheMap is Shown {
   }
 }
 
-// Reads a plan for this ground.
-pub fn parse<T>(text: Str, ground: Grid<T>) -> Plan {
-  plan = json.decode_strict<Plan>(text)
+pub type BadCellSize = absent | differs(plan: F64, grid: F64)
+
+pub BadCellSize is Shown {
+  fn text(self) -> LogLine {
+    match self {
+      :absent => "cell_meters is needed, unless the heights are a survey grid"
+      :differs(plan, grid) => "cell_meters is {plan}, but the grid's cellsize is {grid}"
+    }
+  }
+}
+
+fn settle_cell_meters(written: Meters?, placement: Placement?) -> Meters {
+  surveyed = placement?.cell_meters() else return written else fail BadCellSize.absent
+  if written is some(meters) and meters != surveyed { fail BadCellSize.differs(meters, surveyed) }
+  surveyed
+}
+
+// Reads a plan for this ground, which has a placement if it's a survey grid.
+pub fn parse<T>(text: Str, ground: Grid<T>, placement: Placement? = none) -> Plan {
+  written = json.decode_strict<WrittenPlan>(text)
+  plan = Plan {
+    title: written.title,
+    cell_meters: settle_cell_meters(written.cell_meters, placement),
+    sea_meters: written.sea_meters,
+    lobe_meters: written.lobe_meters,
+    tongue_meters: written.tongue_meters,
+    vents: written.vents,
+    eruptions: written.eruptions,
+    villages: written.villages,
+  }
+
   for vent in plan.vents { check_on_map(vent.name, vent.spot(), ground) }
   for village in plan.villages { check_on_map(village.name, village.spot(), ground) }
   plan

@@ -1,3 +1,5 @@
+import ./coordinates { Axis }
+
 const sample = `
   {
     "cell_meters": 30,
@@ -8,6 +10,14 @@ const sample = `
   `
 
 fn read(text: Str) -> Plan { parse(text, Grid.filled(4, 3, 0)) }
+
+// The same ground, from 1000 to 1120 east and from 500 to 590 north.
+fn read_on_survey(text: Str) -> Plan {
+  parse(text, Grid.filled(4, 3, 0), Placement {
+    east: Axis { start: 1000.0, is_center: false, cells: 4, cell_meters: 30.0 },
+    north: Axis { start: 515.0, is_center: true, cells: 3, cell_meters: 30.0 },
+  })
+}
 
 fn with_radius(value: Str) -> Text {
   sample.replace(`"y": 2`, `"y": 2, "radius_meters": ` + value)
@@ -39,6 +49,27 @@ test "the sea's level has a height's range, and there's no sea if it's left out"
   for bad in ["-9000.1", "25000.1", `"NaN"`, "null"] {
     expect read(with_sea(bad)) fails json.Error { path: "sea_meters", .. }
   }
+}
+
+test "every field of a plan is kept" {
+  plan = Plan {
+    ..read(sample),
+    title: "Etna",
+    sea_meters: -3.0,
+    lobe_meters: 5.0,
+    tongue_meters: 70.0,
+    vents: [Vent { name: "Maw", x: 1, y: 2, weight: 4.0, spread_meters: 60.0 }],
+    villages: [Village { name: "Ash", x: 2, y: 0, radius_meters: 80.0 }],
+  }
+
+  expect read(format(plan)) == plan
+}
+
+test "only a survey grid's plan may leave out the cells' size, and it can't give another" {
+  without = sample.replace(`"cell_meters": 30,`, "")
+  expect read_on_survey(each(without, sample)) == read(sample)
+  expect read(without) fails BadCellSize.absent
+  expect read_on_survey(sample.replace("30", "30.001")) fails BadCellSize.differs(_, _)
 }
 
 test "a vent or a village has to be on the map" {

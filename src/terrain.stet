@@ -1,6 +1,6 @@
 // The map's heights, and which of its cells are sea.
 import ./grid { Grid, Spot }
-import ./heights { Height }
+import ./heights { Height, lowest_height }
 
 // A sea cell's height is that of the water, whatever its depth.
 pub type Terrain { pub readonly heights: Grid<Height>, pub readonly sea: Grid<Bool> }
@@ -17,6 +17,25 @@ pub fn Terrain.new(take heights: Grid<Height>, sea_meters: Height? = none) -> Te
   })
 
   Terrain { heights: leveled, sea }
+}
+
+// A missing height that isn't sea.
+pub data Gap { spot: Spot }
+
+pub Gap is Shown {
+  fn text(self) -> LogLine {
+    "the height at x {@spot.x}, y {@spot.y} is missing. Fill it in, unless it's sea, which needs sea_meters in the plan and a way to the map's edge"
+  }
+}
+
+// The sea covers a missing height as it would the lowest ground.
+pub fn Terrain.with_gaps(given: Grid<Height?>, sea_meters: Height?) -> Terrain {
+  terrain = Terrain(given.map(height => height else lowest_height), sea_meters)
+  for index, height in given.cells {
+    if height is none and not terrain.sea.cells[index] { fail Gap { spot: given.spot_at(index) } }
+  }
+
+  terrain
 }
 
 // Lets the water in from the map's edge, over the cells that are low enough.

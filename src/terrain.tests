@@ -23,6 +23,30 @@ test "without a level there's no sea, however low the ground is" {
   expect sketch(Terrain(given)) == ["..", ".."] and Terrain(given).heights == given
 }
 
+test "a missing height has to be sea, and the first that isn't is named" {
+  given = Grid<Height?>.of(4, 4, [
+    9.0,
+    9.0,
+    9.0,
+    none,
+    9.0,
+    9.0,
+    none,
+    9.0,
+    9.0,
+    none,
+    3.0,
+    3.0,
+    9.0,
+    9.0,
+    9.0,
+    9.0,
+  ])
+  expect Terrain.with_gaps(given, none) fails Gap { spot: Spot { x: 3, y: 0 } }
+  expect Terrain.with_gaps(given, each(-9000.0, 2.9)) fails Gap { spot: Spot { x: 2, y: 1 } }
+  expect sketch(Terrain.with_gaps(given, 3.0)) == ["...~", "..~.", ".~~~", "...."]
+}
+
 type Side = Int where 1 <= it <= 9
 
 test "on any ground, the sea is what the rule makes it" (columns: Side, rows: Side, seed: Int) {

@@ -1,13 +1,15 @@
 // Makes up a whole volcano from a seed: its heights, and a plan to go with them.
 import math { tau }
 import random { Rng }
+import ./coordinates { Placement }
 import ./grid { Spot }
 import ./heights { Height }
 import ./plan { Eruption, Plan, Vent, Village }
 import ./relief { Place, Relief, heading }
 import ./terrain { Terrain }
 
-pub data Volcano { terrain: Terrain, plan: Plan }
+// Only a survey grid has a placement.
+pub data Volcano { terrain: Terrain, plan: Plan, placement: Placement? = none }
 
 const name_starts = [
   "Al", "Bel", "Cas", "Dor", "Fon", "Gal", "Lin", "Mar", "Nic", "Pal", "Ran", "Sol", "Tor", "Val",
