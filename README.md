@@ -50,6 +50,7 @@ anywhere. One that equals the optional `NODATA_value` is missing, and is refused
 | `cell_meters` | The width of one cell of the heights. For a survey grid, leave it out or give its `cellsize` |
 | `sea_meters` | The height of the sea, from -9,000 to 25,000. Without it, there's no sea |
 | `x`, `y` | A column and a row, from 0 at the north-west corner, as numbered along the map's edges |
+| `east`, `north` | On a survey grid, map coordinates in place of `x` and `y`. A point on a line is in the cell east or north of it, so the east and north borders are off the map |
 | `weight` | How likely a vent or a size is, compared with the others. The default is 1 |
 | `spread_meters` | How far from its spot a vent may open. The default is 0 |
 | `radius_meters` | How far a village reaches, from 0 to 10,000. The default is 0, which is just its own cell |

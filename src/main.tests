@@ -409,3 +409,146 @@ test "a survey grid gives the same table as its plain rows" with scenarios {
     expect map_of(header + rock, rock_plan.replace(`"cell_meters": 10,`, ""), 3) == plain
   })
 }
+
+const surveyed_pit = """
+  ncols 5
+  nrows 4
+  xllcorner 500000
+  yllcorner 4000000
+  cellsize 10
+  NODATA_value -9999
+  100 100 100 100 100
+  100 0 100 100 100
+  100 100 100 100 100
+  100 100 100 100 100
+  """
+const surveyed_pit_plan = `
+  {
+    "vents": [{"name": "Maw", "east": 500015, "north": 4000025}],
+    "eruptions": [{"cubic_meters": 1000}],
+    "villages": [
+      {"name": "EastLine", "east": 500020, "north": 4000025},
+      {"name": "NorthLine", "east": 500015, "north": 4000030},
+      {"name": "SouthWest", "east": 500010, "north": 4000020},
+      {"name": "Inside", "east": 500019.9, "north": 4000029.9},
+      {"name": "ByCell", "x": 1, "y": 1},
+      {"name": "Origin", "east": 500000, "north": 4000000}
+    ]
+  }
+  `
+
+test "a point on a line belongs to the cell east or north of it" with scenarios {
+  expected = """
+    Rank  Village    Buried  Share  Mean depth  Mostly from
+       1  SouthWest       3   100%      10.0 m  Maw
+       1  Inside          3   100%      10.0 m  Maw
+       1  ByCell          3   100%      10.0 m  Maw
+       4  EastLine        0     0%           -  -
+       4  NorthLine       0     0%           -  -
+       4  Origin          0     0%           -  -
+
+    Erupted in 3 trials  3,000.000 m³
+    Hardened on the map  3,000.000 m³
+    Left the map's edge      0.000 m³
+
+    """
+  with_tool(() => {
+    expect map_of(surveyed_pit, surveyed_pit_plan, 3) == CommandResult { stdout: expected }
+  })
+}
+
+test "the east and north borders are off the map" with scenarios {
+  with_tool(() => {
+    for (east, north) in [(500_050, 4_000_025), (500_015, 4_000_040)] {
+      towns = surveyed_pit_plan.replace(`500000, "north": 4000000`, "{east}, \"north\": {north}")
+      expect map_of(surveyed_pit, towns, 1) == refusal(
+        "plan.json: \"Origin\" at east {east}, north {north} is off the map, where east is 500000 to under 500050 and north is 4000000 to under 4000040"
+      )
+    }
+  })
+}
+
+test "a grid may be placed by a cell's center, and break its lines anywhere" with scenarios {
+  ground = """
+    NCOLS 4
+    NROWS 3
+    CELLSIZE 20
+    XLLCENTER -100
+    YLLCENTER 200
+     100 100 100 100 100
+     100 0 100 100 100
+     100 100
+    """
+  towns = `
+    {
+      "cell_meters": 20,
+      "vents": [{"name": "Maw", "x": 2, "y": 1}],
+      "eruptions": [{"cubic_meters": 2000}],
+      "villages": [
+        {"name": "Short", "east": -71, "north": 220},
+        {"name": "Corner", "east": -70, "north": 210},
+        {"name": "Beyond", "east": -50, "north": 220},
+        {"name": "Reach", "east": -40, "north": 220, "radius_meters": 20}
+      ]
+    }
+    `
+  expected = """
+    Rank  Village  Buried  Share  Mean depth  Mostly from
+       1  Corner        2   100%       5.0 m  Maw
+       1  Reach         2   100%       5.0 m  Maw
+       3  Short         0     0%           -  -
+       3  Beyond        0     0%           -  -
+
+    Erupted in 2 trials  4,000.000 m³
+    Hardened on the map  4,000.000 m³
+    Left the map's edge      0.000 m³
+
+    """
+  with_tool(() => {
+    expect map_of(ground.replace("\n", "\r\n"), towns, 2) == CommandResult { stdout: expected }
+  })
+}
+
+test "a village on a surveyed bay counts only its land, and can't be in the bay" with scenarios {
+  ground = """
+    ncols 5
+    nrows 3
+    xllcorner 0
+    yllcorner 0
+    cellsize 10
+    NODATA_value -3.4028235e+38
+    100 100 100 100 100
+    100 50 -3 -3.4028235e+38 -3.4028235e+38
+    100 100 100 100 100
+    """
+  towns = `
+    {
+      "sea_meters": 0,
+      "vents": [{"name": "Maw", "east": 15, "north": 15}],
+      "eruptions": [{"cubic_meters": 1000.5}],
+      "villages": [
+        {"name": "Harbor", "east": 25, "north": 25, "radius_meters": 10},
+        {"name": "Head", "east": 5, "north": 15, "radius_meters": 20}
+      ]
+    }
+    `
+  expected = """
+    Rank  Village  Buried  Share  Mean depth  Mostly from
+       1  Head          4   100%       2.0 m  Maw
+       2  Harbor        0     0%           -  -
+
+    Erupted in 4 trials  4,002.000 m³
+    Hardened on land       800.000 m³
+    Entered the sea      3,202.000 m³
+    Left the map's edge      0.000 m³
+
+    """
+  adrift = towns.replace(
+    `"Harbor", "east": 25, "north": 25, "radius_meters": 10`,
+    `"Adrift", "east": 25, "north": 15, "radius_meters": 100`,
+  )
+  with_tool(() => {
+    expect map_of(ground, towns, 4) == CommandResult { stdout: expected }
+    expect map_of(ground, adrift, 1) == refusal(`plan.json: "Adrift" at x 2, y 1 is in the sea`)
+  })
+}

@@ -1,7 +1,7 @@
 // The curator's plan: where the vents and villages are, and what erupts. It's a JSON file.
 import json { Json }
 import ./area { Area }
-import ./coordinates { Placement }
+import ./coordinates { Coordinate, Placement }
 import ./grid { Grid, Spot }
 import ./heights { Height }
 import ./terrain { Terrain }
@@ -22,7 +22,7 @@ pub data Vent { name: Name, x: Int, y: Int, weight: Weight = 1.0, spread_meters:
 pub data Eruption { cubic_meters: CubicMeters, weight: Weight = 1.0 }
 pub data Village { name: Name, x: Int, y: Int, radius_meters: Radius = 0.0 }
 
-pub type Vents = List<Vent> where not it.is_empty(), "needs at least one vent"
+pub type Vents<V> = List<V> where not it.is_empty(), "needs at least one vent"
 pub type Eruptions = List<Eruption> where not it.is_empty(), "needs at least one size"
 
 const default_title = "Where the Lava Goes"
@@ -36,26 +36,47 @@ pub data Plan {
   lobe_meters: Meters = default_lobe_meters,  // The thickness of a whole lobe.
   // How far a tongue runs, on average, before it crusts over.
   tongue_meters: Meters = default_tongue_meters,
-  vents: Vents,
+  vents: Vents<Vent>,
   eruptions: Eruptions,
   villages: List<Village> = [],
 }
 
 pub Plan is Json
 
-// A plan as its file may give it, which can leave to a survey grid what the grid already says.
+// A plan as its file may give it, which may rely on a survey grid's cell size and coordinates.
 data WrittenPlan {
   title: Name = default_title,
   cell_meters: Meters? = none,
   sea_meters: Height? = none,
   lobe_meters: Meters = default_lobe_meters,
   tongue_meters: Meters = default_tongue_meters,
-  vents: Vents,
+  vents: Vents<WrittenVent>,
   eruptions: Eruptions,
-  villages: List<Village> = [],
+  villages: List<WrittenVillage> = [],
+}
+
+data WrittenVent {
+  name: Name,
+  x: Int? = none,
+  y: Int? = none,
+  east: Coordinate? = none,
+  north: Coordinate? = none,
+  weight: Weight = 1.0,
+  spread_meters: Spread = 0.0,
+}
+
+data WrittenVillage {
+  name: Name,
+  x: Int? = none,
+  y: Int? = none,
+  east: Coordinate? = none,
+  north: Coordinate? = none,
+  radius_meters: Radius = 0.0,
 }
 
 WrittenPlan is Json { null_is_none = false }
+WrittenVent is Json { null_is_none = false }
+WrittenVillage is Json { null_is_none = false }
 
 pub fn Vent.spot(self) -> Spot { Spot { x: @x, y: @y } }
 pub fn Village.spot(self) -> Spot { Spot { x: @x, y: @y } }
@@ -91,6 +112,21 @@ pub OffTheMap is Shown {
   }
 }
 
+pub type BadPlace =
+  | not_one_pair(name: Text)
+  | no_survey(name: Text)
+  | off_the_survey(name: Text, east: F64, north: F64, placement: Placement)
+
+pub BadPlace is Shown {
+  fn text(self) -> LogLine {
+    match self {
+      :not_one_pair(name) => "{name} needs either x and y, or east and north"
+      :no_survey(name) => "{name} needs x and y, since only a survey grid has east and north"
+      :off_the_survey(name, east, north, map) => "{name} at east {east}, north {north} is off the map, where east is {map.east.low_edge()} to under {map.east.high_edge()} and north is {map.north.low_edge()} to under {map.north.high_edge()}"
+    }
+  }
+}
+
 pub type BadCellSize = absent | differs(plan: F64, grid: F64)
 
 pub BadCellSize is Shown {
@@ -111,25 +147,52 @@ fn settle_cell_meters(written: Meters?, placement: Placement?) -> Meters {
 // Reads a plan for this ground, which has a placement if it's a survey grid.
 pub fn parse<T>(text: Str, ground: Grid<T>, placement: Placement? = none) -> Plan {
   written = json.decode_strict<WrittenPlan>(text)
-  plan = Plan {
+  Plan {
     title: written.title,
     cell_meters: settle_cell_meters(written.cell_meters, placement),
     sea_meters: written.sea_meters,
     lobe_meters: written.lobe_meters,
     tongue_meters: written.tongue_meters,
-    vents: written.vents,
+    vents: written.vents.map(vent => {
+      spot = locate(vent.name, (vent.x, vent.y, vent.east, vent.north), ground, placement)
+      Vent {
+        name: vent.name,
+        x: spot.x,
+        y: spot.y,
+        weight: vent.weight,
+        spread_meters: vent.spread_meters,
+      }
+    }),
     eruptions: written.eruptions,
-    villages: written.villages,
+    villages: written.villages.map(village => {
+      spot =
+        locate(village.name, (village.x, village.y, village.east, village.north), ground, placement)
+      Village { name: village.name, x: spot.x, y: spot.y, radius_meters: village.radius_meters }
+    }),
   }
-
-  for vent in plan.vents { check_on_map(vent.name, vent.spot(), ground) }
-  for village in plan.villages { check_on_map(village.name, village.spot(), ground) }
-  plan
 }
 
-fn check_on_map<T>(name: Str, spot: Spot, ground: Grid<T>) {
-  if not ground.has(spot) {
-    fail OffTheMap { name, spot, columns: ground.columns, rows: ground.rows }
+// Finds a place's own cell, from whichever of x, y, east and north it gives.
+fn locate<T>(
+  name: Str,
+  given: (Int?, Int?, Coordinate?, Coordinate?),
+  ground: Grid<T>,
+  placement: Placement?,
+) -> Spot {
+  match given {
+    (some(x), some(y), none, none) => {
+      spot = Spot { x, y }
+      if not ground.has(spot) {
+        fail OffTheMap { name, spot, columns: ground.columns, rows: ground.rows }
+      }
+
+      spot
+    }
+    (none, none, some(east), some(north)) => {
+      map = placement else fail BadPlace.no_survey(name)
+      map.spot_of(east, north) else fail BadPlace.off_the_survey(name, east, north, map)
+    }
+    else => fail BadPlace.not_one_pair(name)
   }
 }
 

@@ -77,6 +77,33 @@ test "a vent or a village has to be on the map" {
   expect read(sample.replace(`"y": 2`, `"y": -1`)) fails OffTheMap { name: "Ash", .. }
 }
 
+test "a place gives just one whole pair, and map coordinates only on a survey grid" {
+  (name, by_cell, on_map) = each(
+    ("Summit", `, "x": 3, "y": 0`, `, "east": 1090, "north": 589.5`),
+    ("Ash", `, "x": 1, "y": 2`, `, "east": 1059, "north": 500`),
+  )
+  fields = (by_cell + on_map).split(',').list()[1..]
+  chosen = each(0..16)
+  given = List.filled_by(4, i => if (chosen >> i) % 2 == 1 { ",{fields[i]}" } else { "" }).join("")
+  text = sample.replace(by_cell, given)
+  if given == by_cell or given == on_map {
+    expect read_on_survey(text) == read(sample)
+  } else {
+    expect read_on_survey(text) fails BadPlace.not_one_pair(named) and named == name
+  }
+
+  if given == on_map {
+    expect read(text) fails BadPlace.no_survey(named) and named == name
+  }
+}
+
+test "a coordinate is a number" {
+  east = each(`"NaN"`, `"Infinity"`, `"1000"`, "1e999", "null")
+  expect read_on_survey(
+    sample.replace(`"x": 3, "y": 0`, `"north": 500, "east": ` + east)
+  ) fails json.Error { .. }
+}
+
 test "a value that makes no sense is refused, and so is a misspelled name" {
   (good, bad) = each(
     ("30", "0"),
