@@ -50,6 +50,7 @@ The rest:
 - A village's outline is a circle of its radius, on the large map only, and a cell is inside it if its
   center is. It's never enlarged, so the rank's badge covers one that's smaller than the badge.
 - The coastline is drawn on the sea's side, and the north arrow beside the map, so neither hides land.
+- An edge of a survey grid that's too short to meet the usual round coordinates gets one that's less round.
 - The four small maps are the first four trials.
 - A ground of over 700 cells across is averaged for the relief, but not for the lava.
 - Without `--out`, only the table is printed. The map is saved whole or not at all, and never over an input.

@@ -49,13 +49,15 @@ anywhere. One that equals the optional `NODATA_value` is missing, and is refused
 |-|-|
 | `cell_meters` | The width of one cell of the heights. For a survey grid, leave it out or give its `cellsize` |
 | `sea_meters` | The height of the sea, from -9,000 to 25,000. Without it, there's no sea |
-| `x`, `y` | A column and a row, from 0 at the north-west corner, as numbered along the map's edges |
+| `x`, `y` | A column and a row, from 0 at the north-west corner |
 | `east`, `north` | On a survey grid, map coordinates in place of `x` and `y`. A point on a line is in the cell east or north of it, so the east and north borders are off the map |
 | `weight` | How likely a vent or a size is, compared with the others. The default is 1 |
 | `spread_meters` | How far from its spot a vent may open. The default is 0 |
 | `radius_meters` | How far a village reaches, from 0 to 10,000. The default is 0, which is just its own cell |
 | `lobe_meters` | How thick a whole lobe is. The default is 2 |
 | `tongue_meters` | How far lava runs, on average, before it crusts over. The default is 400 |
+
+The map's edges are numbered in map coordinates for a survey grid, and otherwise in columns and rows.
 
 **A village's cells** are those whose centers are at most its radius from the center of its own cell.
 That cell has to be on the map, any part beyond the edge is ignored, and villages may share cells. A

@@ -19,6 +19,17 @@ pub fn Axis.low_edge(self) -> F64 {
 
 pub fn Axis.high_edge(self) -> F64 { @low_edge() + F64(@cells) * @cell_meters }
 
+// The multiples of a step that lie on the axis, in order.
+pub fn Axis.multiples(self, millimeters: Int) -> List<F64> {
+  step = F64(millimeters)
+  first = (1000.0 * @low_edge() / step).ceil()
+  most =
+    (1000.0 * F64(@cells) * @cell_meters / step).to_int() else panic("a grid has few enough cells")
+  List
+    .filled_by(most + 1, i => (first + F64(i)) * step / 1000.0)
+    .filter(meters => @low_edge() <= meters <= @high_edge())
+}
+
 // The decimal that a number was written as, in units so small that any F64 is a whole, even number
 // of them.
 fn exactly(number: F64) -> Integer {

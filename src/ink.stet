@@ -36,6 +36,14 @@ pub fn vent_mark(x: F64, y: F64) -> Html {
   "<path d='M{x} {y}m0-9 8 14h-16z' fill='#2b2623' stroke='#fff' stroke-width='1.5'/>\n"
 }
 
+// The arrow's tip is at x, y.
+pub fn north_arrow(x: F64, y: F64) -> Html {
+  """
+    {text(x, y - 6.0, "heading middle", "N")}
+    <polygon points="{x} {y} {x + 8.0} {y + 40.0} {x} {y + 31.0} {x - 8.0} {y + 40.0}" fill="#2b2623"/>
+    """
+}
+
 // A village's edge, as a dark line on a pale one, so that it shows on any shade. `unit` is the
 // length of one of the page's units where it's drawn.
 pub fn village_outline(x: F64, y: F64, radius: F64, unit: F64) -> Html {

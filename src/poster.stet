@@ -2,9 +2,10 @@
 import markup
 import unicode
 import ./contour { units_per_cell }
+import ./coordinates { Axis }
 import ./field { Field }
 import ./grid { Spot }
-import ./ink { rank_badge, text, vent_mark, village_outline }
+import ./ink { north_arrow, rank_badge, text, vent_mark, village_outline }
 import ./labels { Box, Marker }
 import ./panel
 import ./plan { Plan, Village }
@@ -15,6 +16,9 @@ import ./volcano { Volcano }
 
 const margin = 40.0
 const map_room = Box { x: margin, y: 130.0, width: 1200.0, height: 900.0 }
+
+// Map coordinates are longer than rows' numbers, and need more space on the left.
+const survey_room = Box { ..map_room, x: map_room.x + 50.0, width: map_room.width - 50.0 }
 const panel_x = map_room.x + map_room.width + margin
 const page_width = panel_x + panel.width + margin
 
@@ -47,18 +51,47 @@ fn Frame.show(self, site: Volcano, layers: Html) -> Html {
     """
 }
 
-// Numbers the columns and the rows, so that the curator can read off a place for the plan.
-fn ticks(site: Volcano, frame: Frame) -> List<Html> {
-  step = shade.round_number(100.0 / frame.cell_size)
-  var parts = List<Html>()
-  for column in 0..site.terrain.heights.columns by step {
-    parts.push("<path d='M{frame.x(column)} {frame.box.y}v-5' stroke='#2b2623'/>")
-    parts.push(text(frame.x(column), frame.box.y - 8.0, "small middle", "{column}"))
-  }
+fn Frame.top_tick(self, x: F64, number: Str) -> Html {
+  "<path d='M{x} {@box.y}v-5' stroke='#2b2623'/>{text(x, @box.y - 8.0, "small middle", number)}"
+}
 
-  for row in 0..site.terrain.heights.rows by step {
-    parts.push("<path d='M{frame.box.x} {frame.y(row)}h-5' stroke='#2b2623'/>")
-    parts.push(text(frame.box.x - 7.0, frame.y(row) + 4.0, "small end", "{row}"))
+fn Frame.left_tick(self, y: F64, number: Str) -> Html {
+  "<path d='M{@box.x} {y}h-5' stroke='#2b2623'/>{text(@box.x - 7.0, y + 4.0, "small end", number)}"
+}
+
+const tick_gap = 100.0
+
+// An edge that's too short to meet any of the usual numbers gets one that's less round.
+fn round_coordinates(axis: Axis, units_per_meter: F64) -> List<F64> {
+  usual = axis.multiples(shade.round_number(1000.0 * tick_gap / units_per_meter))
+  if not usual.is_empty() { return usual }
+  millimeters = 1000.0 * F64(axis.cells) * axis.cell_meters
+  copy axis.multiples(shade.round_number(millimeters / 3.0)).first_items(1)
+}
+
+// Numbers the edges, so that the curator can read off a place for the plan.
+fn ticks(site: Volcano, frame: Frame) -> List<Html> {
+  var parts = List<Html>()
+  if site.placement is some(map) {
+    scale = frame.cell_size / map.cell_meters()
+    for east in round_coordinates(map.east, scale) {
+      parts.push(frame.top_tick(frame.box.x + (east - map.east.low_edge()) * scale, "{east}"))
+    }
+
+    for north in round_coordinates(map.north, scale) {
+      parts.push(
+        frame.left_tick(frame.bottom() - (north - map.north.low_edge()) * scale, "{north}")
+      )
+    }
+  } else {
+    step = shade.round_number(tick_gap / frame.cell_size)
+    for column in 0..site.terrain.heights.columns by step {
+      parts.push(frame.top_tick(frame.x(column), "{column}"))
+    }
+
+    for row in 0..site.terrain.heights.rows by step {
+      parts.push(frame.left_tick(frame.y(row), "{row}"))
+    }
   }
 
   parts
@@ -165,7 +198,7 @@ fn examples(site: Volcano, seed: Int, trials: Int, main: Frame) -> List<Html> {
 pub fn draw(site: Volcano, survey: Survey, seed: Int) -> Text {
   relief = shade.relief(site.terrain.heights, site.plan.cell_meters)
   standings = report.standings(site.plan, survey)
-  frame = Frame.fit(site, map_room)
+  frame = Frame.fit(site, if site.placement is none { map_room } else { survey_room })
   bands = shade.burial_bands(survey.burials, site.terrain.sea, survey.trials)
   sea: Html = if site.plan.has_sea() {
     "{shade.water(site.terrain.sea)}{shade.coastline(frame.unit())}"
@@ -192,6 +225,7 @@ pub fn draw(site: Volcano, survey: Survey, seed: Int) -> Text {
     {text(margin, 93.0, "lead", lead)}
     {frame.show(site, layers)}
     {ticks(site, frame)}
+    {north_arrow(frame.box.x + frame.box.width + margin / 2.0, frame.box.y + 60.0)}
     {places(site.plan, standings, frame)}
     {examples(site, seed, survey.trials, frame)}
     <g transform="translate({panel_x} {map_room.y})">{side.parts}</g>

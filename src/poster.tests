@@ -1,4 +1,5 @@
 import random
+import ./esri
 import ./grid { Grid }
 import ./heights { Height }
 import ./plan { Eruption, Vent, Village }
@@ -139,6 +140,73 @@ test "the numbers along the edges are the plan's columns and rows" {
   for y in 0..4 {
     expect is_labeled(picture, "{y}", map.corner.x, map.center(0, y, 6, 4).y)
   }
+}
+
+// A level survey grid, with the numbers along its top and down its left side.
+fn surveyed(
+  columns: Int,
+  rows: Int,
+  keys: Str,
+) -> (viewer.Inset, List<viewer.Label>, List<viewer.Label>) {
+  placement =
+    esri.parse("ncols {columns}\nnrows {rows}\n{keys}\n{"0 ".repeat(columns * rows)}").placement
+  var site = site_on(columns, rows, _ => 0)
+  site.plan.cell_meters = placement.cell_meters()
+  site.plan.eruptions = [Eruption { cubic_meters: 1.0 }]
+  site.placement = placement
+  picture = picture_of(site, 1, 1)
+  map = picture.insets[0]
+  numbers = picture.labels.filter(label => label.words.to_float() is not none)
+  (
+    map,
+    numbers.filter(label => label.at.y < map.corner.y),
+    numbers.filter(label => label.at.x < map.corner.x),
+  )
+}
+
+test "a survey grid's edges are numbered in round map coordinates, each in its true place" {
+  (map, top, left) = surveyed(
+    40,
+    20,
+    each(
+      "xllcorner 500070\nyllcenter 3150045\ncellsize 50",
+      "xllcenter 500095\nyllcorner 3150020\ncellsize 50",
+    ),
+  )
+  expect top.map(label => label.words) == List.filled_by(10, i => "{500_200 + 200 * i}")
+  expect left.map(label => label.words) == List.filled_by(5, i => "{3_150_200 + 200 * i}")
+  for i, label in top {
+    expect (label.at.x - map.corner.x - map.width * F64(130 + 200 * i) / 2000.0).abs() < 0.1
+  }
+
+  // The words' baseline is 4 units below their tick, and they have room on the page.
+  for i, label in left {
+    expect (label.at.y - 4.0 - map.corner.y - map.height * F64(820 - 200 * i) / 1000.0).abs() < 0.1
+    expect label.at.x > 8.0 * F64(label.words.size)
+  }
+}
+
+test "a tiny grid is numbered in parts of a meter, and a thin one still has a number on each edge" {
+  (_, top, _) = surveyed(6, 4, "xllcorner -0.21\nyllcorner 0\ncellsize 0.1")
+  expect top.map(label => label.words) == ["-0.2", "-0.1", "0", "0.1", "0.2", "0.3"]
+  (_, _, left) = surveyed(500, 2, "xllcorner 0\nyllcorner 1013\ncellsize 10")
+  expect left.map(label => label.words) == ["1020"]
+}
+
+test "a grid that's absurdly far away is still drawn" {
+  (map, _, _) =
+    surveyed(6, 4, "xllcorner {each("1e20", "-1.7e308")}\nyllcorner 1e-300\ncellsize 10")
+  expect map.width > 0.0
+}
+
+test "a north arrow stands beside the large map, and points up at its N" {
+  (columns, rows) = each((6, 4), (4, 90), (90, 2))
+  picture = picture_of(site_on(columns, rows, _ => 0), 1, 1)
+  map = picture.insets[0]
+  [arrow] = picture.polygons else panic("there's one arrow")
+  expect is_labeled(picture, "N", arrow[0].x, arrow[0].y)
+  expect arrow[1..].all(corner => corner.y > arrow[0].y)
+  expect arrow.all(corner => 0.0 < corner.x - map.corner.x - map.width < 40.0)
 }
 
 test "the wall gives the same ranks, shares and totals as the table" {

@@ -26,6 +26,7 @@ pub data Picture {
   circles: List<Point> = [],
   rings: List<Ring> = [],
   triangles: List<Point> = [],
+  polygons: List<List<Point>> = [],
   labels: List<Label> = [],
 }
 
@@ -147,6 +148,9 @@ fn Picture.add(edit self, tag: Tag, context: Context) {
       }
     }
     "circle" => @circles.push(context.place(tag.number("cx"), tag.number("cy")))
+    "polygon" => @polygons.push(
+      numbers_in(tag.attributes["points"]).chunks(2).map(pair => context.place(pair[0], pair[1]))
+    )
     "text" => @labels.push(Label {
       words: tag.text_after,
       at: context.place(tag.number("x"), tag.number("y")),
