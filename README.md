@@ -66,10 +66,10 @@ of each of its cells. "Mean depth" is its deepest lava, averaged over the trials
 wall map draws each radius as a circle, to scale.
 
 **The sea** comes in from the map's edge, over cells that are at most `sea_meters` high, or missing,
-and share a side. All else is land, even a hollow below sea level. A vent's or a village's own cell has to be land,
-and a vent opens only on land. To a lobe, the sea is as high as `sea_meters` whatever its depth. One
-that steps into it doesn't harden, and the rest of its tongue follows, so the sea never fills. The
-totals are then "Hardened on land", "Entered the sea" and "Left the map's edge".
+and share a side. All else is land, even a hollow below sea level. A vent's or a village's own cell has
+to be land, and a vent opens only on land. To a lobe, the sea is as high as `sea_meters` whatever its
+depth. One that steps into it doesn't harden, and the rest of its tongue follows, so the sea never
+fills. The totals are then "Hardened on land", "Entered the sea" and "Left the map's edge".
 
 ## How the lava moves
 A lobe covers one cell. It buds from a neighboring lobe, most likely the steepest way down, stays
@@ -97,11 +97,18 @@ half a minute there.
 These are proved of any run that finishes.
 
 **No lava is lost.**
-- In each trial, the lava on the map plus the lava that left its edge is exactly what erupted, to the
+- In each trial, the lava on land, in the sea and past the edge adds up to exactly what erupted, to the
   liter, and the totals over all trials add up too.
 - A lobe is counted as gone only if it steps off the map from a buried cell on the edge, or follows a
-  lobe that did. So a flow that stops short of the edge loses nothing. Which earlier lobe a tongue
-  breaks out of is only tested.
+  lobe that did. So a flow that stops short of the edge loses nothing over it. Which earlier lobe a
+  tongue breaks out of is only tested.
+
+**The sea stays sea.**
+- The sea is just the cells that water at `sea_meters` reaches from the map's edge, side by side. They
+  all get that height, and land keeps its own. No missing height is accepted unless it's sea.
+- No sea cell is ever buried, and a vent only opens on land.
+- A lobe is counted as entering the sea only if it steps down into it from a buried cell next to it,
+  by a side or a corner, or follows a lobe that did.
 
 **Ridges hold,** after every lobe. "The vent" here is the cell where the ground opened in that trial,
 which a wide `spread_meters` can put on the far side of a ridge.
@@ -137,11 +144,13 @@ The proofs stop at these numbers, which are handed unchanged to the table and th
 - **The lava's habits:** that it favors steep ground, that lobes thin and cool, that a full basin or
   a dam does spill, and that the map's edge doesn't turn a flow on an even slope.
 - **The input:** reading the files and the options, making up a volcano, turning meters into liters,
-  and picking vents, openings and sizes as often as the plan says.
+  finding a map coordinate's cell, and picking vents, openings and sizes as often as the plan says.
+  So is the refusal of bad input, and that the same ground and places give the same table in either form.
 - **The table:** its text, the order of ties, the shares, the mean depths and "Mostly from". Its rows
   are compared with trials that are run one by one.
 - **The map:** the tests read the SVG back, and compare the shade at each cell's center with the key's
-  swatch for that cell's count. They also check the small maps, the markers, the villages' outlines and
-  the panel's figures. Between the centers, the edges of the shading are only smoothed estimates.
+  swatch for that cell's count. They also check the small maps, the markers, the villages' outlines,
+  the sea, the numbers on the edges, the north arrow and the panel's figures. Between the centers, the
+  coastline and the edges of the shading are only smoothed estimates.
 - **Saving:** that the map is saved whole or not at all, and never over an input, that a missing
   folder is reported before any trial, and that a map on standard output has it to itself.

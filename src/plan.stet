@@ -204,12 +204,16 @@ pub InTheSea is Shown {
 
 // `terrain` is the ground that the plan was read for.
 pub fn Plan.check_on_land(self, terrain: Terrain) {
+  claim succeeds
+    == (@vents.all(vent => not terrain.is_sea(vent.spot()))
+      and @villages.all(village => not terrain.is_sea(village.spot())))
+
   for vent in @vents {
-    if terrain.sea.at(vent.spot()) { fail InTheSea { name: vent.name, spot: vent.spot() } }
+    if terrain.is_sea(vent.spot()) { fail InTheSea { name: vent.name, spot: vent.spot() } }
   }
 
   for village in @villages {
-    if terrain.sea.at(village.spot()) { fail InTheSea { name: village.name, spot: village.spot() } }
+    if terrain.is_sea(village.spot()) { fail InTheSea { name: village.name, spot: village.spot() } }
   }
 }
 

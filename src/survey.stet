@@ -135,19 +135,27 @@ spec fn is_sum(total: Exposure, a: Exposure, b: Exposure) -> Bool {
     }
 }
 
+spec fn Survey.is_total_of(self, a: Survey, b: Survey) -> Bool {
+  @trials == a.trials + b.trials
+    and @erupted == a.erupted + b.erupted
+    and @on_land == a.on_land + b.on_land
+    and @in_sea == a.in_sea + b.in_sea
+    and @burials.columns == a.burials.columns
+    and @burials.rows == a.burials.rows
+    and every spot: Spot {
+      if @burials.has(spot) {
+        b.burials.has(spot) and @burials.at(spot) == a.burials.at(spot) + b.burials.at(spot)
+      }
+    }
+    and @villages.size == a.villages.size
+    and @villages.size == b.villages.size
+    and every i, village in @villages { is_sum(village, a.villages[i], b.villages[i]) }
+}
+
 fn Survey.merge(edit self, other: Survey) {
   require other.villages.size == @villages.size
   require other.burials.columns == @burials.columns, other.burials.rows == @burials.rows
-  claim @trials == old @trials + other.trials and @erupted == old @erupted + other.erupted
-  claim @on_land == old @on_land + other.on_land and @in_sea == old @in_sea + other.in_sea
-  claim every spot: Spot {
-    if @burials.has(spot) {
-      @burials.at(spot) == (old @burials).at(spot) + other.burials.at(spot)
-    }
-  }
-
-  claim @villages.size == old @villages.size
-  claim every i, village in @villages { is_sum(village, (old @villages)[i], other.villages[i]) }
+  claim @is_total_of(old self, other)
 
   sums = List.filled_by(@burials.cells.size, i => @burials.cells[i] + other.burials.cells[i])
   @burials = Grid.of(@burials.columns, @burials.rows, sums)
@@ -283,6 +291,9 @@ spec fn Survey.covers(
           == numbers.count(n => liters_on(lone_trial(ground, plan, seed, n), spot) > 0)
       }
     }
+    and every spot: Spot {
+      if ground.is_sea(spot) { @burials.at(spot) == 0 }
+    }
     and @villages.size == plan.villages.size
     and every index, village in plan.villages {
       cells = plan.area_of(village)
@@ -317,6 +328,23 @@ fn run_share(ground: Frozen<Ground>, plan: Plan, seed: Int, first: Int, end: Int
   survey
 }
 
+proof fn shares_join(
+  a: Survey,
+  b: Survey,
+  total: Survey,
+  ground: Frozen<Ground>,
+  plan: Plan,
+  seed: Int,
+  middle: Int,
+  end: Int,
+) {
+  require a.covers(ground, plan, seed, 0, middle), b.covers(ground, plan, seed, middle, end)
+  require total.is_total_of(a, b)
+  claim total.covers(ground, plan, seed, 0, end)
+
+  range_list_join(0, middle, end)
+}
+
 // The first trial of a share, when they're split as evenly as they can be.
 fn share_start(share: Int, shares: Int, trials: Int) -> Int {
   require 0 <= share <= shares, shares >= 1, trials >= 0
@@ -331,6 +359,11 @@ pub fn run(terrain: Terrain, plan: Plan, seed: Int, trials: Int, workers: Int) -
   require trials >= 1, workers >= 1
   claim result.trials == trials
   claim result.covers(ground_of(terrain, plan), plan, seed, 0, trials)
+
+  // No sea cell is ever buried.
+  claim every spot: Spot {
+    if terrain.is_sea(spot) { result.burials.at(spot) == 0 }
+  }
 
   // A village never looks safer than any spot in it.
   claim every index, village in plan.villages {
@@ -354,8 +387,9 @@ pub fn run(terrain: Terrain, plan: Plan, seed: Int, trials: Int, workers: Int) -
     invariant survey.covers(ground, plan, seed, 0, starts[share])
 
     prove part.covers(ground, plan, seed, starts[share], starts[share + 1])
-    proof range_list_join(0, starts[share], starts[share + 1])
+    spec earlier = survey
     survey.merge(part)
+    proof shares_join(earlier, part, survey, ground, plan, seed, starts[share], starts[share + 1])
   }
 
   survey
