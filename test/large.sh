@@ -34,3 +34,11 @@ volumes = re.findall(r"([\d,.]+) m³", open("table.txt", encoding="utf-8").read(
 erupted, on_map, off_map = [int(re.sub(r"\D", "", volume)) for volume in volumes]
 assert erupted == 200 * 10**10 == on_map + off_map and on_map > 0 and off_map > 0, volumes
 CHECK
+
+# The same ground as a survey grid, with all its values on one line, and a sea over the low west.
+printf 'ncols 2000\nnrows 1500\nxllcorner 500000\nyllcorner 3150000\ncellsize 15\n' > ground.asc
+tr '\n' ' ' < heights.txt >> ground.asc
+sed 's/"cell_meters": 15/"sea_meters": 300/' plan.json > sea.json
+"$PROGRAM" map --heights ground.asc --plan sea.json -n 20 > table.txt
+grep -Eq '^ +1 +County +20 +100% ' table.txt
+grep -q '^Entered the sea' table.txt
