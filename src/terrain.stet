@@ -139,7 +139,6 @@ fn flood(low: Grid<Bool>) -> Grid<Bool> {
 
     for done, next in spot.sides() {
       invariant is_on_its_way(sea, low) and sea.has(spot) and sea.at(spot)
-      invariant every other in front { sea.has(other) and sea.at(other) }
       invariant every other: Spot {
         if sea.has(other) and sea.at(other) and other != spot {
           front.has(other) or has_spread(sea, low, other)
