@@ -108,7 +108,7 @@ These are proved of any run that finishes.
   all get that height, and land keeps its own. No missing height is accepted unless it's sea.
 - No sea cell is ever buried, and a vent only opens on land.
 - A lobe is counted as entering the sea only if it steps down into it from a buried cell next to it,
-  by a side or a corner, or follows a lobe that did.
+  by a side or a corner, or follows a lobe that did. That the step leads down is checked on every call.
 
 **Ridges hold,** after every lobe. "The vent" here is the cell where the ground opened in that trial,
 which a wide `spread_meters` can put on the far side of a ridge.
