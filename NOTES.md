@@ -1,7 +1,9 @@
 # Notes
 
 ## Open questions about the spec
-None.
+- What should a fissure do where it crosses the sea between two ends on land? The ticket makes all its
+  cells equally likely, but opening in the sea would break rule 9. For now it's accepted, and only its
+  land cells are picked, equally often, even if it has a spread. They share its whole weight.
 
 ## Rules that must always hold
 1. No lava is lost or made up: what's on land, in the sea and past the edge adds up to what erupted, to
@@ -17,6 +19,8 @@ None.
 9. No sea cell is ever buried. Lava counts as entering the sea only if it stepped down into it from a
    buried shore cell, or followed some that did.
 10. The same ground and places give the same table, whichever form they're written in.
+11. With no spread, a fissure only ever opens on one of its own cells.
+12. A plan without a fissure gives the same table and map as it did before there were fissures.
 
 ## Other rules
 The owner has settled these four:
@@ -36,6 +40,8 @@ The rest:
   for a spread. These only keep the arithmetic in range.
 - A vent or a village whose own cell is off the map is refused, and so is an unknown field in the plan.
 - A vent opens on any land within its spread, even across a ridge or the sea from its mark.
+- Swapping a fissure's ends changes neither the table nor the map.
+- A refusal of a vent's `to` gives the vent's name, followed by "(far end)".
 - A survey grid's `ncols` has to come first, and its keys end at the first line that starts with a
   number. Giving both a corner and a center for one axis counts as repeating a key.
 - A value is missing if it's the same number as `NODATA_value`, however it's spelled. `nan` is refused.
@@ -49,6 +55,9 @@ The rest:
   captions. The printed table has them all.
 - A village's outline is a circle of its radius, on the large map only, and a cell is inside it if its
   center is. It's never enlarged, so the rank's badge covers one that's smaller than the badge.
+- A fissure's line joins the centers of its ends' cells, even over the sea. It's never lengthened, so a
+  very short one is a dot. Its name is by its middle, and names keep off the line where there's room.
+  Fissures that share a name are each named. The key keeps the triangle, which the small maps use.
 - The coastline is drawn on the sea's side, and the north arrow beside the map, so neither hides land.
 - An edge of a survey grid that's too short to meet the usual round coordinates gets one that's less round.
 - The four small maps are the first four trials.
