@@ -34,3 +34,16 @@ pub fn sea(heights: Grid<Height>, sea_meters: F64) -> Grid<Bool> {
     found = next
   }
 }
+
+// The column and row of each point between two cells' centers. A cell has its west and south sides.
+pub fn fissure_cells(a: Spot, b: Spot) -> List<(Int, Int)> {
+  n = max((a.x - b.x).abs(), (a.y - b.y).abs())
+  List.filled_by(n + 1, i => {
+    east = F64(a.x) + 0.5 + F64(i * (b.x - a.x)) / F64(n)
+    south = F64(a.y) + 0.5 + F64(i * (b.y - a.y)) / F64(n)
+    var x = 0, y = 0
+    while F64(x + 1) <= east { x += 1 }
+    while F64(y + 1) < south { y += 1 }
+    (x, y)
+  })
+}
