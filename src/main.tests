@@ -552,3 +552,36 @@ test "a village on a surveyed bay counts only its land, and can't be in the bay"
     expect map_of(ground, adrift, 1) == refusal(`plan.json: "Adrift" at x 2, y 1 is in the sea`)
   })
 }
+
+fn plateau(columns: Int, rows: Int) -> Text { "{"100 ".repeat(columns).trim()}\n".repeat(rows) }
+
+fn surveyed_plateau() -> Text {
+  "ncols 4\nnrows 5\nxllcorner 500000\nyllcorner 4000000\ncellsize 10\n{plateau(4, 5)}"
+}
+
+// Each eruption is one lobe, so it buries just the cell where it opens.
+fn one_lobe_plan(vents: Str, villages: Str = "") -> Text {
+  """
+    \{
+      "cell_meters": 10,
+      "vents": [{vents}],
+      "eruptions": [\{"cubic_meters": 200}],
+      "villages": [{villages}]
+    }
+    """
+}
+
+test "a far end is refused if it's off the map, muddled or in the sea" with scenarios {
+  overlong = `{"name": "Overlong", "x": 1, "y": 2, "to": {"x": 7, "y": 2}}`
+  muddled = `{"name": "Muddled", "x": 1, "y": 1, "to": {"x": 2, "north": 4000010}}`
+  adrift = rock_plan.replace(`"spread_meters"`, `"to": {"x": 3, "y": 1}, "spread_meters"`)
+  with_tool(() => {
+    expect map_of(plateau(7, 5), one_lobe_plan(overlong), 1) == refusal(
+      `plan.json: "Overlong (far end)" at x 7, y 2 is off the map, where x is 0 to 6 and y is 0 to 4`
+    )
+    expect map_of(surveyed_plateau(), one_lobe_plan(muddled), 1)
+      == refusal(`plan.json: "Muddled (far end)" needs either x and y, or east and north`)
+    expect map_of(rock, adrift, 1)
+      == refusal(`plan.json: "Maw (far end)" at x 3, y 1 is in the sea`)
+  })
+}

@@ -2,6 +2,7 @@
 import json { Json }
 import ./area { Area }
 import ./coordinates { Coordinate, Placement }
+import ./fissure { Fissure }
 import ./grid { Grid, Spot }
 import ./heights { Height }
 import ./terrain { Terrain }
@@ -18,7 +19,15 @@ pub type Name = Text where not it.is_blank(), "can't be blank"
 
 // A trial picks one vent and one size, each in proportion to its weight. The ground then opens
 // anywhere within the vent's spread.
-pub data Vent { name: Name, x: Int, y: Int, weight: Weight = 1.0, spread_meters: Spread = 0.0 }
+pub data Vent {
+  name: Name,
+  x: Int,
+  y: Int,
+  to: Spot? = none,  // A fissure's far end.
+  weight: Weight = 1.0,
+  spread_meters: Spread = 0.0,
+}
+
 pub data Eruption { cubic_meters: CubicMeters, weight: Weight = 1.0 }
 pub data Village { name: Name, x: Int, y: Int, radius_meters: Radius = 0.0 }
 
@@ -61,8 +70,16 @@ data WrittenVent {
   y: Int? = none,
   east: Coordinate? = none,
   north: Coordinate? = none,
+  to: WrittenEnd? = none,
   weight: Weight = 1.0,
   spread_meters: Spread = 0.0,
+}
+
+data WrittenEnd {
+  x: Int? = none,
+  y: Int? = none,
+  east: Coordinate? = none,
+  north: Coordinate? = none,
 }
 
 data WrittenVillage {
@@ -76,9 +93,11 @@ data WrittenVillage {
 
 WrittenPlan is Json { null_is_none = false }
 WrittenVent is Json { null_is_none = false }
+WrittenEnd is Json { null_is_none = false }
 WrittenVillage is Json { null_is_none = false }
 
 pub fn Vent.spot(self) -> Spot { Spot { x: @x, y: @y } }
+pub fn Vent.fissure(self) -> Fissure? { Fissure.between(@spot(), try @to) }
 pub fn Village.spot(self) -> Spot { Spot { x: @x, y: @y } }
 pub fn Village.has_radius(self) -> Bool { @radius_meters > 0.0 }
 
@@ -159,6 +178,9 @@ pub fn parse<T>(text: Str, ground: Grid<T>, placement: Placement? = none) -> Pla
         name: vent.name,
         x: spot.x,
         y: spot.y,
+        to: vent.to.map(end => {
+          locate(far_end_of(vent.name), (end.x, end.y, end.east, end.north), ground, placement)
+        }),
         weight: vent.weight,
         spread_meters: vent.spread_meters,
       }
@@ -171,6 +193,9 @@ pub fn parse<T>(text: Str, ground: Grid<T>, placement: Placement? = none) -> Pla
     }),
   }
 }
+
+// What a refusal calls a vent's `to`.
+fn far_end_of(name: Str) -> Text { "{name} (far end)" }
 
 // Finds a place's own cell, from whichever of x, y, east and north it gives.
 fn locate<T>(
@@ -206,10 +231,14 @@ pub InTheSea is Shown {
 pub fn Plan.check_on_land(self, terrain: Terrain) {
   claim succeeds
     == (@vents.all(vent => not terrain.is_sea(vent.spot()))
+      and @vents.all(vent => not (vent.to is some(end) and terrain.is_sea(end)))
       and @villages.all(village => not terrain.is_sea(village.spot())))
 
   for vent in @vents {
     if terrain.is_sea(vent.spot()) { fail InTheSea { name: vent.name, spot: vent.spot() } }
+    if vent.to is some(end) and terrain.is_sea(end) {
+      fail InTheSea { name: far_end_of(vent.name), spot: end }
+    }
   }
 
   for village in @villages {

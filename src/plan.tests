@@ -25,6 +25,8 @@ fn with_radius(value: Str) -> Text {
 
 fn with_sea(value: Str) -> Text { sample.replace("30,", `30, "sea_meters": ` + value + ",") }
 
+fn with_far_end(value: Str) -> Text { sample.replace(`"y": 0`, `"y": 0, "to": ` + value) }
+
 test "a plan is read, and written back" {
   plan = read(sample)
   expect plan.vents == [Vent { name: "Summit", x: 3, y: 0, weight: 1.0 }]
@@ -58,7 +60,9 @@ test "every field of a plan is kept" {
     sea_meters: -3.0,
     lobe_meters: 5.0,
     tongue_meters: 70.0,
-    vents: [Vent { name: "Maw", x: 1, y: 2, weight: 4.0, spread_meters: 60.0 }],
+    vents: [
+      Vent { name: "Maw", x: 1, y: 2, to: Spot { x: 3, y: 1 }, weight: 4.0, spread_meters: 60.0 },
+    ],
     villages: [Village { name: "Ash", x: 2, y: 0, radius_meters: 80.0 }],
   }
 
@@ -95,6 +99,48 @@ test "a place gives just one whole pair, and map coordinates only on a survey gr
   if given == on_map {
     expect read(text) fails BadPlace.no_survey(named) and named == name
   }
+}
+
+test "a far end may be in either form, whichever its vent is in" {
+  end = each(`{"x": 1, "y": 2}`, `{"east": 1030, "north": 500}`)
+  start = each(`"x": 3, "y": 0`, `"east": 1090, "north": 589.5`)
+  expect read_on_survey(with_far_end(end).replace(`"x": 3, "y": 0`, start)).vents
+    == [Vent { name: "Summit", x: 3, y: 0, to: Spot { x: 1, y: 2 } }]
+}
+
+test "a far end is refused as a vent's own cell would be, by the vent's name" {
+  name = "Summit (far end)"
+  for end in [`{"x": 4, "y": 0}`, `{"x": 0, "y": -1}`] {
+    expect read(with_far_end(end)) fails OffTheMap { name: named, .. } and named == name
+  }
+
+  for end in [
+    `{}`,
+    `{"x": 1}`,
+    `{"x": 1, "north": 500}`,
+    `{"x": 1, "y": 2, "east": 1030, "north": 500}`,
+  ] {
+    expect read_on_survey(with_far_end(end)) fails BadPlace.not_one_pair(named) and named == name
+  }
+
+  border = with_far_end(`{"east": 1120, "north": 500}`)
+  expect read(border) fails BadPlace.no_survey(named) and named == name
+  expect read_on_survey(border) fails BadPlace.off_the_survey(other, _, _, _) and other == name
+  for end in [
+    "null",
+    "[1, 2]",
+    `{"x": 1.5, "y": 2}`,
+    `{"x": 1, "y": 2, "east": null}`,
+    `{"x": 1, "y": 2, "weight": 1}`,
+  ] {
+    expect read(with_far_end(end)) fails json.Error { .. }
+  }
+}
+
+test "a vent is a fissure only if its far end is another cell" {
+  expect read(sample).vents[0].fissure() is none and not format(read(sample)).contains(`"to"`)
+  expect read_on_survey(with_far_end(`{"east": 1119, "north": 560}`)).vents[0].fissure() is none
+  expect read(with_far_end(`{"x": 3, "y": 1}`)).vents[0].fissure() is not none
 }
 
 test "a coordinate is a number" {
