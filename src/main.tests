@@ -585,3 +585,169 @@ test "a far end is refused if it's off the map, muddled or in the sea" with scen
       == refusal(`plan.json: "Maw (far end)" at x 3, y 1 is in the sea`)
   })
 }
+
+const rift = `{"name": "Rift", "x": 1, "y": 2, "to": {"x": 5, "y": 2}}`
+const wide_rift = `{"name": "Rift", "x": 2, "y": 3, "to": {"x": 4, "y": 3}, "spread_meters": 10}`
+
+test "a fissure opens along its line, and not beside or beyond it" with scenarios {
+  villages = `
+    {"name": "Before", "x": 0, "y": 2},
+    {"name": "Along", "x": 3, "y": 2, "radius_meters": 20},
+    {"name": "Beside", "x": 3, "y": 1},
+    {"name": "Beyond", "x": 6, "y": 2}
+    `
+  expected = """
+    Rank  Village  Buried  Share  Mean depth  Mostly from
+       1  Along       500   100%       2.0 m  Rift
+       2  Before        0     0%           -  -
+       2  Beside        0     0%           -  -
+       2  Beyond        0     0%           -  -
+
+    Erupted in 500 trials  100,000.000 m³
+    Hardened on the map    100,000.000 m³
+    Left the map's edge          0.000 m³
+
+    """
+  with_tool(() => {
+    expect map_of(plateau(7, 5), one_lobe_plan(rift, villages), 500)
+      == CommandResult { stdout: expected }
+  })
+}
+
+test "a fissure's point between two rows is in the north one" with scenarios {
+  vents = `
+    {"name": "Rift", "x": 1, "y": 1, "to": {"x": 3, "y": 2}},
+    {"name": "Rift", "x": 3, "y": 2, "to": {"x": 1, "y": 1}}
+    `
+  villages = `
+    {"name": "Along", "x": 2, "y": 1, "radius_meters": 15},
+    {"name": "SouthOfTie", "x": 2, "y": 2},
+    {"name": "NorthEast", "x": 3, "y": 1},
+    {"name": "SouthWest", "x": 1, "y": 2}
+    `
+  expected = """
+    Rank  Village     Buried  Share  Mean depth  Mostly from
+       1  Along          500   100%       2.0 m  Rift
+       2  SouthOfTie       0     0%           -  -
+       2  NorthEast        0     0%           -  -
+       2  SouthWest        0     0%           -  -
+
+    Erupted in 500 trials  100,000.000 m³
+    Hardened on the map    100,000.000 m³
+    Left the map's edge          0.000 m³
+
+    """
+  with_tool(() => {
+    expect map_of(plateau(5, 4), one_lobe_plan(vents, villages), 500)
+      == CommandResult { stdout: expected }
+  })
+}
+
+test "a fissure's point between two columns is in the east one" with scenarios {
+  vents = `
+    {"name": "Rift", "east": 500011, "north": 4000039, "to": {"east": 500020, "north": 4000010}},
+    {"name": "Rift", "x": 2, "y": 3, "to": {"east": 500010, "north": 4000030}}
+    `
+  villages = `
+    {"name": "Along", "x": 2, "y": 2, "radius_meters": 15},
+    {"name": "WestOfTie", "x": 1, "y": 2},
+    {"name": "NorthEast", "x": 2, "y": 1},
+    {"name": "SouthWest", "x": 1, "y": 3}
+    `
+  expected = """
+    Rank  Village    Buried  Share  Mean depth  Mostly from
+       1  Along         500   100%       2.0 m  Rift
+       2  WestOfTie       0     0%           -  -
+       2  NorthEast       0     0%           -  -
+       2  SouthWest       0     0%           -  -
+
+    Erupted in 500 trials  100,000.000 m³
+    Hardened on the map    100,000.000 m³
+    Left the map's edge          0.000 m³
+
+    """
+  with_tool(() => {
+    expect map_of(surveyed_plateau(), one_lobe_plan(vents, villages), 500)
+      == CommandResult { stdout: expected }
+  })
+}
+
+test "a fissure's spread reaches no further than from one of its cells" with scenarios {
+  villages = `
+    {"name": "Around", "x": 3, "y": 3, "radius_meters": 20},
+    {"name": "Corner", "x": 5, "y": 2},
+    {"name": "TwoNorth", "x": 3, "y": 1},
+    {"name": "TwoBeyond", "x": 6, "y": 3}
+    `
+  expected = """
+    Rank  Village    Buried  Share  Mean depth  Mostly from
+       1  Around        500   100%       2.0 m  Rift
+       2  Corner          0     0%           -  -
+       2  TwoNorth        0     0%           -  -
+       2  TwoBeyond       0     0%           -  -
+
+    Erupted in 500 trials  100,000.000 m³
+    Hardened on the map    100,000.000 m³
+    Left the map's edge          0.000 m³
+
+    """
+  with_tool(() => {
+    expect map_of(plateau(7, 7), one_lobe_plan(wide_rift, villages), 500)
+      == CommandResult { stdout: expected }
+  })
+}
+
+test "a vent whose far end is its own cell is an ordinary vent" with scenarios {
+  towns = `
+    {
+      "cell_meters": 10,
+      "vents": [{"name": "Maw", "x": 1, "y": 1, "to": {"x": 1, "y": 1}}],
+      "eruptions": [{"cubic_meters": 1000}],
+      "villages": [{"name": "Pit", "x": 1, "y": 1}, {"name": "Rim", "x": 2, "y": 1}]
+    }
+    `
+  expected = """
+    Rank  Village  Buried  Share  Mean depth  Mostly from
+       1  Pit           3   100%      10.0 m  Maw
+       2  Rim           0     0%           -  -
+
+    Erupted in 3 trials  3,000.000 m³
+    Hardened on the map  3,000.000 m³
+    Left the map's edge      0.000 m³
+
+    """
+  with_tool(() => {
+    expect map_of(pit.replace("50", "100"), towns, 3) == CommandResult { stdout: expected }
+  })
+}
+
+// The table's counts for villages of no radius on these cells.
+fn burials_on(cells: [(Int, Int)], ground: Str, vents: Str, trials: Int) -> List<Int> {
+  villages: List<Text> = cells.map(((x, y)) => "\{\"name\": \"{x}/{y}\", \"x\": {x}, \"y\": {y}}")
+  printed = map_of(ground, one_lobe_plan(vents, villages.join(",")), trials).stdout
+  cells.map(((x, y)) => {
+    row = printed.lines().first_where(line => line.contains(" {x}/{y} ")) else panic("no row")
+    row.words().list()[2].replace(",", "").to_int() else panic("the third column is a count")
+  })
+}
+
+test "each of a fissure's cells is as likely as another" with scenarios {
+  with_tool(() => {
+    counts = burials_on([(1, 2), (2, 2), (3, 2), (4, 2), (5, 2)], plateau(7, 5), rift, 10_000)
+    expect counts.all(count => 1800 <= count <= 2200) and counts.sum() == 10_000
+  })
+}
+
+test "a fissure's weight is for its whole length" with scenarios {
+  vents = rift + `, {"name": "Maw", "x": 3, "y": 4}`
+  with_tool(() => {
+    expect 4750 <= burials_on([(3, 4)], plateau(7, 5), vents, 10_000)[0] <= 5250
+  })
+}
+
+test "a fissure's spread is measured from the cell that was picked" with scenarios {
+  with_tool(() => {
+    counts = burials_on([(3, 3), (5, 3)], plateau(7, 7), wide_rift, 15_000)
+    expect 2750 <= counts[0] <= 3250 and 850 <= counts[1] <= 1150
+  })
+}

@@ -18,7 +18,7 @@ pub type Weight = F64 where 0.0 < it <= 1e9
 pub type Name = Text where not it.is_blank(), "can't be blank"
 
 // A trial picks one vent and one size, each in proportion to its weight. The ground then opens
-// anywhere within the vent's spread.
+// anywhere within the vent's spread, which for a fissure is measured from any one of its cells.
 pub data Vent {
   name: Name,
   x: Int,

@@ -190,18 +190,38 @@ pub fn bare_field(terrain: Terrain, plan: Plan) -> Field {
   Field.new(ground_of(terrain, plan), plan.vents[0].spot())
 }
 
+// Picks the cell that a vent's spread is measured from. A fissure may cross the sea, and only its
+// cells on land are picked. An ordinary vent draws no number here, as that would change its trials.
+fn choose_center(ground: Ground, vent: Vent, edit rng: Rng) -> Spot {
+  require ground.is_land(vent.spot())
+  claim ground.is_land(result)
+
+  fissure = vent.fissure() else return vent.spot()
+  loop {
+    cell = fissure.cell(rng.between(0, fissure.steps()))
+    if ground.is_land(cell) { return cell }
+  }
+}
+
 // Picks any land that's within the vent's spread, each cell as likely as the others. Drawing only
 // from the land's bounds keeps this quick for a small island in a wide sea.
 fn choose_opening(ground: Ground, vent: Vent, cell_meters: F64, edit rng: Rng) -> Spot {
   require ground.is_land(vent.spot())
   claim ground.is_land(result)
 
+  center = choose_center(ground, vent, edit rng)
   radius = vent.spread_meters / cell_meters
   reach = radius.to_int() else panic("the plan's ranges keep this in an Int")
   loop {
-    x = rng.between(max(vent.x - reach, ground.land.west), min(vent.x + reach, ground.land.east))
-    y = rng.between(max(vent.y - reach, ground.land.north), min(vent.y + reach, ground.land.south))
-    is_in_reach = F64((x - vent.x).pow(2) + (y - vent.y).pow(2)) <= radius * radius
+    x = rng.between(
+      max(center.x - reach, ground.land.west),
+      min(center.x + reach, ground.land.east),
+    )
+    y = rng.between(
+      max(center.y - reach, ground.land.north),
+      min(center.y + reach, ground.land.south),
+    )
+    is_in_reach = F64((x - center.x).pow(2) + (y - center.y).pow(2)) <= radius * radius
     if is_in_reach and ground.is_land(Spot { x, y }) { return Spot { x, y } }
   }
 }

@@ -138,6 +138,52 @@ test "a vent with a wide spread finds a lone rock in a wide sea at once" {
   }
 }
 
+type Line = Int where 0 <= it <= 8
+
+test "with no spread, a fissure opens on all of its cells and on no others" (
+  x: Line,
+  y: Line,
+  end: (Line, Line),
+  seed: Int,
+) {
+  var rng = random.new(seed)
+  (ground, to) = (sample.dry(Grid.filled(9, 9, 0)), Spot { x: end.0, y: end.1 })
+  vent = Vent { name: "Rift", x, y, to }
+  openings = List.filled_by(400, _ => choose_opening(ground, vent, 10.0, edit rng))
+  cells: List<(Int, Int)> = if to == vent.spot() {
+    [(to.x, to.y)]
+  } else {
+    model.fissure_cells(vent.spot(), to)
+  }
+
+  expect Set.of(openings.map(spot => (spot.x, spot.y))) == Set.of(cells)
+}
+
+test "a fissure across a channel opens evenly on its land, and keeps its whole weight" {
+  // No spread here reaches another cell.
+  rift = Vent { name: "Rift", x: 0, y: 0, to: Spot { x: 5, y: 0 }, spread_meters: each(0.0, 9.0) }
+  plan = Plan {
+    cell_meters: 10.0,
+    sea_meters: 0.0,
+    vents: [rift, Vent { name: "Maw", x: 6, y: 0 }],
+    eruptions: [Eruption { cubic_meters: 200.0 }],
+  }
+
+  counts = run(Terrain(heights.parse("9 9 0 0 0 9 9"), 0.0), plan, 1, 6000, 2).burials.cells
+  expect counts[2..5] == [0, 0, 0] and counts.sum() == 6000
+  expect [0, 1, 5].all(x => 900 < counts[x] < 1100)
+}
+
+test "a fissure's trials are the same from either end, and on any number of cores" (
+  seed: Int,
+  workers: Few,
+) {
+  rift = Vent { name: "Rift", x: 3, y: 2, to: Spot { x: 17, y: 9 }, spread_meters: 20.0 }
+  swapped = Vent { ..rift, x: 17, y: 9, to: rift.spot() }
+  expect run(two_valleys(), Plan { ..valley_plan(), vents: [rift] }, seed, 9, 1)
+    == run(two_valleys(), Plan { ..valley_plan(), vents: [swapped] }, seed, 9, workers)
+}
+
 // The claims on `run` take these helpers as given, so they're checked against numbers by hand.
 test "meters become the nearest liter on a cell, and each height stays in its place" {
   plan = Plan { ..valley_plan(), cell_meters: 2.0, lobe_meters: 0.5, tongue_meters: 30.0 }
