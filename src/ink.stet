@@ -1,6 +1,6 @@
 // The lettering and the symbols that the wall map is drawn with.
 import markup
-import ./labels
+import ./labels { Line }
 
 pub const style: Html = """
   <style>
@@ -34,6 +34,15 @@ pub fn rank_badge(x: F64, y: F64, rank: Int) -> Html {
 
 pub fn vent_mark(x: F64, y: F64) -> Html {
   "<path d='M{x} {y}m0-9 8 14h-16z' fill='#2b2623' stroke='#fff' stroke-width='1.5'/>\n"
+}
+
+// A dark line on a pale one, so that it shows on any shade.
+pub fn fissure_mark(line: Line) -> Html {
+  """
+    <line x1="{line.x1}" y1="{line.y1}" x2="{line.x2}" y2="{line.y2}" stroke="#fff" stroke-width="3.4" stroke-linecap="round"/>
+    <line x1="{line.x1}" y1="{line.y1}" x2="{line.x2}" y2="{line.y2}" stroke="#2b2623" stroke-width="1.6" stroke-linecap="round"/>
+
+    """
 }
 
 // The arrow's tip is at x, y.

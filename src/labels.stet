@@ -4,6 +4,11 @@ import unicode
 // A rectangle on the page.
 pub data Box { x: F64, y: F64, width: F64, height: F64 }
 
+// A straight line on the page.
+pub data Line { x1: F64, y1: F64, x2: F64, y2: F64 }
+
+pub fn Line.middle(self) -> (F64, F64) { ((@x1 + @x2) / 2.0, (@y1 + @y2) / 2.0) }
+
 // Names keep `radius` away from it.
 pub data Marker { name: Text, x: F64, y: F64, radius: F64 = marker_radius }
 

@@ -1,7 +1,8 @@
 // The column beside the map: its key, the villages' ranking, and where all the lava ended up.
 import markup
 import unicode
-import ./ink { rank_badge, text, vent_mark, village_outline }
+import ./ink { fissure_mark, rank_badge, text, vent_mark, village_outline }
+import ./labels { Line }
 import ./plan { Plan }
 import ./report { Standing }
 import ./shade { Band }
@@ -45,6 +46,12 @@ fn Panel.add_symbols(edit self, plan: Plan, contour_meters: Int, meters_per_unit
   @parts.push(rank_badge(90.0, @y, 1))
   @parts.push(text(106.0, @y + 4.0, "small", "Village and its rank"))
   @parts.push(text(width, @y + 4.0, "small end", "Contours every {contour_meters.with_commas()} m"))
+  if plan.vents.any(vent => vent.fissure() is not none) {
+    @y += 28.0
+    @parts.push(fissure_mark(Line { x1: 2.0, y1: @y, x2: 18.0, y2: @y }))
+    @parts.push(text(26.0, @y + 4.0, "small", "A fissure. Lava can erupt from any land along it."))
+  }
+
   if plan.villages.any(village => village.has_radius()) {
     @y += 28.0
     @parts.push(village_outline(10.0, @y, 9.0, 1.0))

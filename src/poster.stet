@@ -4,11 +4,12 @@ import unicode
 import ./contour { units_per_cell }
 import ./coordinates { Axis }
 import ./field { Field }
+import ./fissure { Fissure }
 import ./grid { Spot }
-import ./ink { north_arrow, rank_badge, text, vent_mark, village_outline }
-import ./labels { Box, Marker }
+import ./ink { fissure_mark, north_arrow, rank_badge, text, vent_mark, village_outline }
+import ./labels { Box, Line, Marker }
 import ./panel
-import ./plan { Plan, Village }
+import ./plan { Plan, Vent, Village }
 import ./report { Standing }
 import ./shade
 import ./survey { Survey }
@@ -101,6 +102,18 @@ fn Frame.marker(self, name: Str, spot: Spot) -> Marker {
   Marker { name, x: @x(spot.x), y: @y(spot.y) }
 }
 
+fn Frame.line(self, fissure: Fissure) -> Line {
+  (start, end) = (fissure.start, fissure.end)
+  Line { x1: @x(start.x), y1: @y(start.y), x2: @x(end.x), y2: @y(end.y) }
+}
+
+// A fissure is named by its middle, since its ends often meet other vents.
+fn Frame.vent_marker(self, vent: Vent) -> Marker {
+  fissure = vent.fissure() else return @marker(vent.name, vent.spot())
+  (x, y) = @line(fissure).middle()
+  Marker { name: vent.name, x, y }
+}
+
 // A name would hide much of a small outline, so it goes outside. In a large one it stays by the
 // badge, where it can't be taken for another village's.
 fn Frame.village_marker(self, village: Village, cell_meters: F64) -> Marker {
@@ -126,15 +139,16 @@ fn label(marker: Marker, box: Box, class: Str) -> Html {
 // The villages at most risk get the first choice of where their names go, and are drawn on top.
 fn places(plan: Plan, standings: [Standing], frame: Frame) -> List<Html> {
   markers = standings.map(row => frame.village_marker(row.village, plan.cell_meters))
-    + plan.vents.map(vent => frame.marker(vent.name, vent.spot()))
+    + plan.vents.map(vent => frame.vent_marker(vent))
+  lines = plan.vents.filter_map(vent => vent.fissure()).map(fissure => frame.line(fissure))
   boxes = labels.place(markers, frame.box)
-  var parts = List<Html>()
+  var parts = lines.map(line => fissure_mark(line))
   for index, marker in reverse markers {
     var class = "vent"
     if standings.get(index) is some(standing) {
       class = "village"
       parts.push(rank_badge(marker.x, marker.y, standing.rank))
-    } else {
+    } else if plan.vents[index - standings.size].fissure() is none {
       parts.push(vent_mark(marker.x, marker.y))
     }
 

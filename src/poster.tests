@@ -363,3 +363,50 @@ test "the wall gives all three shares if the plan has a sea, and otherwise doesn
       "|Hardened on land|{shares[0]}|Entered the sea|{shares[1]}|Left the map’s edge|{shares[2]}|"
     )
 }
+
+test "a fissure is one thin line with one name, and the key explains it" {
+  var site = site_on(40, 30, _ => 0)
+  site.plan.vents.insert(0, Vent { name: "Rift", x: 9, y: 25, to: Spot { x: 15, y: 5 } })
+  picture = picture_of(site, 1, 4)
+  map = picture.insets[0]
+  [pale, dark, key_pale, key_dark] =
+    picture.strokes else panic("the map and the key have a line each")
+  for (line, sample) in [(pale, key_pale), (dark, key_dark)] {
+    expect is_near(line.start, map.center(9, 25, 40, 30))
+    expect is_near(line.end, map.center(15, 5, 40, 30))
+    expect line.color == sample.color and line.width == sample.width
+  }
+
+  expect 1.0 < dark.width < pale.width < 4.0 and dark.color != pale.color
+  words = "A fissure. Lava can erupt from any land along it."
+  expect is_labeled(picture, words, key_dark.end.x, key_dark.end.y)
+
+  middle = map.center(12, 15, 40, 30)
+  expect picture.labels.count(label => label.words == "Rift") == 1
+  expect is_labeled(picture, "Rift", middle.x + 13.0, middle.y)
+
+  // The triangles are the other vent's, the four small maps' and the key's.
+  expect picture.triangles.size == 6 and is_near(picture.triangles[0], map.center(1, 0, 40, 30))
+}
+
+test "the small maps mark where a fissure opened" {
+  var site = site_on(40, 30, _ => 0)
+  site.plan.vents = [Vent { name: "Rift", x: 9, y: 25, to: Spot { x: 15, y: 5 } }]
+  picture = picture_of(site, 1, 4)
+  var field = survey.bare_field(site.terrain, site.plan)
+  for number in 0..4 {
+    opening = survey.run_trial(edit field, site.plan, 1, number).opening
+    small = picture.insets[1 + number]
+    expect is_near(picture.triangles[number], small.center(opening.x, opening.y, 40, 30))
+  }
+}
+
+test "a vent whose far end is its own cell has an ordinary vent's map, with no line or key for one" {
+  var site = site_on(6, 4, spot => -spot.x)
+  ordinary = picture_of(site, 1, 50)
+  expect ordinary.strokes.is_empty()
+  expect not ordinary.labels.any(label => label.words.contains("fissure"))
+
+  site.plan.vents[0].to = site.plan.vents[0].spot()
+  expect picture_of(site, 1, 50) == ordinary
+}

@@ -5,6 +5,7 @@ pub data Point { x: F64, y: F64 }
 pub data Paint { color: Text, opacity: F64 }
 pub data Shape { paint: Paint, loops: List<List<Point>>, is_relief: Bool }
 pub data Label { words: Text, at: Point }
+pub data Stroke { start: Point, end: Point, color: Text, width: F64 }
 
 // A circle that isn't filled.
 pub data Ring { center: Point, radius: F64, line_width: F64 }
@@ -26,6 +27,7 @@ pub data Picture {
   circles: List<Point> = [],
   rings: List<Ring> = [],
   triangles: List<Point> = [],
+  strokes: List<Stroke> = [],
   polygons: List<List<Point>> = [],
   labels: List<Label> = [],
 }
@@ -148,6 +150,12 @@ fn Picture.add(edit self, tag: Tag, context: Context) {
       }
     }
     "circle" => @circles.push(context.place(tag.number("cx"), tag.number("cy")))
+    "line" => @strokes.push(Stroke {
+      start: context.place(tag.number("x1"), tag.number("y1")),
+      end: context.place(tag.number("x2"), tag.number("y2")),
+      color: tag.attributes["stroke"],
+      width: context.scale * tag.number("stroke-width"),
+    })
     "polygon" => @polygons.push(
       numbers_in(tag.attributes["points"]).chunks(2).map(pair => context.place(pair[0], pair[1]))
     )
