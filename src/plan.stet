@@ -101,6 +101,12 @@ pub fn Vent.fissure(self) -> Fissure? { Fissure.between(@spot(), try @to) }
 pub fn Village.spot(self) -> Spot { Spot { x: @x, y: @y } }
 pub fn Village.has_radius(self) -> Bool { @radius_meters > 0.0 }
 
+// Whether a cell is the vent's own, or one of its fissure's.
+pub spec fn Vent.has_cell(self, cell: Spot) -> Bool {
+  own = Spot { x: @x, y: @y }
+  fissure.is_between(cell, own, @to else own)
+}
+
 pub fn Plan.has_sea(self) -> Bool { @sea_meters is not none }
 
 pub fn Plan.area_of(self, village: Village) -> Area {

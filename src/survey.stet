@@ -194,7 +194,7 @@ pub fn bare_field(terrain: Terrain, plan: Plan) -> Field {
 // cells on land are picked. An ordinary vent draws no number here, as that would change its trials.
 fn choose_center(ground: Ground, vent: Vent, edit rng: Rng) -> Spot {
   require ground.is_land(vent.spot())
-  claim ground.is_land(result)
+  claim ground.is_land(result) and vent.has_cell(result)
 
   fissure = vent.fissure() else return vent.spot()
   loop {
@@ -208,10 +208,13 @@ fn choose_center(ground: Ground, vent: Vent, edit rng: Rng) -> Spot {
 fn choose_opening(ground: Ground, vent: Vent, cell_meters: F64, edit rng: Rng) -> Spot {
   require ground.is_land(vent.spot())
   claim ground.is_land(result)
+  claim if vent.spread_meters == 0.0 { vent.has_cell(result) }
 
   center = choose_center(ground, vent, edit rng)
   radius = vent.spread_meters / cell_meters
   reach = radius.to_int() else panic("the plan's ranges keep this in an Int")
+  prove if vent.spread_meters == 0.0 { radius == 0.0 }
+  prove if vent.spread_meters == 0.0 { reach == 0 }
   loop {
     x = rng.between(
       max(center.x - reach, ground.land.west),
@@ -231,6 +234,9 @@ fn choose_opening(ground: Ground, vent: Vent, cell_meters: F64, edit rng: Rng) -
 fn choose_trial(ground: Ground, plan: Plan, seed: Int, number: Int) -> Trial {
   claim 0 <= result.vent < plan.vents.size
   claim any size in plan.eruptions { size.liters() == result.liters }
+  claim if plan.vents[result.vent].spread_meters == 0.0 {
+    plan.vents[result.vent].has_cell(result.opening)
+  }
 
   var rng = random.stream(seed, number)
   vent = rng.weighted(plan.vents.map(vent => vent.weight)) else panic("weights are positive")
@@ -254,6 +260,11 @@ pub fn run_trial(edit field: Field, plan: Plan, seed: Int, number: Int) -> Trial
   claim lone_trial(field.ground, plan, seed, number) is some((trial, flow))
     and identical(trial, result)
     and identical(flow, field)
+
+  // With no spread, the flow starts on the vent's own cell, or on one of its fissure's.
+  claim if plan.vents[result.vent].spread_meters == 0.0 {
+    plan.vents[result.vent].has_cell(field.vent)
+  }
 
   trial = choose_trial(field.ground.value, plan, seed, number)
   eruption.erupt(edit field, trial.opening, trial.liters, lava_of(plan), trial.rng)
