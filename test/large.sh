@@ -42,3 +42,9 @@ sed 's/"cell_meters": 15/"sea_meters": 300/' plan.json > sea.json
 "$PROGRAM" map --heights ground.asc --plan sea.json -n 20 > table.txt
 grep -Eq '^ +1 +County +20 +100% ' table.txt
 grep -q '^Entered the sea' table.txt
+
+# A fissure from corner to corner, with the widest spread that's allowed.
+sed 's/"x": 1700.*300}/"x": 0, "y": 0, "to": {"x": 1999, "y": 1499}, "spread_meters": 1e6}/' plan.json > rift.json
+grep -q '"to"' rift.json
+"$PROGRAM" map --heights heights.txt --plan rift.json -n 20 > table.txt
+grep -Eq '^Erupted in 20 trials +200,000,000\.000 ' table.txt
