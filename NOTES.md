@@ -20,7 +20,6 @@
    buried shore cell, or followed some that did.
 10. The same ground and places give the same table, whichever form they're written in.
 11. With no spread, a fissure only ever opens on one of its own cells.
-12. A plan without a fissure gives the same table and map as it did before there were fissures.
 
 ## Other rules
 The owner has settled these four:

@@ -40,7 +40,10 @@ anywhere. One that equals the optional `NODATA_value` is missing, and is refused
     {
       "title": "Mount Example",
       "cell_meters": 50,
-      "vents": [{"name": "Summit", "x": 176, "y": 159, "weight": 3, "spread_meters": 600}],
+      "vents": [
+        {"name": "Summit", "x": 176, "y": 159, "weight": 3, "spread_meters": 600},
+        {"name": "South rift", "x": 176, "y": 159, "to": {"x": 196, "y": 219}}
+      ],
       "eruptions": [{"cubic_meters": 3e6, "weight": 5}, {"cubic_meters": 5e7}],
       "villages": [{"name": "Ashford", "x": 120, "y": 230, "radius_meters": 300}]
     }
@@ -51,6 +54,7 @@ anywhere. One that equals the optional `NODATA_value` is missing, and is refused
 | `sea_meters` | The height of the sea, from -9,000 to 25,000. Without it, there's no sea |
 | `x`, `y` | A column and a row, from 0 at the north-west corner |
 | `east`, `north` | On a survey grid, map coordinates in place of `x` and `y`. A point on a line is in the cell east or north of it, so the east and north borders are off the map |
+| `to` | A vent's far end, which makes it a fissure. It has `x` and `y`, or `east` and `north`, whichever form the vent itself uses |
 | `weight` | How likely a vent or a size is, compared with the others. The default is 1 |
 | `spread_meters` | How far from its spot a vent may open. The default is 0 |
 | `radius_meters` | How far a village reaches, from 0 to 10,000. The default is 0, which is just its own cell |
@@ -58,6 +62,14 @@ anywhere. One that equals the optional `NODATA_value` is missing, and is refused
 | `tongue_meters` | How far lava runs, on average, before it crusts over. The default is 400 |
 
 The map's edges are numbered in map coordinates for a survey grid, and otherwise in columns and rows.
+
+**A fissure** runs from a vent's own cell to that of its `to`, and both have to be on the map and on
+land. If they're the same cell, it's an ordinary vent. If n is the larger of their distances in columns
+and in rows, its cells are those that hold n + 1 evenly spaced points from one center to the other. A
+point on a line is in the cell east or north of it. A trial picks one of those cells, each as likely as
+another, and measures any spread from there. A fissure may cross the sea, but only its cells on land
+are picked. Its `weight` is for the whole of it, however long, and it's one vent in "Mostly from". The
+large map draws it as a thin line with one name.
 
 **A village's cells** are those whose centers are at most its radius from the center of its own cell.
 That cell has to be on the map, any part beyond the edge is ignored, and villages may share cells. A
@@ -110,6 +122,10 @@ These are proved of any run that finishes.
 - A lobe is counted as entering the sea only if it steps down into it from a buried cell next to it,
   by a side or a corner, or follows a lobe that did. That the step leads down is checked on every call.
 
+**A fissure opens on its line.** With no spread, a trial's flow starts on one of its fissure's cells, as
+they're defined above, or on an ordinary vent's own cell. That every land cell of a fissure gets its
+turn, equally often, and that a spread is measured from the one that's picked, are only tested.
+
 **Ridges hold,** after every lobe. "The vent" here is the cell where the ground opened in that trial,
 which a wide `spread_meters` can put on the far side of a ridge.
 - Apart from the vent, a cell only gets lava if the lava on a neighboring cell already stood higher.
@@ -150,7 +166,8 @@ The proofs stop at these numbers, which are handed unchanged to the table and th
   are compared with trials that are run one by one.
 - **The map:** the tests read the SVG back, and compare the shade at each cell's center with the key's
   swatch for that cell's count. They also check the small maps, the markers, the villages' outlines,
-  the sea, the numbers on the edges, the north arrow and the panel's figures. Between the centers, the
-  coastline and the edges of the shading are only smoothed estimates.
+  the fissures' lines and names, the sea, the numbers on the edges, the north arrow and the panel's
+  figures. Between the centers, the coastline and the edges of the shading are only smoothed
+  estimates.
 - **Saving:** that the map is saved whole or not at all, and never over an input, that a missing
   folder is reported before any trial, and that a map on standard output has it to itself.
