@@ -111,20 +111,23 @@ These are proved of any run that finishes.
 **No lava is lost.**
 - In each trial, the lava on land, in the sea and past the edge adds up to exactly what erupted, to the
   liter, and the totals over all trials add up too.
-- A lobe is counted as gone only if it steps off the map from a buried cell on the edge, or follows a
-  lobe that did. So a flow that stops short of the edge loses nothing over it. Which earlier lobe a
-  tongue breaks out of is only tested.
-
-**The sea stays sea.**
-- The sea is just the cells that water at `sea_meters` reaches from the map's edge, side by side. They
-  all get that height, and land keeps its own. No missing height is accepted unless it's sea.
-- No sea cell is ever buried, and a vent only opens on land.
+- A lobe is counted as past the edge only if it steps off the map from a buried cell, or follows a lobe
+  that did. So a flow that stops short of the edge loses nothing over it.
 - A lobe is counted as entering the sea only if it steps down into it from a buried cell next to it,
   by a side or a corner, or follows a lobe that did. That the step leads down is checked on every call.
 
+How much lava follows a lobe over the edge or into the sea is only tested.
+
+**The sea stays sea.**
+- Given the heights and a sea level, the sea is just the cells that the water reaches from the map's
+  edge, through cells that share a side. They all get the sea's height, and land keeps its own. That
+  this starts from your file's heights and your plan's `sea_meters` is only tested.
+- No missing height is accepted unless it's sea. That the sea does cover missing heights is only tested.
+- No sea cell is ever buried, and a vent only opens on land.
+
 **A fissure opens on its line.** With no spread, a trial's flow starts on one of its fissure's cells, as
-they're defined above, or on an ordinary vent's own cell. That every land cell of a fissure gets its
-turn, equally often, and that a spread is measured from the one that's picked, are only tested.
+they're defined above, or on an ordinary vent's own cell. That a fissure's land cells are all equally
+likely is only tested. So is that a vent or a fissure with a spread opens within that distance.
 
 **Ridges hold,** after every lobe. "The vent" here is the cell where the ground opened in that trial,
 which a wide `spread_meters` can put on the far side of a ridge.
