@@ -55,3 +55,72 @@ None of these is counted as a bug, but each can mislead with no warning from the
   million cells, with a spread of 1,000 km. With rocks of 10 by 10 cells it took 2 s.
 - **Finer cells:** README.md warns that they top a rim sooner. In two tries with a crater, a village
   outside was spared on both 50 m and 5 m cells, so that wasn't seen here.
+
+## 2027-01-07, at e1102b6
+This review looked where the last one didn't, mostly at how the lava moves. Two bugs were found, and the
+second is only cosmetic. The program wasn't changed, so the bug above is still open too.
+
+### Bug: lava favors the grid's diagonals, so a round cone is mapped as a four-pointed star
+The heights are a round cone with no valleys, and a slope of 17°:
+
+    python3 -c "
+    import math
+    for y in range(401): print(*(round(4500-15*math.hypot(x-200,y-200),1) for x in range(401)))" > cone.txt
+
+The plan has one village 4.0 km east of the top, and another 5.0 km southeast of it:
+
+    {"cell_meters": 50,
+     "vents": [{"name": "Top", "x": 200, "y": 200}],
+     "eruptions": [{"cubic_meters": 15e6}],
+     "villages": [{"name": "Near", "x": 280, "y": 200, "radius_meters": 300},
+                  {"name": "Far", "x": 271, "y": 271, "radius_meters": 300}]}
+
+Run `lava map --heights cone.txt --plan plan.json -n 10000 -o map.svg`.
+
+- **The right answer:** Near ranks first, and the shading is roughly round. The ground is the same in
+  every direction, the villages are the same size, and the wall tells visitors that "the land decides
+  the odds".
+- **The program:** ranks Far first, with 911 burials to Near's 639. The map shows an X, whose arms look
+  like four dangerous valleys. Nothing warns of this, in the program, README.md or NOTES.md.
+
+With both villages 4.95 km away, at x 299, y 200 and x 270, y 270, the counts are 482 and 915. Seeds 2
+and 3 agree, and so do the other three quarters of the cone. At that distance, the diagonal village is
+still buried about 1.5 times as often with 10 m cells, or with a spread of 600 m, even on ground that's
+roughened by 3 m. At 4 km it's 1.5 times on a slope of 6°, and the gap is gone at 1°.
+
+It matters less where valleys steer the lava. Turning volcano 2 by 45° changed its villages' shares
+about as much as turning it by 2° did. A fix is likely to change every plan's table.
+
+### Bug: the wall's ranking can paint a bar over the end of a village's name
+In the plan from `lava plan 2`, rename Foneda to `WAIMANALO HOMESTEADS`. Map it with `--volcano 2`, and
+open the SVG in Chromium.
+
+- **The right answer:** the list shows the whole name, or shortens it as NOTES.md says. It does show
+  "San Giovanni la Punta" as "San Giovanni la Pun…".
+- **The program:** the red bar hides the last two and a half letters. The printed table is right.
+
+### For the owner to decide
+- **The size of the cells can change a village's share a lot.** README.md warns of this for rims, and
+  the last review didn't see it. A flat basin of radius 1 km had a 5 m rim, and a vent 200 m inside that.
+  With 8 million m³, about half of what it holds, a village outside was buried in 75 of 200 trials on
+  50 m cells, and in all 200 on 5 m cells. Volcano 2's own ground, resampled from 50 m to 10 m, took
+  Foneda from 21% to 29%, though its first two villages kept their ranks.
+- **A short `tongue_meters` piles lava very high.** README.md says that no proof limits the height. On
+  flat 10 m cells, 100 million m³ stood 16 m deep at the vent by default, and 246 m with a tongue of 10 m.
+  With a tongue of 50 m, the basin above spilled onto its village in every trial, even on 50 m cells.
+- **A row of column numbers is read as ground.** A CSV file that starts with `0,1,2` is accepted, so the
+  real ground is one row south of where the plan expects it. The settled rule for plain rows allows this.
+
+### What was tried
+- **Known answers:** cones of three slopes, even slopes facing four ways, a straight valley along the
+  grid and across it, and volcano 2 at five angles and six sizes of cell. Raising the ground and the sea
+  by 20 km changed no total. Cropping near a vent barely changed the villages far from the cut.
+- **Time:** eruptions of up to 100 km³, a dammed canyon 20 km long, tongues of 10 m to 10 km, and heights
+  in whole meters. None was slower than its number of lobes suggests. 400 more volcano seeds all ran.
+- **Input:** decimal commas, quotes, semicolons, UTF-16, a million nested brackets, the smallest weight,
+  and negative seeds and coordinates. Nothing panicked.
+- **Saving:** an input that's redirected in or appended to, closed streams, a hard link, a name of 255
+  bytes or not in UTF-8, a folder removed during the trials, and two runs saving one file at once. No
+  input was overwritten, and no map was left half written.
+- **Pictures,** in a browser: the cone, a 9 by 7 island with three trials, noisy ground, and an island
+  with 132 villages, one of them named in Arabic.
