@@ -1,0 +1,28 @@
+#!/bin/sh
+# Maps round cones, on which only a village's distance from the top should matter.
+set -eu
+
+python3 - <<'CHECK'
+import json, math, os, subprocess
+
+# Each village's burials, on a cone that falls this many meters in each cell of 50 m.
+def burials(fall, villages, trials):
+    with open("cone.txt", "w") as cone:
+        for y in range(401):
+            print(*(round(4500 - fall * math.hypot(x - 200, y - 200), 1) for x in range(401)), file=cone)
+    with open("plan.json", "w") as plan:
+        json.dump({
+            "cell_meters": 50,
+            "vents": [{"name": "Top", "x": 200, "y": 200}],
+            "eruptions": [{"cubic_meters": 15e6}],
+            "villages": [{"name": f"{x}/{y}", "x": x, "y": y, "radius_meters": 300} for x, y in villages],
+        }, plan)
+    command = [os.environ["PROGRAM"], "map", "--heights", "cone.txt", "--plan", "plan.json", "-n", str(trials)]
+    rows = [line.split() for line in subprocess.check_output(command, encoding="utf-8").splitlines()]
+    counts = {row[1]: int(row[2].replace(",", "")) for row in rows[1:1 + len(villages)]}
+    return [counts[f"{x}/{y}"] for x, y in villages]
+
+# One village is 4 km east of the top, and the other is 5 km south-east of it.
+near, far = burials(15, [(280, 200), (271, 271)], 10_000)
+assert near > far, (near, far)
+CHECK
