@@ -240,3 +240,24 @@ test "the sea is like land of its height until a lobe steps into it, and is neve
     if wet.in_sea == 0 { expect wet.lava == dry.lava }
   }
 }
+
+// A lean of even one degree adds up over a long flow, and draws a valley where there's none.
+test "on average, lava runs straight down an even slope, whichever way it faces" {
+  facing = F64(11 * each(0..33)).to_radians()
+  (east, south) = (facing.cos(), facing.sin())
+  ground = Grid.filled_by(3, 3, spot => {
+    level = -100_000.0 * (east * F64(spot.x) + south * F64(spot.y))
+    level.round().to_int() else panic("it's in range")
+  })
+
+  var field = Field.new(sample.dry(ground), Spot { x: 1, y: 1 }), rng = random.new(1)
+  field.swell_vent(100)
+  var downhill = 0.0, sideways = 0.0
+  for _ in 0..100_000 {
+    step = choose_direction(field, field.vent, 25, edit rng) else panic("there's a way down")
+    downhill += east * F64(step.dx) + south * F64(step.dy)
+    sideways += east * F64(step.dy) - south * F64(step.dx)
+  }
+
+  expect sideways.atan2(downhill).to_degrees().abs() < 0.5
+}

@@ -25,4 +25,18 @@ def burials(fall, villages, trials):
 # One village is 4 km east of the top, and the other is 5 km south-east of it.
 near, far = burials(15, [(280, 200), (271, 271)], 10_000)
 assert near > far, (near, far)
+
+# The same two, and then five that are all about 4.95 km away, as steps east and south of the top.
+places = [(80, 0), (71, 71), (99, 0), (97, 19), (92, 37), (82, 55), (70, 70)]
+
+# Those are turned and mirrored into each eighth of the cone.
+eighths = [[(200 + across * x, 200 + down * y) for x, y in half]
+           for half in [places, [(y, x) for x, y in places]] for across in [1, -1] for down in [1, -1]]
+villages = sorted({place for eighth in eighths for place in eighth})
+for fall in [1, 5, 15, 30]:
+    counts = dict(zip(villages, burials(fall, villages, 40_000)))
+    ring = [counts[place] for eighth in eighths for place in eighth[2:]]
+    print(f"{fall} m a cell: {min(ring)} to {max(ring)}")
+    assert 0 < max(ring) <= 1.25 * min(ring), (fall, ring)
+    assert min(counts[eighth[0]] for eighth in eighths) > max(counts[eighth[1]] for eighth in eighths), fall
 CHECK
