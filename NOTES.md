@@ -20,6 +20,7 @@
    buried shore cell, or followed some that did.
 10. The same ground and places give the same table, whichever form they're written in.
 11. With no spread, a fissure only ever opens on one of its own cells.
+12. On a round cone, a village's direction from the top makes little difference to how often it's buried.
 
 ## Other rules
 The owner has settled these four:
@@ -33,6 +34,7 @@ The rest:
   When lava leaves, the rest of its tongue follows it, as do tongues that break out of it.
 - Water passes only between cells that share a side, but lava can also step into the sea across a
   corner, as it can onto land. Lava in the sea never goes on to leave the map's edge.
+- Of two equally long steps, a lobe is eight times as likely to take the one that drops twice as far.
 - A lobe with too little room is made thinner, down to a quarter of a whole one.
 - Heights and volumes are rounded to whole liters on a cell as they come in, and never afterward.
 - An eruption is 1 to 10^13 m³, and the plan's other lengths are 0.1 m to 10 km, or up to 1,000 km

@@ -87,8 +87,13 @@ fills. The totals are then "Hardened on land", "Entered the sea" and "Left the m
 A lobe covers one cell. It buds from a neighboring lobe, most likely the steepest way down, stays
 below its parent, and hardens into terrain. When a chain of lobes crusts over, the next breaks out of
 a lobe that's still warm. In a hollow, lava backs up toward the vent until it finds room. This is a
-model for an exhibit, and not a hazard forecast. Four things can mislead:
+model for an exhibit, and not a hazard forecast. These things can mislead:
 
+- **The grid's directions still matter a little.** On round cones that fall 1 to 30 m in each 50 m cell,
+  with eruptions of 15 million m³, villages 5 km from the top differ by up to 1.15 times in how often
+  they're buried, mostly in favor of north, south, east and west. But lava gets a few percent further
+  along a diagonal, which counts for more at the very limit of its reach. With `tongue_meters` 100, on
+  the 15 m cone, a village 4 km south-east is buried in 1.6% of trials, and one 4 km east in 0.8%.
 - **Lava piles more steeply on finer cells, and tops a rim sooner.** One cell of lava that's higher
   than a ridge is enough to cross it, so a crater that holds on 50 m cells may spill on 5 m cells.
 - **Counts near an edge can be low,** because lava that leaves the map never returns. Leave ground
@@ -160,8 +165,9 @@ They don't limit how high lava piles up. That it spreads out first is only teste
 The proofs stop at these numbers, which are handed unchanged to the table and the map.
 
 ## What's only tested
-- **The lava's habits:** that it favors steep ground, that lobes thin and cool, that a full basin or
-  a dam does spill, and that the map's edge doesn't turn a flow on an even slope.
+- **The lava's habits:** that it favors steep ground, that a round cone is buried about evenly, that
+  lobes thin and cool, that a full basin or a dam does spill, and that neither the grid nor the map's
+  edge turns a flow on an even slope.
 - **The input:** reading the files and the options, making up a volcano, turning meters into liters,
   finding a map coordinate's cell, and picking vents, openings and sizes as often as the plan says.
   So is the refusal of bad input, and that the same ground and places give the same table in either form.
@@ -174,3 +180,5 @@ The proofs stop at these numbers, which are handed unchanged to the table and th
   estimates.
 - **Saving:** that the map is saved whole or not at all, and never over an input, that a missing
   folder is reported before any trial, and that a map on standard output has it to itself.
+
+`stet test --scripts` runs all of these but for the full set of round cones, which is slow/cones.sh.

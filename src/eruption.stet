@@ -24,6 +24,10 @@ fn WarmLobes.add(edit self, lobe: Lobe) {
 
 // Picks a way for the next lobe to go, at random, with steeper ways more likely. Returns none if
 // there's no room anywhere for `thinnest` liters.
+//
+// A way's weight is its slope cubed, over its length. On an even slope that makes the mean step
+// point straight downhill, however the grid is turned. An even power would lean toward some of the
+// eight ways, and a diagonal that wasn't divided by its length would pull harder than the others.
 fn choose_direction(field: Field, parent: Spot, thinnest: Int, edit rng: Rng) -> Direction? {
   require field.ground.has(parent)
 
@@ -31,8 +35,9 @@ fn choose_direction(field: Field, parent: Spot, thinnest: Int, edit rng: Rng) ->
   for direction in Direction.all {
     room = field.room(parent, direction)
     if room < thinnest { continue }
-    slope_squared = F64(room) * F64(room) / if direction.is_diagonal() { 2.0 } else { 1.0 }
-    weights[Int(direction)] = slope_squared
+    drop = F64(room)
+    length_to_the_fourth = if direction.is_diagonal() { 4.0 } else { 1.0 }
+    weights[Int(direction)] = drop * drop * drop / length_to_the_fourth
   }
 
   Direction.all[try rng.weighted(weights)]

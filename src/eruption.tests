@@ -27,7 +27,7 @@ test "the steeper of two ways is taken more often, but not always" {
   east = List
     .filled_by(1000, seed => erupted_on(ground, vent, 200, seed))
     .count(field => field.is_buried(Spot { x: 2, y: 1 }))
-  expect 750 < east < 850  // Twice the drop is four times as likely.
+  expect 850 < east < 930  // Twice the drop is eight times as likely.
 }
 
 test "a crater fills before it spills, though its wall is only joined at the corners" {

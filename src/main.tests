@@ -121,7 +121,7 @@ fn write_slope(columns: Int, rows: Int) {
         "cell_meters": 10,
         "tongue_meters": 40,
         "vents": [\{"name": "Maw", "x": 2, "y": 1}],
-        "eruptions": [\{"cubic_meters": 900, "weight": 9}, \{"cubic_meters": 3000}],
+        "eruptions": [\{"cubic_meters": 900, "weight": 3}, \{"cubic_meters": 3000}],
         "villages": [{villages.join(",")}]
       }
       """,

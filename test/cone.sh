@@ -1,9 +1,11 @@
 #!/bin/sh
-# Maps round cones, on which only a village's distance from the top should matter.
+# Maps round cones, on which only a village's distance from the top should matter. The arguments
+# are the number of trials and each cone's fall, which slow/cones.sh gives in full.
 set -eu
+[ $# -gt 0 ] || set -- 20000 30
 
-python3 - <<'CHECK'
-import json, math, os, subprocess
+python3 - "$@" <<'CHECK'
+import json, math, os, subprocess, sys
 
 # Each village's burials, on a cone that falls this many meters in each cell of 50 m.
 def burials(fall, villages, trials):
@@ -33,8 +35,9 @@ places = [(80, 0), (71, 71), (99, 0), (97, 19), (92, 37), (82, 55), (70, 70)]
 eighths = [[(200 + across * x, 200 + down * y) for x, y in half]
            for half in [places, [(y, x) for x, y in places]] for across in [1, -1] for down in [1, -1]]
 villages = sorted({place for eighth in eighths for place in eighth})
-for fall in [1, 5, 15, 30]:
-    counts = dict(zip(villages, burials(fall, villages, 40_000)))
+trials, *falls = map(int, sys.argv[1:])
+for fall in falls:
+    counts = dict(zip(villages, burials(fall, villages, trials)))
     ring = [counts[place] for eighth in eighths for place in eighth[2:]]
     print(f"{fall} m a cell: {min(ring)} to {max(ring)}")
     assert 0 < max(ring) <= 1.25 * min(ring), (fall, ring)

@@ -28,7 +28,7 @@ burials() { awk -v name="$1" '$2 == name { gsub(",", "", $3); print $3 }' two.tx
 [ "$(burials Foneda)" -ge 314 ]
 [ "$(burials Belina)" -ge 278 ]
 [ "$(burials Toreda)" -ge 157 ]
-grep -Eq "^Left the map's edge +5,146,761,480\.533 m³$" two.txt
+grep -Eq "^Left the map's edge +5,263,134,514\.160 m³$" two.txt
 
 # Another seed gives other eruptions.
 "$PROGRAM" map --volcano 7 --seed 2 > other.txt
