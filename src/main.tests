@@ -725,10 +725,12 @@ test "a vent whose far end is its own cell is an ordinary vent" with scenarios {
 fn burials_on(cells: [(Int, Int)], ground: Str, vents: Str, trials: Int) -> List<Int> {
   villages: List<Text> = cells.map(((x, y)) => "\{\"name\": \"{x}/{y}\", \"x\": {x}, \"y\": {y}}")
   printed = map_of(ground, one_lobe_plan(vents, villages.join(",")), trials).stdout
-  cells.map(((x, y)) => {
-    row = printed.lines().first_where(line => line.contains(" {x}/{y} ")) else panic("no row")
-    row.words().list()[2].replace(",", "").to_int() else panic("the third column is a count")
-  })
+  cells.map(((x, y)) => burials_of("{x}/{y}", printed))
+}
+
+fn burials_of(village: Str, printed: Str) -> Int {
+  row = printed.lines().first_where(line => line.contains(" {village} ")) else panic("no row")
+  row.words().list()[2].replace(",", "").to_int() else panic("the third column is a count")
 }
 
 test "each of a fissure's cells is as likely as another" with scenarios {
@@ -749,5 +751,92 @@ test "a fissure's spread is measured from the cell that was picked" with scenari
   with_tool(() => {
     counts = burials_on([(3, 3), (5, 3)], plateau(7, 7), wide_rift, 15_000)
     expect 2750 <= counts[0] <= 3250 and 850 <= counts[1] <= 1150
+  })
+}
+
+test "a vent opens on a cell that's exactly its spread away, and no further" with scenarios {
+  towns = `
+    {
+      "cell_meters": 2.2,
+      "vents": [{"name": "Maw", "x": 0, "y": 0, "spread_meters": 33}],
+      "eruptions": [{"cubic_meters": 1}],
+      "villages": [{"name": "Rim", "x": 15, "y": 0}]
+    }
+    `
+  with_tool(() => {
+    row = "0 ".repeat(16)
+    expect 850 <= burials_of("Rim", map_of(row, towns, 16_000).stdout) <= 1150
+    expect burials_of("Rim", map_of(row, towns.replace("33", "32.9"), 16_000).stdout) == 0
+  })
+}
+
+// A trial that opens in a pit leaves 3 m there, and any other leaves 2 m at its deepest.
+test "pits on the rim of a spread deepen the mean" with scenarios {
+  ground = """
+    100 100 100 100 100 100 100 100 100
+    100 100 100 100 0 100 100 100 100
+    100 100 100 100 100 100 100 100 100
+    100 100 100 100 100 100 100 100 100
+    100 0 100 100 100 100 100 0 100
+    100 100 100 100 100 100 100 100 100
+    100 100 100 100 100 100 100 100 100
+    100 100 100 100 0 100 100 100 100
+    100 100 100 100 100 100 100 100 100
+    """
+  (spread, depth) = each(("3.3", "2.1"), ("3.29", "2.0"))
+  towns = `
+    {
+      "cell_meters": 1.1,
+      "vents": [{"name": "Maw", "x": 4, "y": 4, "spread_meters": 3.3}],
+      "eruptions": [{"cubic_meters": 3.63}],
+      "villages": [{"name": "All", "x": 4, "y": 4, "radius_meters": 10}]
+    }
+    `
+  expected = """
+    Rank  Village   Buried  Share  Mean depth  Mostly from
+       1  All      100,000   100%       {depth} m  Maw
+
+    Erupted in 100,000 trials  363,000.000 m³
+    Hardened on the map        363,000.000 m³
+    Left the map's edge              0.000 m³
+
+    """
+  with_tool(() => {
+    expect map_of(ground, towns.replace("3.3", spread), 100_000)
+      == CommandResult { stdout: expected }
+  })
+}
+
+test "so do pits on the rim of a fissure's spread" with scenarios {
+  ground = """
+    100 100 100 100 100 100 100 100 100 100
+    100 100 100 100 0 100 100 100 100 100
+    100 100 100 100 100 100 100 100 100 100
+    100 100 100 100 100 100 100 100 100 100
+    100 0 100 100 100 100 100 100 0 100
+    100 100 100 100 100 100 100 100 100 100
+    100 100 100 100 100 100 100 100 100 100
+    100 100 100 100 100 0 100 100 100 100
+    100 100 100 100 100 100 100 100 100 100
+    """
+  towns = `
+    {
+      "cell_meters": 30.1,
+      "vents": [{"name": "Rift", "x": 4, "y": 4, "to": {"x": 5, "y": 4}, "spread_meters": 90.3}],
+      "eruptions": [{"cubic_meters": 2718.03}],
+      "villages": [{"name": "All", "x": 4, "y": 4, "radius_meters": 300}]
+    }
+    `
+  expected = """
+    Rank  Village   Buried  Share  Mean depth  Mostly from
+       1  All      100,000   100%       2.1 m  Rift
+
+    Erupted in 100,000 trials  271,803,000.000 m³
+    Hardened on the map        271,803,000.000 m³
+    Left the map's edge                  0.000 m³
+
+    """
+  with_tool(() => {
+    expect map_of(ground, towns, 100_000) == CommandResult { stdout: expected }
   })
 }
