@@ -1,6 +1,6 @@
 import ./heights { Height }
 import ./model
-import ./plan { Eruption, Village }
+import ./plan { Eruption, Meters, Spread, Village }
 import ./sample
 
 fn height(meters: Int) -> Height { Height.of(F64(meters)) else panic("it's in range") }
@@ -126,6 +126,40 @@ test "a vent opens only on land in its spread, and on each cell as often as anot
   counts =
     [(1, 1), (3, 1), (4, 1), (3, 2)].map(((x, y)) => openings.count(spot => spot == Spot { x, y }))
   expect counts.sum() == 4000 and counts.all(count => 900 < count < 1100)
+}
+
+type Millimeters = Int where 100 <= it <= 100_000
+type Steps = Int where 1 <= it <= 5
+
+// A length goes through decimal text, as it does in a plan.
+fn in_meters(millimeters: Int) -> F64 { "{millimeters}e-3".to_float() else panic("it's a number") }
+
+test "on cells of any size, a vent opens on just the land that's within its spread" (
+  cell: Millimeters,
+  steps: Steps,
+  is_fissure: Bool,
+  seed: Int,
+) {
+  var rng = random.new(seed)
+  ends = [Spot { x: 1, y: 0 }, Spot { x: if is_fissure { 0 } else { 1 }, y: 0 }]
+  levels = Grid.filled_by(7, 6, spot => if ends.has(spot) { 1 } else { rng.below(4) })
+  ground = sample.coast(levels)
+  cell_meters = Meters.of(in_meters(cell)) else panic("it's in range")
+  for spread in [steps * cell, steps * cell - 1] {
+    spread_meters = Spread.of(in_meters(spread)) else panic("it's in range")
+    vent = Vent { name: "Maw", x: 1, y: 0, to: ends[1], spread_meters }
+    var opened = levels.map(_ => false)
+    for _ in 0..2000 {
+      opened.set(choose_opening(ground.value, vent, cell_meters, edit rng), true)
+    }
+
+    is_within = Grid.filled_by(7, 6, spot => {
+      squared = ends.map(end => (spot.x - end.x).pow(2) + (spot.y - end.y).pow(2))
+      levels.at(spot) != 0 and squared.any(cells => cells * cell * cell <= spread * spread)
+    })
+
+    expect opened == is_within
+  }
 }
 
 test "a vent with a wide spread finds a lone rock in a wide sea at once" {
