@@ -21,6 +21,8 @@
 10. The same ground and places give the same table, whichever form they're written in.
 11. With no spread, a fissure only ever opens on one of its own cells.
 12. On a round cone, a village's direction from the top makes little difference to how often it's buried.
+13. A vent can open on just those land cells whose centers are at most its spread away, as a village's
+    radius is measured.
 
 ## Other rules
 The owner has settled these four:

@@ -56,7 +56,7 @@ anywhere. One that equals the optional `NODATA_value` is missing, and is refused
 | `east`, `north` | On a survey grid, map coordinates in place of `x` and `y`. A point on a line is in the cell east or north of it, so the east and north borders are off the map |
 | `to` | A vent's far end, which makes it a fissure. It has `x` and `y`, or `east` and `north`, whichever form the vent itself uses |
 | `weight` | How likely a vent or a size is, compared with the others. The default is 1 |
-| `spread_meters` | How far from its spot a vent may open. The default is 0 |
+| `spread_meters` | How far from its spot a vent may open, measured as a village's radius is. The default is 0 |
 | `radius_meters` | How far a village reaches, from 0 to 10,000. The default is 0, which is just its own cell |
 | `lobe_meters` | How thick a whole lobe is. The default is 2 |
 | `tongue_meters` | How far lava runs, on average, before it crusts over. The default is 400 |

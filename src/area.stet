@@ -1,7 +1,8 @@
-// A round patch of cells, such as a village's, and the lava that a flow left on it.
+// A round patch of cells, such as a village's or a vent's spread, and the lava that a flow left on
+// it.
 import ./field { Field }
 import ./grid { Spot }
-import ./plan { Meters, Radius }
+import ./plan { Meters, Spread }
 
 // Part of an area may be off the map.
 pub data Area {
@@ -13,7 +14,7 @@ pub data Area {
 // makes up for that rounding, and adds less than a nanometer to any radius.
 const rounding_allowance = 1.0 + 8.0 * F64.epsilon()
 
-pub fn Area.new(center: Spot, radius_meters: Radius, cell_meters: Meters) -> Area {
+pub fn Area.new(center: Spot, radius_meters: Spread, cell_meters: Meters) -> Area {
   claim never panics
 
   cells = radius_meters / cell_meters
@@ -22,7 +23,10 @@ pub fn Area.new(center: Spot, radius_meters: Radius, cell_meters: Meters) -> Are
   Area { center, radius_squared: squared }
 }
 
-fn Area.has(self, spot: Spot) -> Bool {
+// How many columns or rows it reaches from its center.
+pub fn Area.reach(self) -> Int { @radius_squared.isqrt() }
+
+pub fn Area.has(self, spot: Spot) -> Bool {
   (dx, dy) = (spot.x - @center.x, spot.y - @center.y)
   dx * dx + dy * dy <= @radius_squared
 }
@@ -64,8 +68,11 @@ pub fn Area.deepest(self, flow: Field) -> Int {
   claim (result > 0) == @is_buried_by(flow)
 
   // This runs for each village in each trial, so it searches the smaller of the flow and the area.
-  reach = @radius_squared.isqrt()
-  if flow.buried.size < (2 * reach + 1).pow(2) { @search_flow(flow) } else { @search_square(flow) }
+  if flow.buried.size < (2 * @reach() + 1).pow(2) {
+    @search_flow(flow)
+  } else {
+    @search_square(flow)
+  }
 }
 
 fn Area.search_flow(self, flow: Field) -> Int {
@@ -87,7 +94,7 @@ fn Area.search_flow(self, flow: Field) -> Int {
 fn Area.search_square(self, flow: Field) -> Int {
   claim @is_deepest(flow, result)
 
-  reach = @radius_squared.isqrt()
+  reach = @reach()
   prove every spot: Spot {
     if @covers(spot) {
       (spot.x - @center.x).abs() <= reach and (spot.y - @center.y).abs() <= reach

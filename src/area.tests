@@ -10,7 +10,7 @@ fn in_millimeters(radius: Int, cell: Int) -> Area {
   meters = [radius, cell].map(length => "{length}e-3".to_float() else panic("it's a number"))
   Area(
     origin,
-    Radius.of(meters[0]) else panic("it's in range"),
+    Spread.of(meters[0]) else panic("it's in range"),
     Meters.of(meters[1]) else panic("it's in range"),
   )
 }
@@ -33,6 +33,7 @@ test "rounding doesn't move a cell in or out" {
   expect Area(origin, 0.3, 0.1).radius_squared == 9
   expect Area(origin, 0.299_999_999, 0.1).radius_squared == 8
   expect Area(origin, 10_000.0, 0.1).radius_squared == 10.pow(10)
+  expect Area(origin, 1e6, 0.1).radius_squared == 10.pow(14)
   expect Area(origin, 9999.999_999_999, 10_000.0).radius_squared == 0
   expect Area(origin, 0.0, 0.1).radius_squared == 0
 }

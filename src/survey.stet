@@ -6,7 +6,7 @@ import ./eruption { Lava }
 import ./field { Field }
 import ./grid { Grid, Spot }
 import ./ground { Ground }
-import ./plan { Plan, Vent, Village }
+import ./plan { Meters, Plan, Vent, Village }
 import ./terrain { Terrain }
 
 // What the trials did to one village.
@@ -205,16 +205,14 @@ fn choose_center(ground: Ground, vent: Vent, edit rng: Rng) -> Spot {
 
 // Picks any land that's within the vent's spread, each cell as likely as the others. Drawing only
 // from the land's bounds keeps this quick for a small island in a wide sea.
-fn choose_opening(ground: Ground, vent: Vent, cell_meters: F64, edit rng: Rng) -> Spot {
+fn choose_opening(ground: Ground, vent: Vent, cell_meters: Meters, edit rng: Rng) -> Spot {
   require ground.is_land(vent.spot())
   claim ground.is_land(result)
   claim if vent.spread_meters == 0.0 { vent.has_cell(result) }
 
   center = choose_center(ground, vent, edit rng)
-  radius = vent.spread_meters / cell_meters
-  reach = radius.to_int() else panic("the plan's ranges keep this in an Int")
-  prove if vent.spread_meters == 0.0 { radius == 0.0 }
-  prove if vent.spread_meters == 0.0 { reach == 0 }
+  spread = Area(center, vent.spread_meters, cell_meters)
+  reach = spread.reach()
   loop {
     x = rng.between(
       max(center.x - reach, ground.land.west),
@@ -224,8 +222,8 @@ fn choose_opening(ground: Ground, vent: Vent, cell_meters: F64, edit rng: Rng) -
       max(center.y - reach, ground.land.north),
       min(center.y + reach, ground.land.south),
     )
-    is_in_reach = F64((x - center.x).pow(2) + (y - center.y).pow(2)) <= radius * radius
-    if is_in_reach and ground.is_land(Spot { x, y }) { return Spot { x, y } }
+    spot = Spot { x, y }
+    if spread.has(spot) and ground.is_land(spot) { return spot }
   }
 }
 
