@@ -172,6 +172,42 @@ test "a vent with a wide spread finds a lone rock in a wide sea at once" {
   }
 }
 
+type Reach = Int where 1 <= it <= 220
+
+test "however little land a spread has, it's found at once, and each cell as often as another" (
+  reach: Reach,
+  seed: Int,
+) {
+  // The sea has a few reefs, some of which share a row.
+  var rng = random.new(seed), levels = Grid.filled(150, 150, 0)
+  reefs = List.filled_by(6, _ => Spot { x: rng.below(148), y: 49 * rng.below(4) })
+  for reef in reefs {
+    for x in reef.x..=reef.x + rng.below(3) { levels.set(Spot { x, y: reef.y }, 1) }
+  }
+
+  ground = sample.coast(levels)
+  spread_meters = Spread.of(F64(10 * reach)) else panic("it's in range")
+  vent = Vent { name: "Maw", x: reefs[0].x, y: reefs[0].y, spread_meters }
+  var counts = Map<Spot, Int>()
+  for index, level in levels.cells {
+    spot = levels.spot_at(index)
+    is_within = (spot.x - vent.x).pow(2) + (spot.y - vent.y).pow(2) <= reach * reach
+    if level != 0 and is_within { counts[spot] = 0 }
+  }
+
+  // The random numbers that it uses up are a measure of its work.
+  var earlier = copy rng, draws = 0
+  openings = 100 * counts.size
+  for _ in 0..openings {
+    counts[choose_opening(ground.value, vent, 10.0, edit rng)] += 1
+  }
+
+  next = rng.next()
+  while earlier.next() != next { draws += 1 }
+  expect draws / openings <= levels.columns + levels.rows
+  expect counts.all((_, count) => 45 < count < 165)
+}
+
 type Line = Int where 0 <= it <= 8
 
 test "with no spread, a fissure opens on all of its cells and on no others" (
