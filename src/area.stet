@@ -1,7 +1,9 @@
 // A round patch of cells, such as a village's or a vent's spread, and the lava that a flow left on
 // it.
+import random { Rng }
 import ./field { Field }
 import ./grid { Spot }
+import ./ground { Ground, Strip }
 import ./plan { Meters, Spread }
 
 // Part of an area may be off the map.
@@ -16,6 +18,7 @@ const rounding_allowance = 1.0 + 8.0 * F64.epsilon()
 
 pub fn Area.new(center: Spot, radius_meters: Spread, cell_meters: Meters) -> Area {
   claim never panics
+  claim if radius_meters == 0.0 { result.radius_squared == 0 }
 
   cells = radius_meters / cell_meters
   squared = (cells * cells * rounding_allowance).to_int()
@@ -24,9 +27,9 @@ pub fn Area.new(center: Spot, radius_meters: Spread, cell_meters: Meters) -> Are
 }
 
 // How many columns or rows it reaches from its center.
-pub fn Area.reach(self) -> Int { @radius_squared.isqrt() }
+fn Area.reach(self) -> Int { @radius_squared.isqrt() }
 
-pub fn Area.has(self, spot: Spot) -> Bool {
+fn Area.has(self, spot: Spot) -> Bool {
   (dx, dy) = (spot.x - @center.x, spot.y - @center.y)
   dx * dx + dy * dy <= @radius_squared
 }
@@ -34,6 +37,50 @@ pub fn Area.has(self, spot: Spot) -> Bool {
 pub spec fn Area.covers(self, spot: Spot) -> Bool {
   (dx, dy) = (spot.x - @center.x, spot.y - @center.y)
   dx * dx + dy * dy <= @radius_squared
+}
+
+spec fn Area.has_land(self, ground: Ground, spot: Spot) -> Bool {
+  @covers(spot) and ground.is_land(spot)
+}
+
+// If this many guesses all miss, there's so little land that it's quicker to list it.
+const most_guesses = 64
+
+// Picks any of the area's land, each cell as likely as the others.
+pub fn Area.choose_land(self, ground: Ground, edit rng: Rng) -> Spot {
+  require ground.is_land(@center)
+  claim @has_land(ground, result)
+  claim if @radius_squared == 0 { result == @center }
+
+  (reach, land) = (@reach(), ground.land)
+  (west, east) = (max(@center.x - reach, land.west), min(@center.x + reach, land.east))
+  (north, south) = (max(@center.y - reach, land.north), min(@center.y + reach, land.south))
+  for _ in 0..most_guesses {
+    spot = Spot { x: rng.between(west, east), y: rng.between(north, south) }
+    if @has(spot) and ground.is_land(spot) { return spot }
+  }
+
+  var strips = List<Strip>()
+  for y in north..south + 1 {
+    invariant every strip in strips {
+      every x in strip.west..=strip.east { @has_land(ground, Spot { x, y: strip.y }) }
+    }
+
+    strips.append(ground.land_along(@row(y)))
+  }
+
+  index = rng.weighted(strips.map(strip => F64(strip.size()))) else panic("the center is land")
+  strip = strips[index]
+  Spot { x: rng.between(strip.west, strip.east), y: strip.y }
+}
+
+// The area's cells in one of its rows.
+fn Area.row(self, y: Int) -> Strip {
+  claim result.y == y
+    and every x: Int { @covers(Spot { x, y }) == (result.west <= x <= result.east) }
+
+  half = (@radius_squared - (y - @center.y) * (y - @center.y)).isqrt()
+  Strip { y, west: @center.x - half, east: @center.x + half }
 }
 
 pub spec fn Area.is_buried_by(self, flow: Field) -> Bool {

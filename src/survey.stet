@@ -203,28 +203,14 @@ fn choose_center(ground: Ground, vent: Vent, edit rng: Rng) -> Spot {
   }
 }
 
-// Picks any land that's within the vent's spread, each cell as likely as the others. Drawing only
-// from the land's bounds keeps this quick for a small island in a wide sea.
+// Picks any land that's within the vent's spread.
 fn choose_opening(ground: Ground, vent: Vent, cell_meters: Meters, edit rng: Rng) -> Spot {
   require ground.is_land(vent.spot())
   claim ground.is_land(result)
   claim if vent.spread_meters == 0.0 { vent.has_cell(result) }
 
   center = choose_center(ground, vent, edit rng)
-  spread = Area(center, vent.spread_meters, cell_meters)
-  reach = spread.reach()
-  loop {
-    x = rng.between(
-      max(center.x - reach, ground.land.west),
-      min(center.x + reach, ground.land.east),
-    )
-    y = rng.between(
-      max(center.y - reach, ground.land.north),
-      min(center.y + reach, ground.land.south),
-    )
-    spot = Spot { x, y }
-    if spread.has(spot) and ground.is_land(spot) { return spot }
-  }
+  Area(center, vent.spread_meters, cell_meters).choose_land(ground, edit rng)
 }
 
 // Each trial has random numbers of its own, so it comes out the same whichever others are run, and
