@@ -132,7 +132,10 @@ How much lava follows a lobe over the edge or into the sea is only tested.
 
 **A fissure opens on its line.** With no spread, a trial's flow starts on one of its fissure's cells, as
 they're defined above, or on an ordinary vent's own cell. That a fissure's land cells are all equally
-likely is only tested. So is that a vent or a fissure with a spread opens within that distance.
+likely is only tested.
+
+**A vent opens within its spread,** counted in cells from its own cell or one of its fissure's. Turning
+the spread from meters into cells is only tested, and so is that all the land in it is equally likely.
 
 **Ridges hold,** after every lobe. "The vent" here is the cell where the ground opened in that trial,
 which a wide `spread_meters` can put on the far side of a ridge.

@@ -107,6 +107,13 @@ pub spec fn Vent.has_cell(self, cell: Spot) -> Bool {
   fissure.is_between(cell, own, @to else own)
 }
 
+// Whether a cell is within the spread of one of the vent's cells.
+pub spec fn Vent.reaches(self, cell: Spot, cell_meters: Meters) -> Bool {
+  any center: Spot {
+    @has_cell(center) and Area(center, @spread_meters, cell_meters).covers(cell)
+  }
+}
+
 pub fn Plan.has_sea(self) -> Bool { @sea_meters is not none }
 
 pub fn Plan.area_of(self, village: Village) -> Area {

@@ -206,7 +206,7 @@ fn choose_center(ground: Ground, vent: Vent, edit rng: Rng) -> Spot {
 // Picks any land that's within the vent's spread.
 fn choose_opening(ground: Ground, vent: Vent, cell_meters: Meters, edit rng: Rng) -> Spot {
   require ground.is_land(vent.spot())
-  claim ground.is_land(result)
+  claim ground.is_land(result) and vent.reaches(result, cell_meters)
   claim if vent.spread_meters == 0.0 { vent.has_cell(result) }
 
   center = choose_center(ground, vent, edit rng)
@@ -218,6 +218,7 @@ fn choose_opening(ground: Ground, vent: Vent, cell_meters: Meters, edit rng: Rng
 fn choose_trial(ground: Ground, plan: Plan, seed: Int, number: Int) -> Trial {
   claim 0 <= result.vent < plan.vents.size
   claim any size in plan.eruptions { size.liters() == result.liters }
+  claim plan.vents[result.vent].reaches(result.opening, plan.cell_meters)
   claim if plan.vents[result.vent].spread_meters == 0.0 {
     plan.vents[result.vent].has_cell(result.opening)
   }
@@ -245,7 +246,8 @@ pub fn run_trial(edit field: Field, plan: Plan, seed: Int, number: Int) -> Trial
     and identical(trial, result)
     and identical(flow, field)
 
-  // With no spread, the flow starts on the vent's own cell, or on one of its fissure's.
+  // The flow starts within the spread. With none, it's on the vent's own cell, or its fissure's.
+  claim plan.vents[result.vent].reaches(field.vent, plan.cell_meters)
   claim if plan.vents[result.vent].spread_meters == 0.0 {
     plan.vents[result.vent].has_cell(field.vent)
   }
