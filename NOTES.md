@@ -23,6 +23,7 @@
 12. On a round cone, a village's direction from the top makes little difference to how often it's buried.
 13. A vent can open on just those land cells whose centers are at most its spread away, as a village's
     radius is measured.
+14. Nothing covers a name in the wall's ranking, and none runs out of its column.
 
 ## Other rules
 The owner has settled these four:
@@ -54,8 +55,9 @@ The rest:
 - A village's mean depth counts only the trials that buried it. "Mostly from" names the vent that
   buried it most often, or the first in the plan if there's a tie. Vents that share a name count as one.
 - A share is never rounded to 0% or 100%. It's shown as <0.1% or >99.9% instead.
-- The wall map lists the first 14 villages, and shortens a long title or name in its lists and
-  captions. The printed table has them all.
+- The wall map lists the first 14 villages. The printed table has them all.
+- A caption keeps within its small map's width, unless that would leave its vent's name less than about
+  eight letters. A village that was never buried has no bar, and its name may use that room.
 - A village's outline is a circle of its radius, on the large map only, and a cell is inside it if its
   center is. It's never enlarged, so the rank's badge covers one that's smaller than the badge.
 - A fissure's line joins the centers of its ends' cells, even over the sea. It's never lengthened, so a

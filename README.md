@@ -63,6 +63,11 @@ anywhere. One that equals the optional `NODATA_value` is missing, and is refused
 
 The map's edges are numbered in map coordinates for a survey grid, and otherwise in columns and rows.
 
+**A name** in the wall's title, ranking and captions is whole if it fits, and is otherwise shortened with
+"…". The printed table keeps it whole. What fits is judged by the Latin, Greek and Cyrillic letters of
+Helvetica or Arial, so a viewer that stands in a wider font can still overrun. The title allows for a wide
+serif font, and other scripts are taken to be wide, so those may be shortened sooner than they need.
+
 **A fissure** runs from a vent's own cell to that of its `to`, and both have to be on the map and on
 land. If they're the same cell, it's an ordinary vent. If n is the larger of their distances in columns
 and in rows, its cells are those that hold n + 1 evenly spaced points from one center to the other. A
@@ -180,7 +185,7 @@ The proofs stop at these numbers, which are handed unchanged to the table and th
   swatch for that cell's count. They also check the small maps, the markers, the villages' outlines,
   the fissures' lines and names, the sea, the numbers on the edges, the north arrow and the panel's
   figures. Between the centers, the coastline and the edges of the shading are only smoothed
-  estimates.
+  estimates. Where Chromium is installed, it measures that names fit their places and aren't covered.
 - **Saving:** that the map is saved whole or not at all, and never over an input, that a missing
   folder is reported before any trial, and that a map on standard output has it to itself.
 

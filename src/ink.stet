@@ -2,6 +2,7 @@
 import markup
 import ./labels { Line }
 
+// lettering.stet has the sizes and widths of the fonts that names are set in.
 pub const style: Html = """
   <style>
   text \{ font: 16px Helvetica, Arial, sans-serif; fill: #2b2623 }

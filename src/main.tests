@@ -840,3 +840,39 @@ test "so do pits on the rim of a fissure's spread" with scenarios {
     expect map_of(ground, towns, 100_000) == CommandResult { stdout: expected }
   })
 }
+
+test "the wall shortens a name that doesn't fit, and the table keeps it whole" with scenarios {
+  towns = `
+    {
+      "cell_meters": 10,
+      "vents": [{"name": "MOKUAWEOWEO NORTHWEST WALL", "x": 1, "y": 1}],
+      "eruptions": [{"cubic_meters": 1000}],
+      "villages": [
+        {"name": "WAIMANALO HOMESTEADS", "x": 1, "y": 1},
+        {"name": "San Giovanni la Punta", "x": 1, "y": 0, "radius_meters": 10}
+      ]
+    }
+    `
+  expected = """
+    Rank  Village                Buried  Share  Mean depth  Mostly from
+       1  WAIMANALO HOMESTEADS        3   100%      10.0 m  MOKUAWEOWEO NORTHWEST WALL
+       1  San Giovanni la Punta       3   100%      10.0 m  MOKUAWEOWEO NORTHWEST WALL
+
+    Erupted in 3 trials  3,000.000 m³
+    Hardened on the map  3,000.000 m³
+    Left the map's edge      0.000 m³
+
+    """
+  with_tool(() => {
+    write_file("deep", pit.replace("50", "100"))
+    write_file("towns", towns)
+    expect run_command("map --heights deep --plan towns --trials 3 -o map.svg")
+      == CommandResult { stdout: expected }
+    picture = viewer.view(read_file("map.svg") else panic("the map is saved"))
+    words = picture.labels.map(label => label.words).join("|")
+    expect words.contains("|WAIMANALO HOMES…|100%|")
+      and words.contains("|San Giovanni la Punta|100%|")
+    expect words.count("|10.0 m deep, mostly from MOKUAWEOWEO NORTHWEST…|") == 2
+    expect words.count("MOKUAWEOWEO NO…, 1,000 m³") == 3
+  })
+}

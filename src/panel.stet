@@ -1,8 +1,8 @@
 // The column beside the map: its key, the villages' ranking, and where all the lava ended up.
 import markup
-import unicode
 import ./ink { fissure_mark, rank_badge, text, vent_mark, village_outline }
 import ./labels { Line }
+import ./lettering { Font }
 import ./plan { Plan }
 import ./report { Standing }
 import ./shade { Band }
@@ -83,17 +83,25 @@ fn Panel.add_symbols(edit self, plan: Plan, contour_meters: Int, meters_per_unit
   @y += 66.0
 }
 
+const name_x = 30.0
+const bar_x = 218.0
+const name_gap = 6.0
+
 fn Panel.add_village(edit self, row: Standing, most_burials: Int, trials: Int) {
+  share = report.percent(row.burials, trials)
+  next_x = if row.harm is none { width - Font.plain.width(share) } else { bar_x }
+  name = Font.village.fit(row.village.name, next_x - name_gap - name_x)
   @parts.push(rank_badge(11.0, @y + 10.0, row.rank))
-  @parts.push(text(30.0, @y + 9.0, "village", unicode.truncate(row.village.name, 20, "…")))
-  @parts.push(text(width, @y + 9.0, "end", report.percent(row.burials, trials)))
+  @parts.push(text(name_x, @y + 9.0, "village", name))
+  @parts.push(text(width, @y + 9.0, "end", share))
   if row.harm is some(harm) {
     bar = 120.0 * F64(row.burials) / F64(most_burials)
-    @parts.push("<rect x='218' y='{@y - 3.0}' width='{bar}' height='12' fill='#c8321e'/>")
-    source = unicode.truncate(harm.worst_vent, 26, "…")
-    @parts.push(text(30.0, @y + 25.0, "small", "{row.depth()} deep, mostly from {source}"))
+    @parts.push("<rect x='{bar_x}' y='{@y - 3.0}' width='{bar}' height='12' fill='#c8321e'/>")
+    lead = "{row.depth()} deep, mostly from "
+    source = Font.small.fit(harm.worst_vent, width - name_x - Font.small.width(lead))
+    @parts.push(text(name_x, @y + 25.0, "small", lead + source))
   } else {
-    @parts.push(text(30.0, @y + 25.0, "small", "Not reached in any trial"))
+    @parts.push(text(name_x, @y + 25.0, "small", "Not reached in any trial"))
   }
 
   @y += 42.0
@@ -106,7 +114,7 @@ fn Panel.add_ranking(edit self, standings: [Standing], trials: Int) {
   for row in standings.first_items(most_rows) { @add_village(row, first.burials, trials) }
   if standings.size > most_rows {
     @parts.push(
-      text(30.0, @y + 9.0, "small", "and {(standings.size - most_rows).with_commas()} more")
+      text(name_x, @y + 9.0, "small", "and {(standings.size - most_rows).with_commas()} more")
     )
     @y += 24.0
   }

@@ -1,6 +1,5 @@
 // The wall map, as an SVG file.
 import markup
-import unicode
 import ./contour { units_per_cell }
 import ./coordinates { Axis }
 import ./field { Field }
@@ -8,6 +7,7 @@ import ./fissure { Fissure }
 import ./grid { Spot }
 import ./ink { fissure_mark, north_arrow, rank_badge, text, vent_mark, village_outline }
 import ./labels { Box, Line, Marker }
+import ./lettering { Font }
 import ./panel
 import ./plan { Plan, Vent, Village }
 import ./report { Standing }
@@ -189,6 +189,14 @@ fn single_flow(field: Field, has_sea: Bool, frame: Frame) -> Html {
   "<use href='#relief'/><path fill='#e0320f' stroke='#8c1608' stroke-width='8' d='{outline}'/>{sea}"
 }
 
+// Even under a very narrow map, a vent's name gets this much room, which is about eight letters.
+const least_name_room = 65.0
+
+fn caption_for(vent: Vent, liters: Int, frame: Frame) -> Text {
+  size = ", {liters.ceil_div(1000).with_commas()} m³"
+  Font.small.fit(vent.name, max(frame.box.width - Font.small.width(size), least_name_room)) + size
+}
+
 // Runs the survey's first few trials again, to show what the large map is made of.
 fn examples(site: Volcano, seed: Int, trials: Int, main: Frame) -> List<Html> {
   var field = survey.bare_field(site.terrain, site.plan)
@@ -196,8 +204,7 @@ fn examples(site: Volcano, seed: Int, trials: Int, main: Frame) -> List<Html> {
   for number in 0..min(trials, example_count) {
     trial = survey.run_trial(edit field, site.plan, seed, number)
     frame = example_frame(site, main, number)
-    vent = unicode.truncate(site.plan.vents[trial.vent].name, 22, "…")
-    caption = "{vent}, {trial.liters.ceil_div(1000).with_commas()} m³"
+    caption = caption_for(site.plan.vents[trial.vent], trial.liters, frame)
     parts.push(frame.show(site, single_flow(field, site.plan.has_sea(), frame)))
     parts.push(vent_mark(frame.x(field.vent.x), frame.y(field.vent.y)))
     parts.push(
@@ -235,7 +242,7 @@ pub fn draw(site: Volcano, survey: Survey, seed: Int) -> Text {
     <title>{site.plan.title}</title>
     {ink.style}
     <rect width="100%" height="100%" fill="#fbf7ee"/>
-    {text(margin, 62.0, "title", unicode.truncate(site.plan.title, 52, "…"))}
+    {text(margin, 62.0, "title", Font.title.fit(site.plan.title, page_width - 2.0 * margin))}
     {text(margin, 93.0, "lead", lead)}
     {frame.show(site, layers)}
     {ticks(site, frame)}

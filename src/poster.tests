@@ -410,3 +410,16 @@ test "a vent whose far end is its own cell has an ordinary vent's map, with no l
   site.plan.vents[0].to = site.plan.vents[0].spot()
   expect picture_of(site, 1, 50) == ordinary
 }
+
+test "a village that has no bar has that room for its name" {
+  name = "WAIMANALO HOMESTEADS"
+  svg = poster_of([Village { name, x: 0, y: 0 }, Village { name, x: 1, y: 0 }])
+  words = viewer.view(svg).labels.map(label => label.words).join("|")
+  expect words.contains("|1|WAIMANALO HOMES…|100%|") and words.contains("|2|{name}|0%|")
+}
+
+test "a map that's too narrow for a caption still shows the start of its vent's name" {
+  var site = site_on(4, 90, _ => 0)
+  site.plan.vents[0].name = "Northwest flank"
+  expect picture_of(site, 1, 1).labels.any(label => label.words == "Northwe…, 1,500 m³")
+}

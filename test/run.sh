@@ -23,12 +23,15 @@ grep -Eq '^ +1 +Folly +3 +100% +2\.0 m +Maw$' own.txt
 
 # Made-up villages reach 300 m, which counts the lava in their outskirts and moves none of it.
 [ "$(grep -c '"radius_meters": 300$' plan.json)" = 12 ]
-"$PROGRAM" map --volcano 2 > two.txt
+"$PROGRAM" map --volcano 2 -o two.svg > two.txt
 burials() { awk -v name="$1" '$2 == name { gsub(",", "", $3); print $3 }' two.txt; }
 [ "$(burials Foneda)" -ge 314 ]
 [ "$(burials Belina)" -ge 278 ]
 [ "$(burials Toreda)" -ge 157 ]
 grep -Eq "^Left the map's edge +5,263,134,514\.160 m³$" two.txt
+
+# None of its names is too long for the wall.
+if grep -q '…' two.svg; then exit 1; fi
 
 # Another seed gives other eruptions.
 "$PROGRAM" map --volcano 7 --seed 2 > other.txt

@@ -1,0 +1,119 @@
+// How wide words are on the wall. The viewer sets them in type, so this goes by measured letters.
+import unicode
+
+// These are the fonts of ink.style's classes. A vent's italics are as wide as plain letters.
+pub table Font | size: F64 {
+  title        | 46.0
+  village      | 16.0
+  plain        | 16.0
+  small        | 13.0
+}
+
+// The letters that have each width, in eighteenths of the font's size.
+type Widths = List<(Int, Text)>
+
+// A little under 18, since some letters are a hair wider than the tables say.
+const units_per_size = 17.9
+
+// Arial and Liberation Sans have Helvetica's widths.
+const helvetica: Widths = [
+  (4, "'ijlłιіј‘’"),
+  (5, " !,./:;I[\\]ft|·ìíîïĩīĭıŧΙІї"),
+  (6, "()-`r\{}³ľʻʼ“”"),
+  (7, "\"*ťΊг"),
+  (8, "°εζτкґ"),
+  (9, "J^cksvxyzγκλνξςЈзстухѕҐ"),
+  (10, "#$0123456789?L_abdeghnopquðþđħŁŋΓδηθουχГавенопрчьэяђєћџ–"),
+  (11, "+<=>FTZ~ßøŦơΖΤαβμρЗКТбдилц"),
+  (12, "&ABEKPSVXYÞďəưΑΒΔΕΚΛΞΡΣΥΧσφЅАБВЕЛРУХЧЬжъ"),
+  (13, "CDHNRUwÐĐĦŊΗΝΠπψЄЏДИНПСЭЯмы"),
+  (14, "GOQØΘΟΩОФЦю"),
+  (15, "MmƏΈΜΦΨωМЪфшщњ"),
+  (16, "%æƯΉΎЂЋЫ"),
+  (17, "WœƠЖШЩљ"),
+  (18, "ÆŒ—…"),
+  (19, "@ЉЊЮ"),
+]
+
+const helvetica_bold: Widths = [
+  (5, " ',./I\\ijl|·ıłΙιІіј‘’"),
+  (6, "!()-:;[]`ft³ŧї"),
+  (7, "*r\{}ľʻʼ"),
+  (8, "°ξτгґ"),
+  (9, "\"zťΊεζзктҐ“”"),
+  (10, "#$0123456789J_aceksvxyγθκλνςЈаесухэєѕ–"),
+  (11, "+<=>?FLTZ^bdghnopqu~ßðøþđħŁŋŦΓΖΣΤβδημουχГКТнопрчяђћџ"),
+  (12, "EPSVXYÞΕΛΞΡΥΧαρЅЕЗРУХбвдилць"),
+  (13, "&ABCDHKNRUÐďĐĦŊəơưΑΒΔΗΚΝΠσφЄЏАБВДИЛНПСЧЬЭЯж"),
+  (14, "GOQwØΘΟπψОЦмъ"),
+  (15, "MƯΌΜΦΨΩМш"),
+  (16, "%mæƏƠΈΏωЂЋФЪфщыю"),
+  (17, "WœΉΎЖњ"),
+  (18, "@ÆŒЫљ—…"),
+  (19, "ШЩЮ"),
+  (20, "ЉЊ"),
+]
+
+// Many viewers lack Georgia, so the title goes by DejaVu Serif, the widest of its usual stand-ins.
+const serif_bold: Widths = [
+  (6, " ',.·ʻʼ‘’"),
+  (7, "-/:;\\ijl|ıłіј"),
+  (8, "!Ift³ŧΙІ"),
+  (9, "\"()*J[]_`r°ιЈ–"),
+  (10, "svyzѕ“”"),
+  (11, "?cexəεζξςгезстхэєґ"),
+  (12, "ako\{}ðøΊβγδθνορτυχГабдоуь"),
+  (13, "$0123456789FLSTYZbdghnpquþđħŁŋŦΓΖΞΣΤΥηκλμπσЅЗТвиклнпрцчяђћџҐ"),
+  (14, "ACEPVXÞßΑΔΕΛΡΧαЄЕРСХЭъ"),
+  (15, "#+<=>BGR^w~ΒАБВУЬ"),
+  (16, "&DKNOQUÐØĐŊƏΘΚΝΟΦΨΩφЂДКЛОЧЯмф"),
+  (17, "%HĦΈΎΗΠψωЋЏИНПФЦЪ"),
+  (18, "@æжыюљњ—…"),
+  (19, "mÆœшщ"),
+  (20, "MWΉΜМ"),
+  (21, "Œ"),
+  (22, "ЉЫ"),
+  (23, "ЊШЩЮ"),
+  (24, "Ж"),
+]
+
+fn Font.listed_units(self, letter: Char) -> Int? {
+  widths = match self {
+    :title => serif_bold
+    :village => helvetica_bold
+    :plain | :small => helvetica
+  }
+
+  words = "{letter}"
+  widths.first_where(((_, letters)) => letters.contains(words))?.0
+}
+
+// What isn't listed is guessed to be wide, so that it's shortened too soon and not too late.
+fn Font.units(self, letter: Char) -> Int {
+  if @listed_units(letter) is some(units) { return units }
+  if unicode.category(letter) == :nonspacing_mark { return 0 }
+
+  // An accent adds no width, but a font may borrow the rarer accented letters from a wider one.
+  if @listed_units(unicode.nfd("{letter}").char_list()[0]) is some(units) {
+    return if letter < '\u{500}' { units } else { units + 3 }
+  }
+
+  if unicode.is_letter(letter) { 19 } else { 23 }
+}
+
+pub fn Font.width(self, words: Str) -> F64 {
+  F64(unicode.nfc(words).char_list().sum(letter => @units(letter))) * @size / units_per_size
+}
+
+// The whole name if it fits in `room`, and otherwise as much as fits with an ellipsis.
+pub fn Font.fit(self, name: Str, room: F64) -> Text {
+  if @width(name) <= room { return name }
+  var start = "", left = room - @width("…")
+  for letter in unicode.graphemes(name) {
+    left -= @width(letter)
+    if left < 0.0 { break }
+    start.add(letter)
+  }
+
+  "{start.trim_end()}…"
+}

@@ -1,0 +1,28 @@
+test "a name is shortened by its width, and not by how many letters it has" {
+  expect Font.village.fit("San Giovanni la Punta", 180.0) == "San Giovanni la Punta"
+  expect Font.village.fit("WAIMANALO HOMESTEADS", 180.0) == "WAIMANALO HOME…"
+  expect Font.village.fit("W".repeat(30), 180.0) == "W".repeat(10) + "…"
+  expect Font.village.fit("i".repeat(40), 180.0) == "i".repeat(40)
+}
+
+test "an accent adds no width however it's written, and stays with its letter" {
+  letter = each("é", "e\u{301}")
+  expect Font.small.width(letter) == Font.small.width("e")
+  expect Font.small.fit(letter.repeat(9), 30.0) == letter.repeat(2) + "…"
+}
+
+type Room = Int where 50 <= it <= 400
+
+test "any name is whole if it fits, and otherwise its start fits with an ellipsis" (
+  font: Font,
+  name: Text,
+  room: Room,
+) {
+  shown = font.fit(name, F64(room))
+  expect font.width(shown) <= F64(room)
+  if font.width(name) <= F64(room) {
+    expect shown == name
+  } else {
+    expect shown.strip_suffix("…") is some(start) and name.starts_with(start)
+  }
+}
