@@ -58,6 +58,7 @@ The rest:
 - The wall map lists the first 14 villages. The printed table has them all.
 - A caption keeps within its small map's width, unless that would leave its vent's name less than about
   eight letters. A village that was never buried has no bar, and its name may use that room.
+- A name on the large map is never shortened. It may stick out of the map, but not into the column beside it.
 - A village's outline is a circle of its radius, on the large map only, and a cell is inside it if its
   center is. It's never enlarged, so the rank's badge covers one that's smaller than the badge.
 - A fissure's line joins the centers of its ends' cells, even over the sea. It's never lengthened, so a

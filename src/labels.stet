@@ -1,5 +1,5 @@
 // Finds a place for each name on the map, clear of the markers, the lines and the other names.
-import unicode
+import ./lettering { Font }
 
 // A rectangle on the page.
 pub data Box { x: F64, y: F64, width: F64, height: F64 }
@@ -16,10 +16,10 @@ pub data Marker {
   y: F64,
   radius: F64 = marker_radius,
   is_on_line: Bool = false,
+  font: Font = :village,
 }
 
 pub const marker_radius = 10.0
-pub const font_size = 16.0
 
 fn Box.overlap(self, other: Box) -> F64 {
   across = min(@x + @width, other.x + other.width) - max(@x, other.x)
@@ -42,11 +42,10 @@ fn Marker.box(self) -> Box {
   Box { x: @x - @radius, y: @y - @radius, width: size, height: size }
 }
 
-// To the right, to the left, above and below, in order of preference. The viewer chooses the font,
-// so the width is a guess.
+// To the right, to the left, above and below, in order of preference.
 fn Marker.choices(self) -> List<Box> {
-  width = 0.58 * font_size * F64(unicode.display_width(@name)) + 6.0
-  height = font_size + 4.0
+  width = @font.width(@name) + 6.0
+  height = @font.size + 4.0
   var offsets: List<(F64, F64)> = [
     (@radius, -height / 2.0),
     (-@radius - width, -height / 2.0),
@@ -66,14 +65,15 @@ fn Marker.choices(self) -> List<Box> {
 const crossing_area = 2.0 * marker_radius * marker_radius
 
 // Returns a box for each marker's name. If none is clear, it takes the one that's covered least.
-pub fn place(markers: [Marker], lines: [Line], frame: Box) -> List<Box> {
+// A name may stick out of the frame, but never to the right of `limit_x`.
+pub fn place(markers: [Marker], lines: [Line], frame: Box, limit_x: F64) -> List<Box> {
   var taken = markers.map(marker => marker.box())
   for marker in markers {
-    best = marker.choices().min_by(box => {
+    best = marker.choices().filter(box => box.x + box.width <= limit_x).min_by(box => {
       outside = box.width * box.height - box.overlap(frame)
       crossed = crossing_area * F64(lines.count(line => line.crosses(box)))
       (outside + crossed + taken.sum(other => box.overlap(other))).round()
-    }) else panic("there are at least four choices")
+    }) else panic("a name can always go to its marker's left")
 
     taken.push(best)
   }
@@ -88,7 +88,7 @@ test "a name moves away from its neighbors and from the map's edge" {
     Marker { name: "Neighbor", x: 230.0, y: 200.0 },
     Marker { name: "Edge", x: 395.0, y: 100.0 },
   ]
-  boxes = place(markers, [], Box { x: 0.0, y: 0.0, width: 400.0, height: 300.0 })
+  boxes = place(markers, [], Box { x: 0.0, y: 0.0, width: 400.0, height: 300.0 }, 999.0)
   expect List.filled_by(4, i => boxes[i].x > markers[i].x) == [true, false, true, false]
 }
 
@@ -100,9 +100,15 @@ test "a name keeps off a line at any angle, whether it's the line's own or a nei
     Marker { name: "South rift", x: 200.0, y: 200.0, is_on_line: true },
     Marker { name: "Neighbor", x: 200.0 - dy / 5.0, y: 200.0 + dx / 5.0 },
   )
-  box = place([marker], [line], Box { x: 0.0, y: 0.0, width: 400.0, height: 400.0 })[0]
+  box = place([marker], [line], Box { x: 0.0, y: 0.0, width: 400.0, height: 400.0 }, 999.0)[0]
   for step in -100..=100 {
     (x, y) = (200.0 + dx * F64(step) / 100.0, 200.0 + dy * F64(step) / 100.0)
     expect not (box.x < x < box.x + box.width and box.y < y < box.y + box.height)
   }
+}
+
+test "however crowded the edge is, no name passes the limit" {
+  markers = List.filled(6, Marker { name: "W".repeat(each(5, 30, 200)), x: 395.0, y: 100.0 })
+  boxes = place(markers, [], Box { x: 0.0, y: 0.0, width: 400.0, height: 300.0 }, 440.0)
+  expect boxes.all(box => box.x + box.width <= 440.0)
 }

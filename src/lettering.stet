@@ -105,10 +105,13 @@ pub fn Font.width(self, words: Str) -> F64 {
   F64(unicode.nfc(words).char_list().sum(letter => @units(letter))) * @size / units_per_size
 }
 
+// The first and last letters' ink can stick out by this much between them.
+const overhang = 2.0
+
 // The whole name if it fits in `room`, and otherwise as much as fits with an ellipsis.
 pub fn Font.fit(self, name: Str, room: F64) -> Text {
-  if @width(name) <= room { return name }
-  var start = "", left = room - @width("…")
+  if @width(name) + overhang <= room { return name }
+  var start = "", left = room - overhang - @width("…")
   for letter in unicode.graphemes(name) {
     left -= @width(letter)
     if left < 0.0 { break }

@@ -1,8 +1,8 @@
 test "a name is shortened by its width, and not by how many letters it has" {
-  expect Font.village.fit("San Giovanni la Punta", 180.0) == "San Giovanni la Punta"
-  expect Font.village.fit("WAIMANALO HOMESTEADS", 180.0) == "WAIMANALO HOME…"
-  expect Font.village.fit("W".repeat(30), 180.0) == "W".repeat(10) + "…"
-  expect Font.village.fit("i".repeat(40), 180.0) == "i".repeat(40)
+  expect Font.village.fit("San Giovanni la Punta", 184.0) == "San Giovanni la Punta"
+  expect Font.village.fit("WAIMANALO HOMESTEADS", 184.0) == "WAIMANALO HOMES…"
+  expect Font.village.fit("W".repeat(30), 184.0) == "W".repeat(10) + "…"
+  expect Font.village.fit("i".repeat(40), 184.0) == "i".repeat(40)
 }
 
 test "an accent adds no width however it's written, and stays with its letter" {
@@ -19,8 +19,8 @@ test "any name is whole if it fits, and otherwise its start fits with an ellipsi
   room: Room,
 ) {
   shown = font.fit(name, F64(room))
-  expect font.width(shown) <= F64(room)
-  if font.width(name) <= F64(room) {
+  expect font.width(shown) + overhang <= F64(room)
+  if font.width(name) + overhang <= F64(room) {
     expect shown == name
   } else {
     expect shown.strip_suffix("…") is some(start) and name.starts_with(start)

@@ -85,7 +85,7 @@ fn Panel.add_symbols(edit self, plan: Plan, contour_meters: Int, meters_per_unit
 
 const name_x = 30.0
 const bar_x = 218.0
-const name_gap = 6.0
+const name_gap = 4.0
 
 fn Panel.add_village(edit self, row: Standing, most_burials: Int, trials: Int) {
   share = report.percent(row.burials, trials)

@@ -109,9 +109,9 @@ fn Frame.line(self, fissure: Fissure) -> Line {
 
 // A fissure is named by its middle, since its ends often meet other vents.
 fn Frame.vent_marker(self, vent: Vent) -> Marker {
-  fissure = vent.fissure() else return @marker(vent.name, vent.spot())
+  fissure = vent.fissure() else return Marker { ..@marker(vent.name, vent.spot()), font: :plain }
   (x, y) = @line(fissure).middle()
-  Marker { name: vent.name, x, y, is_on_line: true }
+  Marker { name: vent.name, x, y, is_on_line: true, font: :plain }
 }
 
 // A name would hide much of a small outline, so it goes outside. In a large one it stays by the
@@ -141,7 +141,7 @@ fn places(plan: Plan, standings: [Standing], frame: Frame) -> List<Html> {
   markers = standings.map(row => frame.village_marker(row.village, plan.cell_meters))
     + plan.vents.map(vent => frame.vent_marker(vent))
   lines = plan.vents.filter_map(vent => vent.fissure()).map(fissure => frame.line(fissure))
-  boxes = labels.place(markers, lines, frame.box)
+  boxes = labels.place(markers, lines, frame.box, panel_x)
   var parts = lines.map(line => fissure_mark(line))
   for index, marker in reverse markers {
     var class = "vent"

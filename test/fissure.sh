@@ -7,7 +7,7 @@ set -eu
 "$PROGRAM" map --volcano 2 -o map.svg > table.txt
 [ "$(cksum < plan.json)" = "1549782243 2094" ]
 [ "$(cksum < table.txt)" = "3546830783 835" ]
-[ "$(cksum < map.svg)" = "465097186 1230753" ]
+[ "$(cksum < map.svg)" = "2872914088 1230755" ]
 
 python3 - <<'WRITE'
 import json
