@@ -101,6 +101,9 @@ model for an exhibit, and not a hazard forecast. These things can mislead:
   the 15 m cone, a village 4 km south-east is buried in 1.6% of trials, and one 4 km east in 0.8%.
 - **Lava piles more steeply on finer cells, and tops a rim sooner.** One cell of lava that's higher
   than a ridge is enough to cross it, so a crater that holds on 50 m cells may spill on 5 m cells.
+- **A short `tongue_meters` piles lava high around the vent.** On flat 10 m cells, 100 million m³ stand
+  about 16 m deep at the vent by default, 46 m with `tongue_meters` 50, and 240 m with 10. Such a pile can
+  top a rim that would otherwise hold, and the program gives no warning.
 - **Counts near an edge can be low,** because lava that leaves the map never returns. Leave ground
   beyond the outermost villages.
 - **A mark for a missing height, such as 0, -999 or 9999, is read as ground.** Every number in range is
