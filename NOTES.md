@@ -1,9 +1,7 @@
 # Notes
 
 ## Open questions about the spec
-- What should a fissure do where it crosses the sea between two ends on land? The ticket makes all its
-  cells equally likely, but opening in the sea would break rule 9. For now it's accepted, and only its
-  land cells are picked, equally often, even if it has a spread. They share its whole weight.
+None.
 
 ## Rules that must always hold
 1. No lava is lost or made up: what's on land, in the sea and past the edge adds up to what erupted, to
@@ -26,11 +24,12 @@
 14. Nothing covers a name in the wall's ranking, and none runs out of its column.
 
 ## Other rules
-The owner has settled these four:
+The owner has settled these five:
 - A seed makes the whole plan as well as the heights.
 - One cell of lava higher than a ridge is enough to cross it. There's no least slope.
 - Lava that leaves the map never returns.
 - In plain rows of heights, every number in range is a real height.
+- A fissure may cross the sea. Its land cells share its whole weight equally, even if it has a spread.
 
 The rest:
 - Beyond the map's edge the ground is bare, and keeps the slope of the last two cells, up or down.

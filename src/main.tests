@@ -876,3 +876,38 @@ test "the wall shortens a name that doesn't fit, and the table keeps it whole" w
     expect words.count("MOKUAWEOWEO NO…, 1,000 m³") == 3
   })
 }
+
+test "a fissure across a bay opens on its capes, and not on the shore between them" with scenarios {
+  ground = """
+    10 10 10 10 10
+    10 10 10 10 10
+    10 -5 -5 -5 10
+    10 -5 -5 -5 10
+    """
+  towns = `
+    {
+      "cell_meters": 10,
+      "sea_meters": 0,
+      "vents": [{"name": "Rift", "x": 0, "y": 2, "to": {"x": 4, "y": 2}}],
+      "eruptions": [{"cubic_meters": 200}],
+      "villages": [
+        {"name": "Shore", "x": 2, "y": 1, "radius_meters": 20},
+        {"name": "Capes", "x": 2, "y": 1, "radius_meters": 23}
+      ]
+    }
+    `
+  expected = """
+    Rank  Village  Buried  Share  Mean depth  Mostly from
+       1  Capes       500   100%       2.0 m  Rift
+       2  Shore         0     0%           -  -
+
+    Erupted in 500 trials  100,000.000 m³
+    Hardened on land       100,000.000 m³
+    Entered the sea              0.000 m³
+    Left the map's edge          0.000 m³
+
+    """
+  with_tool(() => {
+    expect map_of(ground, towns, 500) == CommandResult { stdout: expected }
+  })
+}
