@@ -2,6 +2,8 @@
 import server/scenarios { CommandResult, check_all_or_nothing, read_file, run_command, write_file }
 import ./viewer
 
+with scenarios
+
 // A pit in the middle of a plateau, which the eruption fills to a depth of 7 m.
 const pit = "50 50 50\n50 0 50\n50 50 50\n"
 const pit_plan = `
@@ -22,12 +24,27 @@ fn with_tool(scene: fn()) {
   )
 }
 
+// Maps this ground and plan, on a machine of its own.
+fn map_of(ground: Str, plan_text: Str, trials: Int) -> CommandResult {
+  var outcome = CommandResult {}
+  with_tool(() => {
+    write_file("heights.txt", ground)
+    write_file("plan.json", plan_text)
+    outcome = run_command("map --heights heights.txt --plan plan.json --trials {trials}")
+  })
+
+  outcome
+}
+
+// A run that prints just these lines, and succeeds.
+fn printed(lines: Str) -> CommandResult { CommandResult { stdout: "{lines}\n" } }
+
 fn refusal(message: Str) -> CommandResult {
   CommandResult { exit_code: 2, stderr: "lava: {message}\n" }
 }
 
-test "the table ranks the villages, and accounts for the lava" with scenarios {
-  expected = """
+test "the table ranks the villages, and accounts for the lava" {
+  expect map_of(pit, pit_plan, 3) == printed("""
     Rank  Village  Buried  Share  Mean depth  Mostly from
        1  Folly         3   100%       7.0 m  The Pit
        2  Rim           0     0%           -  -
@@ -35,14 +52,10 @@ test "the table ranks the villages, and accounts for the lava" with scenarios {
     Erupted in 3 trials  2,100.000 m³
     Hardened on the map  2,100.000 m³
     Left the map's edge      0.000 m³
-
-    """
-  with_tool(() => {
-    expect run_command("map --heights pit --plan plan -n 3") == CommandResult { stdout: expected }
-  })
+    """)
 }
 
-test "bad input is refused, with the file and the reason" with scenarios {
+test "bad input is refused, with the file and the reason" {
   with_tool(() => {
     expect run_command("map --heights x --plan plan") == refusal("x: no such file or folder")
     expect run_command("map --heights ragged --plan plan")
@@ -54,7 +67,7 @@ test "bad input is refused, with the file and the reason" with scenarios {
   })
 }
 
-test "a height that's marked as missing isn't mapped as a hole" with scenarios {
+test "a height that's marked as missing isn't mapped as a hole" {
   with_tool(() => {
     write_file("gap", "50 50 50\n50 0 -9999\n50 50 50\n")
     result = run_command("map --heights gap --plan plan -n 3")
@@ -63,7 +76,7 @@ test "a height that's marked as missing isn't mapped as a hole" with scenarios {
   })
 }
 
-test "the ground comes from just one place, and a file of heights needs a plan" with scenarios {
+test "the ground comes from just one place, and a file of heights needs a plan" {
   with_tool(() => {
     for options in ["", "--heights pit", "--plan plan", "--volcano 1 --heights pit --plan plan"] {
       expect run_command("map {options}")
@@ -72,7 +85,7 @@ test "the ground comes from just one place, and a file of heights needs a plan" 
   })
 }
 
-test "the map is saved, but never over an input" with scenarios {
+test "the map is saved, but never over an input" {
   with_tool(() => {
     map = "map --heights pit --plan plan -n 3 -o"
     expect run_command("{map} map.svg").stdout.starts_with("Rank")
@@ -87,14 +100,14 @@ test "the map is saved, but never over an input" with scenarios {
   })
 }
 
-test "a missing folder is reported without waiting for the trials" with scenarios {
+test "a missing folder is reported without waiting for the trials" {
   with_tool(() => {
     expect run_command("map --heights pit --plan plan -n 1000000000 -o nope/map.svg")
       == CommandResult { exit_code: 1, stderr: "lava: nope/map.svg: no such file or folder\n" }
   })
 }
 
-test "a crash or a failing disk never leaves half a map" with scenarios {
+test "a crash or a failing disk never leaves half a map" {
   with_tool(() => check_all_or_nothing("map --heights pit --plan plan -n 1 -o map.svg"))
 }
 
@@ -128,18 +141,17 @@ fn write_slope(columns: Int, rows: Int) {
   )
 }
 
-test "the saved map shades each cell by its own count, in the colors of the key" with scenarios {
+test "the saved map shades each cell by its own count, in the colors of the key" {
   (columns, rows) = each((11, 7), (6, 9))
   with_tool(() => {
     write_slope(columns, rows)
-    printed = run_command("map --heights slope --plan towns -n 600 -o map.svg").stdout
+    output = run_command("map --heights slope --plan towns -n 600 -o map.svg").stdout
     picture = viewer.view(read_file("map.svg") else panic("the map is saved"))
     map = picture.insets[0]
     var shades = List<List<viewer.Paint>>()
     for y in 0..rows {
       for x in 0..columns {
-        row = printed.lines().first_where(line => line.contains(" {x},{y} ")) else panic("no row")
-        burials = row.words().list()[2].to_int() else panic("the third column is a count")
+        burials = burials_of("{x},{y}", output)
         shade = map.paints_at(map.center(x, y, columns, rows))
         expect shade == picture.key_for(burials, 600)
         shades.push_unique(shade)
@@ -151,14 +163,7 @@ test "the saved map shades each cell by its own count, in the colors of the key"
   })
 }
 
-fn map_of(ground: Str, plan_text: Str, trials: Int) -> CommandResult {
-  write_file("heights.txt", ground)
-  write_file("plan.json", plan_text)
-  run_command("map --heights heights.txt --plan plan.json --trials {trials}")
-}
-
-test "a village has the cells whose centers are within its radius, in a straight line"
-    with scenarios {
+test "a village has the cells whose centers are within its radius, in a straight line" {
   ground = """
     100 100 100 100 100
     100 100 100 100 100
@@ -166,7 +171,7 @@ test "a village has the cells whose centers are within its radius, in a straight
     100 100 100 100 100
     100 100 100 100 100
     """
-  towns = `
+  plan = `
     {
       "cell_meters": 10,
       "vents": [{"name": "Maw", "x": 2, "y": 2}],
@@ -180,7 +185,7 @@ test "a village has the cells whose centers are within its radius, in a straight
       ]
     }
     `
-  expected = """
+  expect map_of(ground, plan, 3) == printed("""
     Rank  Village  Buried  Share  Mean depth  Mostly from
        1  Exact         3   100%      10.0 m  Maw
        1  Round         3   100%      10.0 m  Maw
@@ -191,20 +196,16 @@ test "a village has the cells whose centers are within its radius, in a straight
     Erupted in 3 trials  3,000.000 m³
     Hardened on the map  3,000.000 m³
     Left the map's edge      0.000 m³
-
-    """
-  with_tool(() => {
-    expect map_of(ground, towns, 3) == CommandResult { stdout: expected }
-  })
+    """)
 }
 
-test "a trial buries a village once, as deep as its deepest cell" with scenarios {
+test "a trial buries a village once, as deep as its deepest cell" {
   ground = """
     100 100 100 100
     100 50 0 100
     100 100 100 100
     """
-  towns = `
+  plan = `
     {
       "cell_meters": 10,
       "vents": [{"name": "Maw", "x": 1, "y": 1}],
@@ -217,7 +218,7 @@ test "a trial buries a village once, as deep as its deepest cell" with scenarios
       ]
     }
     `
-  expected = """
+  expect map_of(ground, plan, 4) == printed("""
     Rank  Village  Buried  Share  Mean depth  Mostly from
        1  Top           4   100%       2.0 m  Maw
        1  Both          4   100%       8.0 m  Maw
@@ -227,14 +228,10 @@ test "a trial buries a village once, as deep as its deepest cell" with scenarios
     Erupted in 4 trials  4,000.000 m³
     Hardened on the map  4,000.000 m³
     Left the map's edge      0.000 m³
-
-    """
-  with_tool(() => {
-    expect map_of(ground, towns, 4) == CommandResult { stdout: expected }
-  })
+    """)
 }
 
-test "the part of a village beyond the edge is ignored" with scenarios {
+test "the part of a village beyond the edge is ignored" {
   ground = """
     100 100 100 100 100 100
     100 100 100 100 100 100
@@ -242,7 +239,7 @@ test "the part of a village beyond the edge is ignored" with scenarios {
     100 100 100 100 0 100
     100 100 100 100 100 100
     """
-  towns = `
+  plan = `
     {
       "cell_meters": 50,
       "vents": [{"name": "Maw", "x": 4, "y": 3}],
@@ -255,7 +252,7 @@ test "the part of a village beyond the edge is ignored" with scenarios {
       ]
     }
     `
-  expected = """
+  expect map_of(ground, plan, 2) == printed("""
     Rank  Village  Buried  Share  Mean depth  Mostly from
        1  Corner        2   100%       5.0 m  Maw
        1  County        2   100%       5.0 m  Maw
@@ -265,35 +262,27 @@ test "the part of a village beyond the edge is ignored" with scenarios {
     Erupted in 2 trials  25,000.000 m³
     Hardened on the map  25,000.000 m³
     Left the map's edge       0.000 m³
-
-    """
-  with_tool(() => {
-    expect map_of(ground, towns, 2) == CommandResult { stdout: expected }
-  })
+    """)
 }
 
-test "a radius out of range is refused, and so is a village whose own cell is off the map"
-    with scenarios {
-  with_tool(() => {
-    for (place, named) in [
-      (`"x": 0, "radius_meters": -1`, "radius_meters"),
-      (`"x": 0, "radius_meters": 10001`, "radius_meters"),
-      (`"x": 3, "radius_meters": 100`, "Rim"),
-    ] {
-      result = map_of(pit, pit_plan.replace(`"x": 0`, place), 1)
-      expect result.exit_code == 2 and result.stdout == "" and result.stderr.contains(named)
-    }
-  })
+test "a radius out of range is refused, and so is a village whose own cell is off the map" {
+  for (place, named) in [
+    (`"x": 0, "radius_meters": -1`, "radius_meters"),
+    (`"x": 0, "radius_meters": 10001`, "radius_meters"),
+    (`"x": 3, "radius_meters": 100`, "Rim"),
+  ] {
+    result = map_of(pit, pit_plan.replace(`"x": 0`, place), 1)
+    expect result.exit_code == 2 and result.stdout == "" and result.stderr.contains(named)
+  }
 }
 
-test "a hollow below sea level is land, and the sea's total is shown even when it's zero"
-    with scenarios {
+test "a hollow below sea level is land, and the sea's total is shown even when it's zero" {
   ground = """
     0 100 100 100
     100 -20 100 100
     100 100 100 100
     """
-  towns = `
+  plan = `
     {
       "cell_meters": 10,
       "sea_meters": 0,
@@ -302,7 +291,7 @@ test "a hollow below sea level is land, and the sea's total is shown even when i
       "villages": [{"name": "Hollow", "x": 1, "y": 1}]
     }
     `
-  expected = """
+  expect map_of(ground, plan, 2) == printed("""
     Rank  Village  Buried  Share  Mean depth  Mostly from
        1  Hollow        2   100%      50.0 m  Maw
 
@@ -310,11 +299,7 @@ test "a hollow below sea level is land, and the sea's total is shown even when i
     Hardened on land     10,000.000 m³
     Entered the sea           0.000 m³
     Left the map's edge       0.000 m³
-
-    """
-  with_tool(() => {
-    expect map_of(ground, towns, 2) == CommandResult { stdout: expected }
-  })
+    """)
 }
 
 const rock = """
@@ -334,8 +319,8 @@ const rock_plan = `
   }
   `
 
-test "a vent opens on the only land, and the sea around it never fills" with scenarios {
-  expected = """
+test "a vent opens on the only land, and the sea around it never fills" {
+  expect map_of(rock, rock_plan, 100) == printed("""
     Rank  Village  Buried  Share  Mean depth  Mostly from
        1  Rock        100   100%       2.0 m  Maw
 
@@ -343,26 +328,20 @@ test "a vent opens on the only land, and the sea around it never fills" with sce
     Hardened on land          20,000.000 m³
     Entered the sea        4,980,000.000 m³
     Left the map's edge            0.000 m³
-
-    """
-  with_tool(() => {
-    expect map_of(rock, rock_plan, 100) == CommandResult { stdout: expected }
-  })
+    """)
 }
 
-test "a vent or a village in the sea is refused, though it reaches land" with scenarios {
-  with_tool(() => {
-    for name in ["Maw", "Rock"] {
-      adrift = rock_plan.replace("{name}\", \"x\": 2", "{name}\", \"x\": 3")
-      expect map_of(rock, adrift, 1) == refusal("plan.json: \"{name}\" at x 3, y 2 is in the sea")
-    }
-  })
+test "a vent or a village in the sea is refused, though it reaches land" {
+  for name in ["Maw", "Rock"] {
+    adrift = rock_plan.replace("{name}\", \"x\": 2", "{name}\", \"x\": 3")
+    expect map_of(rock, adrift, 1) == refusal("plan.json: \"{name}\" at x 3, y 2 is in the sea")
+  }
 }
 
 const maw_plan =
   `{"vents": [{"name": "Maw", "x": 1, "y": 1}], "eruptions": [{"cubic_meters": 1000}]}`
 
-test "a missing height that only meets the sea at a corner is refused" with scenarios {
+test "a missing height that only meets the sea at a corner is refused" {
   ground = """
     ncols 4
     nrows 3
@@ -374,16 +353,14 @@ test "a missing height that only meets the sea at a corner is refused" with scen
     100 50 -999 100
     100 100 100 100
     """
-  with_tool(() => {
-    for (sea, first) in [(`"sea_meters": 0, `, "x 2, y 1"), ("", "x 3, y 0")] {
-      result = map_of(ground, maw_plan.replace(`"vents"`, sea + `"vents"`), 1)
-      expect result.exit_code == 2 and result.stdout == ""
-      expect result.stderr.contains(first) and result.stderr.contains("sea_meters")
-    }
-  })
+  for (sea, first) in [(`"sea_meters": 0, `, "x 2, y 1"), ("", "x 3, y 0")] {
+    result = map_of(ground, maw_plan.replace(`"vents"`, sea + `"vents"`), 1)
+    expect result.exit_code == 2 and result.stdout == ""
+    expect result.stderr.contains(first) and result.stderr.contains("sea_meters")
+  }
 }
 
-test "a grid in degrees is refused" with scenarios {
+test "a grid in degrees is refused" {
   ground = """
     ncols 3
     nrows 3
@@ -394,20 +371,16 @@ test "a grid in degrees is refused" with scenarios {
     100 0 100
     100 100 100
     """
-  with_tool(() => {
-    expect map_of(ground, maw_plan, 1) == refusal(
-      "heights.txt: cellsize has to be meters, from 0.1 to 10000. A grid in degrees needs reprojecting"
-    )
-  })
+  expect map_of(ground, maw_plan, 1) == refusal(
+    "heights.txt: cellsize has to be meters, from 0.1 to 10000. A grid in degrees needs reprojecting"
+  )
 }
 
-test "a survey grid gives the same table as its plain rows" with scenarios {
+test "a survey grid gives the same table as its plain rows" {
   header = "ncols 5\nnrows 5\nxllcorner 0\nyllcorner 0\ncellsize 10\nNODATA_value -3000\n"
-  with_tool(() => {
-    plain = map_of(rock, rock_plan, 3)
-    expect plain.exit_code == 0
-    expect map_of(header + rock, rock_plan.replace(`"cell_meters": 10,`, ""), 3) == plain
-  })
+  plain = map_of(rock, rock_plan, 3)
+  expect plain.exit_code == 0
+  expect map_of(header + rock, rock_plan.replace(`"cell_meters": 10,`, ""), 3) == plain
 }
 
 const surveyed_pit = """
@@ -437,8 +410,8 @@ const surveyed_pit_plan = `
   }
   `
 
-test "a point on a line belongs to the cell east or north of it" with scenarios {
-  expected = """
+test "a point on a line belongs to the cell east or north of it" {
+  expect map_of(surveyed_pit, surveyed_pit_plan, 3) == printed("""
     Rank  Village    Buried  Share  Mean depth  Mostly from
        1  SouthWest       3   100%      10.0 m  Maw
        1  Inside          3   100%      10.0 m  Maw
@@ -450,25 +423,19 @@ test "a point on a line belongs to the cell east or north of it" with scenarios 
     Erupted in 3 trials  3,000.000 m³
     Hardened on the map  3,000.000 m³
     Left the map's edge      0.000 m³
-
-    """
-  with_tool(() => {
-    expect map_of(surveyed_pit, surveyed_pit_plan, 3) == CommandResult { stdout: expected }
-  })
+    """)
 }
 
-test "the east and north borders are off the map" with scenarios {
-  with_tool(() => {
-    for (east, north) in [(500_050, 4_000_025), (500_015, 4_000_040)] {
-      towns = surveyed_pit_plan.replace(`500000, "north": 4000000`, "{east}, \"north\": {north}")
-      expect map_of(surveyed_pit, towns, 1) == refusal(
-        "plan.json: \"Origin\" at east {east}, north {north} is off the map, where east is 500000 to under 500050 and north is 4000000 to under 4000040"
-      )
-    }
-  })
+test "the east and north borders are off the map" {
+  for (east, north) in [(500_050, 4_000_025), (500_015, 4_000_040)] {
+    plan = surveyed_pit_plan.replace(`500000, "north": 4000000`, "{east}, \"north\": {north}")
+    expect map_of(surveyed_pit, plan, 1) == refusal(
+      "plan.json: \"Origin\" at east {east}, north {north} is off the map, where east is 500000 to under 500050 and north is 4000000 to under 4000040"
+    )
+  }
 }
 
-test "a grid may be placed by a cell's center, and break its lines anywhere" with scenarios {
+test "a grid may be placed by a cell's center, and break its lines anywhere" {
   ground = """
     NCOLS 4
     NROWS 3
@@ -479,7 +446,7 @@ test "a grid may be placed by a cell's center, and break its lines anywhere" wit
      100 0 100 100 100
      100 100
     """
-  towns = `
+  plan = `
     {
       "cell_meters": 20,
       "vents": [{"name": "Maw", "x": 2, "y": 1}],
@@ -492,7 +459,7 @@ test "a grid may be placed by a cell's center, and break its lines anywhere" wit
       ]
     }
     `
-  expected = """
+  expect map_of(ground.replace("\n", "\r\n"), plan, 2) == printed("""
     Rank  Village  Buried  Share  Mean depth  Mostly from
        1  Corner        2   100%       5.0 m  Maw
        1  Reach         2   100%       5.0 m  Maw
@@ -502,14 +469,10 @@ test "a grid may be placed by a cell's center, and break its lines anywhere" wit
     Erupted in 2 trials  4,000.000 m³
     Hardened on the map  4,000.000 m³
     Left the map's edge      0.000 m³
-
-    """
-  with_tool(() => {
-    expect map_of(ground.replace("\n", "\r\n"), towns, 2) == CommandResult { stdout: expected }
-  })
+    """)
 }
 
-test "a village on a surveyed bay counts only its land, and can't be in the bay" with scenarios {
+test "a village on a surveyed bay counts only its land, and can't be in the bay" {
   ground = """
     ncols 5
     nrows 3
@@ -521,7 +484,7 @@ test "a village on a surveyed bay counts only its land, and can't be in the bay"
     100 50 -3 -3.4028235e+38 -3.4028235e+38
     100 100 100 100 100
     """
-  towns = `
+  plan = `
     {
       "sea_meters": 0,
       "vents": [{"name": "Maw", "east": 15, "north": 15}],
@@ -532,7 +495,11 @@ test "a village on a surveyed bay counts only its land, and can't be in the bay"
       ]
     }
     `
-  expected = """
+  adrift = plan.replace(
+    `"Harbor", "east": 25, "north": 25, "radius_meters": 10`,
+    `"Adrift", "east": 25, "north": 15, "radius_meters": 100`,
+  )
+  expect map_of(ground, plan, 4) == printed("""
     Rank  Village  Buried  Share  Mean depth  Mostly from
        1  Head          4   100%       2.0 m  Maw
        2  Harbor        0     0%           -  -
@@ -541,16 +508,8 @@ test "a village on a surveyed bay counts only its land, and can't be in the bay"
     Hardened on land       800.000 m³
     Entered the sea      3,202.000 m³
     Left the map's edge      0.000 m³
-
-    """
-  adrift = towns.replace(
-    `"Harbor", "east": 25, "north": 25, "radius_meters": 10`,
-    `"Adrift", "east": 25, "north": 15, "radius_meters": 100`,
-  )
-  with_tool(() => {
-    expect map_of(ground, towns, 4) == CommandResult { stdout: expected }
-    expect map_of(ground, adrift, 1) == refusal(`plan.json: "Adrift" at x 2, y 1 is in the sea`)
-  })
+    """)
+  expect map_of(ground, adrift, 1) == refusal(`plan.json: "Adrift" at x 2, y 1 is in the sea`)
 }
 
 fn plateau(columns: Int, rows: Int) -> Text { "{"100 ".repeat(columns).trim()}\n".repeat(rows) }
@@ -571,32 +530,29 @@ fn one_lobe_plan(vents: Str, villages: Str = "") -> Text {
     """
 }
 
-test "a far end is refused if it's off the map, muddled or in the sea" with scenarios {
+test "a far end is refused if it's off the map, muddled or in the sea" {
   overlong = `{"name": "Overlong", "x": 1, "y": 2, "to": {"x": 7, "y": 2}}`
   muddled = `{"name": "Muddled", "x": 1, "y": 1, "to": {"x": 2, "north": 4000010}}`
   adrift = rock_plan.replace(`"spread_meters"`, `"to": {"x": 3, "y": 1}, "spread_meters"`)
-  with_tool(() => {
-    expect map_of(plateau(7, 5), one_lobe_plan(overlong), 1) == refusal(
-      `plan.json: "Overlong (far end)" at x 7, y 2 is off the map, where x is 0 to 6 and y is 0 to 4`
-    )
-    expect map_of(surveyed_plateau(), one_lobe_plan(muddled), 1)
-      == refusal(`plan.json: "Muddled (far end)" needs either x and y, or east and north`)
-    expect map_of(rock, adrift, 1)
-      == refusal(`plan.json: "Maw (far end)" at x 3, y 1 is in the sea`)
-  })
+  expect map_of(plateau(7, 5), one_lobe_plan(overlong), 1) == refusal(
+    `plan.json: "Overlong (far end)" at x 7, y 2 is off the map, where x is 0 to 6 and y is 0 to 4`
+  )
+  expect map_of(surveyed_plateau(), one_lobe_plan(muddled), 1)
+    == refusal(`plan.json: "Muddled (far end)" needs either x and y, or east and north`)
+  expect map_of(rock, adrift, 1) == refusal(`plan.json: "Maw (far end)" at x 3, y 1 is in the sea`)
 }
 
 const rift = `{"name": "Rift", "x": 1, "y": 2, "to": {"x": 5, "y": 2}}`
 const wide_rift = `{"name": "Rift", "x": 2, "y": 3, "to": {"x": 4, "y": 3}, "spread_meters": 10}`
 
-test "a fissure opens along its line, and not beside or beyond it" with scenarios {
+test "a fissure opens along its line, and not beside or beyond it" {
   villages = `
     {"name": "Before", "x": 0, "y": 2},
     {"name": "Along", "x": 3, "y": 2, "radius_meters": 20},
     {"name": "Beside", "x": 3, "y": 1},
     {"name": "Beyond", "x": 6, "y": 2}
     `
-  expected = """
+  expect map_of(plateau(7, 5), one_lobe_plan(rift, villages), 500) == printed("""
     Rank  Village  Buried  Share  Mean depth  Mostly from
        1  Along       500   100%       2.0 m  Rift
        2  Before        0     0%           -  -
@@ -606,15 +562,10 @@ test "a fissure opens along its line, and not beside or beyond it" with scenario
     Erupted in 500 trials  100,000.000 m³
     Hardened on the map    100,000.000 m³
     Left the map's edge          0.000 m³
-
-    """
-  with_tool(() => {
-    expect map_of(plateau(7, 5), one_lobe_plan(rift, villages), 500)
-      == CommandResult { stdout: expected }
-  })
+    """)
 }
 
-test "a fissure's point between two rows is in the north one" with scenarios {
+test "a fissure's point between two rows is in the north one" {
   vents = `
     {"name": "Rift", "x": 1, "y": 1, "to": {"x": 3, "y": 2}},
     {"name": "Rift", "x": 3, "y": 2, "to": {"x": 1, "y": 1}}
@@ -625,7 +576,7 @@ test "a fissure's point between two rows is in the north one" with scenarios {
     {"name": "NorthEast", "x": 3, "y": 1},
     {"name": "SouthWest", "x": 1, "y": 2}
     `
-  expected = """
+  expect map_of(plateau(5, 4), one_lobe_plan(vents, villages), 500) == printed("""
     Rank  Village     Buried  Share  Mean depth  Mostly from
        1  Along          500   100%       2.0 m  Rift
        2  SouthOfTie       0     0%           -  -
@@ -635,15 +586,10 @@ test "a fissure's point between two rows is in the north one" with scenarios {
     Erupted in 500 trials  100,000.000 m³
     Hardened on the map    100,000.000 m³
     Left the map's edge          0.000 m³
-
-    """
-  with_tool(() => {
-    expect map_of(plateau(5, 4), one_lobe_plan(vents, villages), 500)
-      == CommandResult { stdout: expected }
-  })
+    """)
 }
 
-test "a fissure's point between two columns is in the east one" with scenarios {
+test "a fissure's point between two columns is in the east one" {
   vents = `
     {"name": "Rift", "east": 500011, "north": 4000039, "to": {"east": 500020, "north": 4000010}},
     {"name": "Rift", "x": 2, "y": 3, "to": {"east": 500010, "north": 4000030}}
@@ -654,7 +600,7 @@ test "a fissure's point between two columns is in the east one" with scenarios {
     {"name": "NorthEast", "x": 2, "y": 1},
     {"name": "SouthWest", "x": 1, "y": 3}
     `
-  expected = """
+  expect map_of(surveyed_plateau(), one_lobe_plan(vents, villages), 500) == printed("""
     Rank  Village    Buried  Share  Mean depth  Mostly from
        1  Along         500   100%       2.0 m  Rift
        2  WestOfTie       0     0%           -  -
@@ -664,22 +610,17 @@ test "a fissure's point between two columns is in the east one" with scenarios {
     Erupted in 500 trials  100,000.000 m³
     Hardened on the map    100,000.000 m³
     Left the map's edge          0.000 m³
-
-    """
-  with_tool(() => {
-    expect map_of(surveyed_plateau(), one_lobe_plan(vents, villages), 500)
-      == CommandResult { stdout: expected }
-  })
+    """)
 }
 
-test "a fissure's spread reaches no further than from one of its cells" with scenarios {
+test "a fissure's spread reaches no further than from one of its cells" {
   villages = `
     {"name": "Around", "x": 3, "y": 3, "radius_meters": 20},
     {"name": "Corner", "x": 5, "y": 2},
     {"name": "TwoNorth", "x": 3, "y": 1},
     {"name": "TwoBeyond", "x": 6, "y": 3}
     `
-  expected = """
+  expect map_of(plateau(7, 7), one_lobe_plan(wide_rift, villages), 500) == printed("""
     Rank  Village    Buried  Share  Mean depth  Mostly from
        1  Around        500   100%       2.0 m  Rift
        2  Corner          0     0%           -  -
@@ -689,16 +630,11 @@ test "a fissure's spread reaches no further than from one of its cells" with sce
     Erupted in 500 trials  100,000.000 m³
     Hardened on the map    100,000.000 m³
     Left the map's edge          0.000 m³
-
-    """
-  with_tool(() => {
-    expect map_of(plateau(7, 7), one_lobe_plan(wide_rift, villages), 500)
-      == CommandResult { stdout: expected }
-  })
+    """)
 }
 
-test "a vent whose far end is its own cell is an ordinary vent" with scenarios {
-  towns = `
+test "a vent whose far end is its own cell is an ordinary vent" {
+  plan = `
     {
       "cell_meters": 10,
       "vents": [{"name": "Maw", "x": 1, "y": 1, "to": {"x": 1, "y": 1}}],
@@ -706,7 +642,7 @@ test "a vent whose far end is its own cell is an ordinary vent" with scenarios {
       "villages": [{"name": "Pit", "x": 1, "y": 1}, {"name": "Rim", "x": 2, "y": 1}]
     }
     `
-  expected = """
+  expect map_of(pit.replace("50", "100"), plan, 3) == printed("""
     Rank  Village  Buried  Share  Mean depth  Mostly from
        1  Pit           3   100%      10.0 m  Maw
        2  Rim           0     0%           -  -
@@ -714,48 +650,38 @@ test "a vent whose far end is its own cell is an ordinary vent" with scenarios {
     Erupted in 3 trials  3,000.000 m³
     Hardened on the map  3,000.000 m³
     Left the map's edge      0.000 m³
-
-    """
-  with_tool(() => {
-    expect map_of(pit.replace("50", "100"), towns, 3) == CommandResult { stdout: expected }
-  })
+    """)
 }
 
 // The table's counts for villages of no radius on these cells.
 fn burials_on(cells: [(Int, Int)], ground: Str, vents: Str, trials: Int) -> List<Int> {
   villages: List<Text> = cells.map(((x, y)) => "\{\"name\": \"{x}/{y}\", \"x\": {x}, \"y\": {y}}")
-  printed = map_of(ground, one_lobe_plan(vents, villages.join(",")), trials).stdout
-  cells.map(((x, y)) => burials_of("{x}/{y}", printed))
+  output = map_of(ground, one_lobe_plan(vents, villages.join(",")), trials).stdout
+  cells.map(((x, y)) => burials_of("{x}/{y}", output))
 }
 
-fn burials_of(village: Str, printed: Str) -> Int {
-  row = printed.lines().first_where(line => line.contains(" {village} ")) else panic("no row")
+fn burials_of(village: Str, output: Str) -> Int {
+  row = output.lines().first_where(line => line.contains(" {village} ")) else panic("no row")
   row.words().list()[2].replace(",", "").to_int() else panic("the third column is a count")
 }
 
-test "each of a fissure's cells is as likely as another" with scenarios {
-  with_tool(() => {
-    counts = burials_on([(1, 2), (2, 2), (3, 2), (4, 2), (5, 2)], plateau(7, 5), rift, 10_000)
-    expect counts.all(count => 1800 <= count <= 2200) and counts.sum() == 10_000
-  })
+test "each of a fissure's cells is as likely as another" {
+  counts = burials_on([(1, 2), (2, 2), (3, 2), (4, 2), (5, 2)], plateau(7, 5), rift, 10_000)
+  expect counts.all(count => 1800 <= count <= 2200) and counts.sum() == 10_000
 }
 
-test "a fissure's weight is for its whole length" with scenarios {
+test "a fissure's weight is for its whole length" {
   vents = rift + `, {"name": "Maw", "x": 3, "y": 4}`
-  with_tool(() => {
-    expect 4750 <= burials_on([(3, 4)], plateau(7, 5), vents, 10_000)[0] <= 5250
-  })
+  expect 4750 <= burials_on([(3, 4)], plateau(7, 5), vents, 10_000)[0] <= 5250
 }
 
-test "a fissure's spread is measured from the cell that was picked" with scenarios {
-  with_tool(() => {
-    counts = burials_on([(3, 3), (5, 3)], plateau(7, 7), wide_rift, 15_000)
-    expect 2750 <= counts[0] <= 3250 and 850 <= counts[1] <= 1150
-  })
+test "a fissure's spread is measured from the cell that was picked" {
+  counts = burials_on([(3, 3), (5, 3)], plateau(7, 7), wide_rift, 15_000)
+  expect 2750 <= counts[0] <= 3250 and 850 <= counts[1] <= 1150
 }
 
-test "a vent opens on a cell that's exactly its spread away, and no further" with scenarios {
-  towns = `
+test "a vent opens on a cell that's exactly its spread away, and no further" {
+  plan = `
     {
       "cell_meters": 2.2,
       "vents": [{"name": "Maw", "x": 0, "y": 0, "spread_meters": 33}],
@@ -763,15 +689,13 @@ test "a vent opens on a cell that's exactly its spread away, and no further" wit
       "villages": [{"name": "Rim", "x": 15, "y": 0}]
     }
     `
-  with_tool(() => {
-    row = "0 ".repeat(16)
-    expect 850 <= burials_of("Rim", map_of(row, towns, 16_000).stdout) <= 1150
-    expect burials_of("Rim", map_of(row, towns.replace("33", "32.9"), 16_000).stdout) == 0
-  })
+  row = "0 ".repeat(16)
+  expect 850 <= burials_of("Rim", map_of(row, plan, 16_000).stdout) <= 1150
+  expect burials_of("Rim", map_of(row, plan.replace("33", "32.9"), 16_000).stdout) == 0
 }
 
 // A trial that opens in a pit leaves 3 m there, and any other leaves 2 m at its deepest.
-test "pits on the rim of a spread deepen the mean" with scenarios {
+test "pits on the rim of a spread deepen the mean" {
   ground = """
     100 100 100 100 100 100 100 100 100
     100 100 100 100 0 100 100 100 100
@@ -784,7 +708,7 @@ test "pits on the rim of a spread deepen the mean" with scenarios {
     100 100 100 100 100 100 100 100 100
     """
   (spread, depth) = each(("3.3", "2.1"), ("3.29", "2.0"))
-  towns = `
+  plan = `
     {
       "cell_meters": 1.1,
       "vents": [{"name": "Maw", "x": 4, "y": 4, "spread_meters": 3.3}],
@@ -792,22 +716,17 @@ test "pits on the rim of a spread deepen the mean" with scenarios {
       "villages": [{"name": "All", "x": 4, "y": 4, "radius_meters": 10}]
     }
     `
-  expected = """
+  expect map_of(ground, plan.replace("3.3", spread), 100_000) == printed("""
     Rank  Village   Buried  Share  Mean depth  Mostly from
        1  All      100,000   100%       {depth} m  Maw
 
     Erupted in 100,000 trials  363,000.000 m³
     Hardened on the map        363,000.000 m³
     Left the map's edge              0.000 m³
-
-    """
-  with_tool(() => {
-    expect map_of(ground, towns.replace("3.3", spread), 100_000)
-      == CommandResult { stdout: expected }
-  })
+    """)
 }
 
-test "so do pits on the rim of a fissure's spread" with scenarios {
+test "so do pits on the rim of a fissure's spread" {
   ground = """
     100 100 100 100 100 100 100 100 100 100
     100 100 100 100 0 100 100 100 100 100
@@ -819,7 +738,7 @@ test "so do pits on the rim of a fissure's spread" with scenarios {
     100 100 100 100 100 0 100 100 100 100
     100 100 100 100 100 100 100 100 100 100
     """
-  towns = `
+  plan = `
     {
       "cell_meters": 30.1,
       "vents": [{"name": "Rift", "x": 4, "y": 4, "to": {"x": 5, "y": 4}, "spread_meters": 90.3}],
@@ -827,21 +746,17 @@ test "so do pits on the rim of a fissure's spread" with scenarios {
       "villages": [{"name": "All", "x": 4, "y": 4, "radius_meters": 300}]
     }
     `
-  expected = """
+  expect map_of(ground, plan, 100_000) == printed("""
     Rank  Village   Buried  Share  Mean depth  Mostly from
        1  All      100,000   100%       2.1 m  Rift
 
     Erupted in 100,000 trials  271,803,000.000 m³
     Hardened on the map        271,803,000.000 m³
     Left the map's edge                  0.000 m³
-
-    """
-  with_tool(() => {
-    expect map_of(ground, towns, 100_000) == CommandResult { stdout: expected }
-  })
+    """)
 }
 
-test "the wall shortens a name that doesn't fit, and the table keeps it whole" with scenarios {
+test "the wall shortens a name that doesn't fit, and the table keeps it whole" {
   towns = `
     {
       "cell_meters": 10,
@@ -877,14 +792,14 @@ test "the wall shortens a name that doesn't fit, and the table keeps it whole" w
   })
 }
 
-test "a fissure across a bay opens on its capes, and not on the shore between them" with scenarios {
+test "a fissure across a bay opens on its capes, and not on the shore between them" {
   ground = """
     10 10 10 10 10
     10 10 10 10 10
     10 -5 -5 -5 10
     10 -5 -5 -5 10
     """
-  towns = `
+  plan = `
     {
       "cell_meters": 10,
       "sea_meters": 0,
@@ -896,7 +811,7 @@ test "a fissure across a bay opens on its capes, and not on the shore between th
       ]
     }
     `
-  expected = """
+  expect map_of(ground, plan, 500) == printed("""
     Rank  Village  Buried  Share  Mean depth  Mostly from
        1  Capes       500   100%       2.0 m  Rift
        2  Shore         0     0%           -  -
@@ -905,15 +820,11 @@ test "a fissure across a bay opens on its capes, and not on the shore between th
     Hardened on land       100,000.000 m³
     Entered the sea              0.000 m³
     Left the map's edge          0.000 m³
-
-    """
-  with_tool(() => {
-    expect map_of(ground, towns, 500) == CommandResult { stdout: expected }
-  })
+    """)
 }
 
-test "lava steps across a corner once it's above a ledge, but not through a wall" with scenarios {
-  towns = `
+test "lava steps across a corner once it's above a ledge, but not through a wall" {
+  plan = `
     {
       "cell_meters": 10,
       "vents": [{"name": "Maw", "x": 1, "y": 1}],
@@ -948,10 +859,7 @@ test "lava steps across a corner once it's above a ledge, but not through a wall
     Hardened on the map    100,000.000 m³
     Left the map's edge          0.000 m³
     """
-  with_tool(() => {
-    for (height, rows) in [("51.9", over_ledge), ("100", behind_wall)] {
-      expect map_of(ground.replace("51.9", height), towns, 100)
-        == CommandResult { stdout: "{rows}\n\n{totals}\n" }
-    }
-  })
+  for (height, rows) in [("51.9", over_ledge), ("100", behind_wall)] {
+    expect map_of(ground.replace("51.9", height), plan, 100) == printed("{rows}\n\n{totals}")
+  }
 }
