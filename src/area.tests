@@ -5,13 +5,11 @@ import ./sample
 
 const origin = Spot { x: 0, y: 0 }
 
-// The lengths go through decimal text, as they do in a plan.
 fn in_millimeters(radius: Int, cell: Int) -> Area {
-  meters = [radius, cell].map(length => "{length}e-3".to_float() else panic("it's a number"))
   Area(
     origin,
-    Spread.of(meters[0]) else panic("it's in range"),
-    Meters.of(meters[1]) else panic("it's in range"),
+    Spread.of(sample.decimal(radius, 3)) else panic("it's in range"),
+    Meters.of(sample.decimal(cell, 3)) else panic("it's in range"),
   )
 }
 

@@ -1,3 +1,5 @@
+import ./sample
+
 fn axis(start: F64, is_center: Bool, cells: Int, cell_meters: F64) -> Axis {
   Axis {
     start: Coordinate.of(start) else panic("it's finite"),
@@ -7,9 +9,8 @@ fn axis(start: F64, is_center: Bool, cells: Int, cell_meters: F64) -> Axis {
   }
 }
 
-// A length goes through decimal text, as it does in a file.
 fn meters(micrometers: Int) -> Coordinate {
-  Coordinate.of("{micrometers}e-6".to_float() else panic("it's a number")) else panic("it's finite")
+  Coordinate.of(sample.decimal(micrometers, 6)) else panic("it's finite")
 }
 
 type Start = Int where -20_000_000_000 <= it <= 20_000_000_000

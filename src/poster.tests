@@ -1,8 +1,8 @@
 import random
 import ./esri
-import ./grid { Grid }
 import ./heights { Height }
 import ./plan { Eruption, Vent, Village }
+import ./sample
 import ./terrain { Terrain }
 import ./viewer
 
@@ -52,9 +52,7 @@ test "the small maps show single trials, and no more than were run" {
 
 fn site_on(columns: Int, rows: Int, meters: fn(Spot) -> Int) -> Volcano {
   Volcano {
-    terrain: Terrain(
-      Grid.filled_by(columns, rows, spot => Height.of(F64(meters(spot))) else panic("too high"))
-    ),
+    terrain: sample.land(columns, rows, meters),
     plan: Plan {
       cell_meters: 10.0,
       vents: [Vent { name: "Maw", x: 1, y: 0, spread_meters: 10.0 }],
@@ -82,12 +80,7 @@ test "on any ground, the large map matches its key, and the small ones are the f
   var rng = random.new(seed)
   site = site_on(columns, rows, spot => rng.below(4) - spot.x - spot.y)
   picture = picture_of(site, seed, trials)
-  flows = List.filled_by(trials, number => {
-    var field = survey.bare_field(site.terrain, site.plan)
-    _ = survey.run_trial(edit field, site.plan, seed, number)
-    field
-  })
-
+  flows = sample.flows(site.terrain, site.plan, seed, trials)
   expect picture.insets.size == 1 + min(trials, 4)
   large = picture.insets[0]
   for y in 0..rows {
@@ -217,7 +210,7 @@ test "the wall gives the same ranks, shares and totals as the table" {
   expect rows[0].burials < 200 and rows[0].burials > rows[3].burials > 0 and outcome.off_map > 0
 
   picture = viewer.view(draw(site, outcome, 1))
-  words = picture.labels.map(label => label.words).join("|")
+  words = picture.words()
   bars = picture.rectangles
     .filter(shape => shape.paint.color == "#c8321e")
     .map(bar => bar.loops[0][1].x - bar.loops[0][0].x)
@@ -272,7 +265,7 @@ test "the wall counts lava in a village's outskirts" {
     Village { name: "Dot", x: 1, y: 0 },
     Village { name: "Wide", x: 1, y: 0, radius_meters: 100.0 },
   ])
-  words = viewer.view(svg).labels.map(label => label.words).join("|")
+  words = viewer.view(svg).words()
   expect words.contains(
     "|1|Wide|100%|0.0 m deep, mostly from Maw|2|Dot|0%|Not reached in any trial|"
   )
@@ -356,9 +349,8 @@ test "the wall gives all three shares if the plan has a sea, and otherwise doesn
   shares = [outcome.on_land, outcome.in_sea, outcome.off_map].map(
     liters => report.percent(liters, outcome.erupted)
   )
-  expect picture_of(site, 1, 50).labels
-    .map(label => label.words)
-    .join("|")
+  expect picture_of(site, 1, 50)
+    .words()
     .contains(
       "|Hardened on land|{shares[0]}|Entered the sea|{shares[1]}|Left the map’s edge|{shares[2]}|"
     )
@@ -393,9 +385,8 @@ test "the small maps mark where a fissure opened" {
   var site = site_on(40, 30, _ => 0)
   site.plan.vents = [Vent { name: "Rift", x: 9, y: 25, to: Spot { x: 15, y: 5 } }]
   picture = picture_of(site, 1, 4)
-  var field = survey.bare_field(site.terrain, site.plan)
-  for number in 0..4 {
-    opening = survey.run_trial(edit field, site.plan, 1, number).opening
+  for number, (chosen, _) in sample.trials(site.terrain, site.plan, 1, 4) {
+    opening = chosen.opening
     small = picture.insets[1 + number]
     expect is_near(picture.triangles[number], small.center(opening.x, opening.y, 40, 30))
   }
@@ -414,7 +405,7 @@ test "a vent whose far end is its own cell has an ordinary vent's map, with no l
 test "a village that has no bar has that room for its name" {
   name = "WAIMANALO HOMESTEADS"
   svg = poster_of([Village { name, x: 0, y: 0 }, Village { name, x: 1, y: 0 }])
-  words = viewer.view(svg).labels.map(label => label.words).join("|")
+  words = viewer.view(svg).words()
   expect words.contains("|1|WAIMANALO HOMES…|100%|") and words.contains("|2|{name}|0%|")
 }
 

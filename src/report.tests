@@ -2,6 +2,7 @@ import ./grid { Spot }
 import ./heights
 import ./model
 import ./plan { Eruption, Radius, Vent }
+import ./sample
 import ./terrain { Terrain }
 
 test "a share is rounded, but never to all or nothing" {
@@ -58,12 +59,7 @@ test "each row of the table is what the trials did to that village" (
     }),
   }
 
-  flows = List.filled_by(trials, number => {
-    var field = survey.bare_field(ground, plan)
-    _ = survey.run_trial(edit field, plan, seed, number)
-    field
-  })
-
+  flows = sample.flows(ground, plan, seed, trials)
   var expected = List<Text>()
   for burials in reverse 0..=trials {
     rank = expected.size + 1
@@ -130,12 +126,7 @@ test "no name buried a village more often than the one it's mostly from" (
     villages: List.filled_by(3, x => Village { name: "V{x}", x, y: 0 }),
   }
 
-  var field = survey.bare_field(ground, plan)
-  sources = List.filled_by(
-    5 * trials,
-    number => listed[survey.run_trial(edit field, plan, seed, number).vent],
-  )
-
+  sources = sample.trials(ground, plan, seed, 5 * trials).map(((chosen, _)) => listed[chosen.vent])
   for row in standings(plan, survey.run(ground, plan, seed, 5 * trials, 1)) {
     hits = sources.filter(vent => vent.x == row.village.x)
     counts = listed.map(vent => hits.count(hit => hit.name == vent.name))

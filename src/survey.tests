@@ -1,13 +1,11 @@
-import ./heights { Height }
+import ./heights
 import ./model
 import ./plan { Eruption, Meters, Spread, Village }
 import ./sample
 
-fn height(meters: Int) -> Height { Height.of(F64(meters)) else panic("it's in range") }
-
 // Two valleys run south, on either side of a high ridge at x = 10. A vent is at the head of each.
 fn two_valleys() -> Terrain {
-  Terrain(Grid.filled_by(21, 30, spot => height(10 * ((spot.x - 10).abs() - 5).abs() - 3 * spot.y)))
+  sample.land(21, 30, spot => 10 * ((spot.x - 10).abs() - 5).abs() - 3 * spot.y)
 }
 
 fn valley_plan() -> Plan {
@@ -45,12 +43,7 @@ test "a survey matches trials that are each run on a new field" (
   plan.sea_meters = each(none, -60.0)  // This floods the mouth of each valley.
   ground = Terrain(two_valleys().heights, plan.sea_meters)
   plan.villages += wide_villages()
-  flows = List.filled_by(trials, number => {
-    var field = bare_field(ground, plan)
-    _ = run_trial(edit field, plan, seed, number)
-    field
-  })
-
+  flows = sample.flows(ground, plan, seed, trials)
   survey = run(ground, plan, seed, trials, workers)
   expect survey.trials == trials
   expect survey.burials
@@ -131,9 +124,6 @@ test "a vent opens only on land in its spread, and on each cell as often as anot
 type Millimeters = Int where 100 <= it <= 100_000
 type Steps = Int where 1 <= it <= 5
 
-// A length goes through decimal text, as it does in a plan.
-fn in_meters(millimeters: Int) -> F64 { "{millimeters}e-3".to_float() else panic("it's a number") }
-
 test "on cells of any size, a vent opens on just the land that's within its spread" (
   cell: Millimeters,
   steps: Steps,
@@ -144,9 +134,9 @@ test "on cells of any size, a vent opens on just the land that's within its spre
   ends = [Spot { x: 1, y: 0 }, Spot { x: if is_fissure { 0 } else { 1 }, y: 0 }]
   levels = Grid.filled_by(7, 6, spot => if ends.has(spot) { 1 } else { rng.below(4) })
   ground = sample.coast(levels)
-  cell_meters = Meters.of(in_meters(cell)) else panic("it's in range")
+  cell_meters = Meters.of(sample.decimal(cell, 3)) else panic("it's in range")
   for spread in [steps * cell, steps * cell - 1] {
-    spread_meters = Spread.of(in_meters(spread)) else panic("it's in range")
+    spread_meters = Spread.of(sample.decimal(spread, 3)) else panic("it's in range")
     vent = Vent { name: "Maw", x: 1, y: 0, to: ends[1], spread_meters }
     var opened = levels.map(_ => false)
     for _ in 0..2000 {
@@ -296,8 +286,7 @@ test "no two trials share their random numbers, even with seeds that are next to
 
 test "a flow that meets the edge runs over it, and spares a village further along it" {
   // The slope falls to the south-east, so the lava's way leads over the east edge at y = 20.
-  ground =
-    Terrain(Grid.filled_by(each(100, 61), 100, spot => height(3000 - 14 * (spot.x + spot.y))))
+  ground = sample.land(each(100, 61), 100, spot => 3000 - 14 * (spot.x + spot.y))
   plan = Plan {
     cell_meters: 50.0,
     vents: [Vent { name: "Maw", x: 50, y: 10 }],

@@ -1,5 +1,6 @@
 import random
 import ./model
+import ./sample
 
 fn sketch(terrain: Terrain) -> List<Text> {
   terrain.sea.cells.chunks(terrain.sea.columns)
@@ -51,8 +52,7 @@ type Side = Int where 1 <= it <= 9
 
 test "on any ground, the sea is what the rule makes it" (columns: Side, rows: Side, seed: Int) {
   var rng = random.new(seed)
-  given =
-    Grid.filled_by(columns, rows, _ => Height.of(F64(rng.below(5))) else panic("it's in range"))
+  given = sample.land(columns, rows, _ => rng.below(5)).heights
   terrain = Terrain(given, 2.0)
   expect terrain.sea == model.sea(given, 2.0)
   for index, is_sea in terrain.sea.cells {

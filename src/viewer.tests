@@ -190,6 +190,9 @@ pub fn view(svg: Str) -> Picture {
   picture
 }
 
+// All the text in the order that it's drawn, with a bar between each label and the next.
+pub fn Picture.words(self) -> Text { @labels.map(label => label.words).join("|") }
+
 // SVG fills a point unless the loops wind around it as often one way as the other.
 pub fn Shape.covers(self, at: Point) -> Bool {
   var turns = 0

@@ -83,7 +83,7 @@ test "the wall shortens a name that doesn't fit, and the table keeps it whole" {
     write_file("towns", towns)
     expect run_command("map --heights deep --plan towns --trials 3 -o map.svg") == expected
     picture = viewer.view(read_file("map.svg") else panic("the map is saved"))
-    words = picture.labels.map(label => label.words).join("|")
+    words = picture.words()
     expect words.contains("|WAIMANALO HOMES…|100%|")
       and words.contains("|San Giovanni la Punta|100%|")
     expect words.count("|10.0 m deep, mostly from MOKUAWEOWEO NORTHWEST…|") == 2
