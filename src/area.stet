@@ -4,7 +4,7 @@ import random { Rng }
 import ./field { Field }
 import ./grid { Spot }
 import ./ground { Ground, Strip }
-import ./plan { Meters, Spread }
+import ./units { Meters, Spread }
 
 // Part of an area may be off the map.
 pub data Area {

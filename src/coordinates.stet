@@ -1,7 +1,7 @@
 // Map coordinates, which are meters east and north of a survey's origin.
 import big { Integer }
 import ./grid { Spot }
-import ./plan { Meters }
+import ./units { Meters }
 
 pub type Coordinate = F64 where it.is_finite()
 

@@ -2,7 +2,7 @@
 import ./coordinates { Axis, Coordinate, Placement }
 import ./grid { Grid }
 import ./heights { Height }
-import ./plan { Meters }
+import ./units { Meters }
 
 // A height is none if it's missing.
 pub data SurveyGrid { heights: Grid<Height?>, placement: Placement }

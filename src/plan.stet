@@ -6,14 +6,7 @@ import ./fissure { Fissure }
 import ./grid { Grid, Spot }
 import ./heights { Height }
 import ./terrain { Terrain }
-
-// These ranges are far wider than any real volcano needs. They keep a lobe to at least a liter, and
-// every volume within an Int.
-pub type Meters = F64 where 0.1 <= it <= 10_000.0
-pub type CubicMeters = F64 where 1.0 <= it <= 1e13
-pub type Spread = F64 where 0.0 <= it <= 1e6
-pub type Radius = F64 where 0.0 <= it <= 10_000.0
-pub type Weight = F64 where 0.0 < it <= 1e9
+import ./units { CubicMeters, Meters, Radius, Spread, Weight }
 
 pub type Name = Text where not it.is_blank(), "can't be blank"
 

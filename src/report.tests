@@ -1,9 +1,10 @@
 import ./grid { Spot }
 import ./heights
 import ./model
-import ./plan { Eruption, Radius, Vent }
+import ./plan { Eruption, Vent }
 import ./sample
 import ./terrain { Terrain }
+import ./units { Radius }
 
 test "a share is rounded, but never to all or nothing" {
   expect [0, 1, 5, 1234, 6665, 9994, 9999, 10_000].map(part => percent(part, 10_000))

@@ -6,8 +6,9 @@ import ./eruption { Lava }
 import ./field { Field }
 import ./grid { Grid, Spot }
 import ./ground { Ground }
-import ./plan { Meters, Plan, Vent, Village }
+import ./plan { Plan, Vent, Village }
 import ./terrain { Terrain }
+import ./units { Meters }
 
 // What the trials did to one village.
 pub data Exposure {

@@ -1,7 +1,8 @@
 import ./heights
 import ./model
-import ./plan { Eruption, Meters, Spread, Village }
+import ./plan { Eruption, Village }
 import ./sample
+import ./units { Spread }
 
 // Two valleys run south, on either side of a high ridge at x = 10. A vent is at the head of each.
 fn two_valleys() -> Terrain {
