@@ -9,6 +9,7 @@ import ./esri
 import ./grid { Grid }
 import ./heights { Height }
 import ./plan { Plan }
+import ./plan_file
 import ./poster
 import ./report
 import ./survey
@@ -51,7 +52,7 @@ fn read_text(file: cli.File) -> Text {
 
 fn read_plan<T>(file: cli.File, ground: Grid<T>, placement: Placement?) -> Plan {
   text = read_text(file)
-  plan.parse(text, ground, placement) catch e { fail Failure.bad_input("{file.text()}: {e}") }
+  plan_file.parse(text, ground, placement) catch e { fail Failure.bad_input("{file.text()}: {e}") }
 }
 
 fn with_plan(take ground: Grid<Height>, file: cli.File) -> Volcano {
@@ -59,15 +60,15 @@ fn with_plan(take ground: Grid<Height>, file: cli.File) -> Volcano {
   Volcano { terrain: Terrain(ground, parsed.sea_meters), plan: parsed }
 }
 
-fn read_volcano(file: cli.File, plan_file: cli.File) -> Volcano {
+fn read_volcano(file: cli.File, plan_source: cli.File) -> Volcano {
   text = read_text(file)
   if not esri.is_survey_grid(text) {
     ground = heights.parse(text) catch e { fail Failure.bad_input("{file.text()}: {e}") }
-    return with_plan(ground, plan_file)
+    return with_plan(ground, plan_source)
   }
 
   given = esri.parse(text) catch e { fail Failure.bad_input("{file.text()}: {e}") }
-  parsed = read_plan(plan_file, given.heights, given.placement)
+  parsed = read_plan(plan_source, given.heights, given.placement)
   terrain = Terrain.with_gaps(given.heights, parsed.sea_meters) catch e {
     fail Failure.bad_input("{file.text()}: {e}")
   }
@@ -86,7 +87,7 @@ fn print_to_stderr(text: Str) {
 }
 
 fn load_volcano(options: MapOptions) -> Volcano {
-  (site, plan_file) = match (options.volcano, options.heights, options.plan) {
+  (site, plan_source) = match (options.volcano, options.heights, options.plan) {
     (some(seed), none, none) => return volcano.make(seed)
     (some(seed), none, some(file)) => (with_plan(volcano.make(seed).terrain.heights, file), file)
     (none, some(heights_file), some(file)) => (read_volcano(heights_file, file), file)
@@ -94,7 +95,7 @@ fn load_volcano(options: MapOptions) -> Volcano {
   }
 
   site.plan.check_on_land(site.terrain) catch e {
-    fail Failure.bad_input("{plan_file.text()}: {e}")
+    fail Failure.bad_input("{plan_source.text()}: {e}")
   }
 
   site
@@ -174,7 +175,7 @@ fn run_map(options: MapOptions) {
 fn run(command: Command) {
   match command {
     :map(options) => run_map(options)
-    :plan(seed) => print(plan.format(volcano.make(seed).plan))
+    :plan(seed) => print(plan_file.format(volcano.make(seed).plan))
     :heights(seed) => print(heights.format(volcano.make(seed).terrain.heights))
   }
 }

@@ -1,6 +1,8 @@
+import ./plan_file
+
 test "any seed makes a mountain, with a plan that fits it" (seed: Int) {
   volcano = make(seed, 24)
-  expect plan.parse(plan.format(volcano.plan), volcano.terrain.heights) == volcano.plan
+  expect plan_file.parse(plan_file.format(volcano.plan), volcano.terrain.heights) == volcano.plan
   expect Set.of(volcano.plan.villages.map(village => village.name)).size == 12
   expect volcano.plan.villages.all(village => village.radius_meters == 300.0)
 

@@ -1,4 +1,5 @@
 import ./coordinates { Axis }
+import ./plan { Eruption }
 
 const sample = `
   {
