@@ -12,15 +12,14 @@ pub type Name = Text where not it.is_blank(), "can't be blank"
 // anywhere within the vent's spread, which for a fissure is measured from any one of its cells.
 pub data Vent {
   name: Name,
-  x: Int,
-  y: Int,
+  spot: Spot,
   to: Spot? = none,  // A fissure's far end.
   weight: Weight = 1.0,
   spread_meters: Spread = 0.0,
 }
 
 pub data Eruption { cubic_meters: CubicMeters, weight: Weight = 1.0 }
-pub data Village { name: Name, x: Int, y: Int, radius_meters: Radius = 0.0 }
+pub data Village { name: Name, spot: Spot, radius_meters: Radius = 0.0 }
 
 pub type Vents<V> = List<V> where not it.is_empty(), "needs at least one vent"
 pub type Eruptions = List<Eruption> where not it.is_empty(), "needs at least one size"
@@ -41,15 +40,12 @@ pub data Plan {
   villages: List<Village> = [],
 }
 
-pub fn Vent.spot(self) -> Spot { Spot { x: @x, y: @y } }
-pub fn Vent.fissure(self) -> Fissure? { Fissure.between(@spot(), try @to) }
-pub fn Village.spot(self) -> Spot { Spot { x: @x, y: @y } }
+pub fn Vent.fissure(self) -> Fissure? { Fissure.between(@spot, try @to) }
 pub fn Village.has_radius(self) -> Bool { @radius_meters > 0.0 }
 
 // Whether a cell is the vent's own, or one of its fissure's.
 pub spec fn Vent.has_cell(self, cell: Spot) -> Bool {
-  own = Spot { x: @x, y: @y }
-  fissure.is_between(cell, own, @to else own)
+  fissure.is_between(cell, @spot, @to else @spot)
 }
 
 // Whether a cell is within the spread of one of the vent's cells.
@@ -62,9 +58,9 @@ pub spec fn Vent.reaches(self, cell: Spot, cell_meters: Meters) -> Bool {
 pub fn Plan.has_sea(self) -> Bool { @sea_meters is not none }
 
 pub fn Plan.area_of(self, village: Village) -> Area {
-  claim result.center == Spot { x: village.x, y: village.y }
+  claim result.center == village.spot
 
-  Area(village.spot(), village.radius_meters, @cell_meters)
+  Area(village.spot, village.radius_meters, @cell_meters)
 }
 
 pub fn Eruption.liters(self) -> Int { whole_liters(@cubic_meters) }
@@ -93,18 +89,18 @@ pub InTheSea is Shown {
 // `terrain` is the ground that the plan was read for.
 pub fn Plan.check_on_land(self, terrain: Terrain) {
   claim succeeds
-    == (@vents.all(vent => not terrain.is_sea(vent.spot()))
+    == (@vents.all(vent => not terrain.is_sea(vent.spot))
       and @vents.all(vent => not (vent.to is some(end) and terrain.is_sea(end)))
-      and @villages.all(village => not terrain.is_sea(village.spot())))
+      and @villages.all(village => not terrain.is_sea(village.spot)))
 
   for vent in @vents {
-    if terrain.is_sea(vent.spot()) { fail InTheSea { name: vent.name, spot: vent.spot() } }
+    if terrain.is_sea(vent.spot) { fail InTheSea { name: vent.name, spot: vent.spot } }
     if vent.to is some(end) and terrain.is_sea(end) {
       fail InTheSea { name: far_end_of(vent.name), spot: end }
     }
   }
 
   for village in @villages {
-    if terrain.is_sea(village.spot()) { fail InTheSea { name: village.name, spot: village.spot() } }
+    if terrain.is_sea(village.spot) { fail InTheSea { name: village.name, spot: village.spot } }
   }
 }

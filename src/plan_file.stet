@@ -103,8 +103,7 @@ pub fn parse<T>(text: Str, ground: Grid<T>, placement: Placement? = none) -> Pla
       spot = locate(vent.name, (vent.x, vent.y, vent.east, vent.north), ground, placement)
       Vent {
         name: vent.name,
-        x: spot.x,
-        y: spot.y,
+        spot,
         to: vent.to.map(end => {
           locate(far_end_of(vent.name), (end.x, end.y, end.east, end.north), ground, placement)
         }),
@@ -116,7 +115,7 @@ pub fn parse<T>(text: Str, ground: Grid<T>, placement: Placement? = none) -> Pla
     villages: written.villages.map(village => {
       spot =
         locate(village.name, (village.x, village.y, village.east, village.north), ground, placement)
-      Village { name: village.name, x: spot.x, y: spot.y, radius_meters: village.radius_meters }
+      Village { name: village.name, spot, radius_meters: village.radius_meters }
     }),
   }
 }
@@ -148,8 +147,8 @@ fn locate<T>(
 fn write_vent(vent: Vent) -> WrittenVent {
   WrittenVent {
     name: vent.name,
-    x: vent.x,
-    y: vent.y,
+    x: vent.spot.x,
+    y: vent.spot.y,
     to: vent.to.map(end => WrittenEnd { x: end.x, y: end.y }),
     weight: vent.weight,
     spread_meters: vent.spread_meters,
@@ -159,8 +158,8 @@ fn write_vent(vent: Vent) -> WrittenVent {
 fn write_village(village: Village) -> WrittenVillage {
   WrittenVillage {
     name: village.name,
-    x: village.x,
-    y: village.y,
+    x: village.spot.x,
+    y: village.spot.y,
     radius_meters: village.radius_meters,
   }
 }

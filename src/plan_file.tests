@@ -30,7 +30,7 @@ fn with_far_end(value: Str) -> Text { sample.replace(`"y": 0`, `"y": 0, "to": ` 
 
 test "a plan is read, and written back" {
   plan = read(sample)
-  expect plan.vents == [Vent { name: "Summit", x: 3, y: 0, weight: 1.0 }]
+  expect plan.vents == [Vent { name: "Summit", spot: Spot { x: 3, y: 0 }, weight: 1.0 }]
   expect plan.eruptions[0].liters() == 2_500_000_000
   expect plan.liters_in(plan.lobe_meters) == 1_800_000
   expect plan.meters_of(450_000.0) == 0.5
@@ -62,9 +62,15 @@ test "every field of a plan is kept" {
     lobe_meters: 5.0,
     tongue_meters: 70.0,
     vents: [
-      Vent { name: "Maw", x: 1, y: 2, to: Spot { x: 3, y: 1 }, weight: 4.0, spread_meters: 60.0 },
+      Vent {
+        name: "Maw",
+        spot: Spot { x: 1, y: 2 },
+        to: Spot { x: 3, y: 1 },
+        weight: 4.0,
+        spread_meters: 60.0,
+      },
     ],
-    villages: [Village { name: "Ash", x: 2, y: 0, radius_meters: 80.0 }],
+    villages: [Village { name: "Ash", spot: Spot { x: 2, y: 0 }, radius_meters: 80.0 }],
   }
 
   expect read(format(plan)) == plan
@@ -106,7 +112,7 @@ test "a far end may be in either form, whichever its vent is in" {
   end = each(`{"x": 1, "y": 2}`, `{"east": 1030, "north": 500}`)
   start = each(`"x": 3, "y": 0`, `"east": 1090, "north": 589.5`)
   expect read_on_survey(with_far_end(end).replace(`"x": 3, "y": 0`, start)).vents
-    == [Vent { name: "Summit", x: 3, y: 0, to: Spot { x: 1, y: 2 } }]
+    == [Vent { name: "Summit", spot: Spot { x: 3, y: 0 }, to: Spot { x: 1, y: 2 } }]
 }
 
 test "a far end is refused as a vent's own cell would be, by the vent's name" {

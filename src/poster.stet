@@ -109,7 +109,7 @@ fn Frame.line(self, fissure: Fissure) -> Line {
 
 // A fissure is named by its middle, since its ends often meet other vents.
 fn Frame.vent_marker(self, vent: Vent) -> Marker {
-  fissure = vent.fissure() else return Marker { ..@marker(vent.name, vent.spot()), font: :plain }
+  fissure = vent.fissure() else return Marker { ..@marker(vent.name, vent.spot), font: :plain }
   (x, y) = @line(fissure).middle()
   Marker { name: vent.name, x, y, is_on_line: true, font: :plain }
 }
@@ -117,7 +117,7 @@ fn Frame.vent_marker(self, vent: Vent) -> Marker {
 // A name would hide much of a small outline, so it goes outside. In a large one it stays by the
 // badge, where it can't be taken for another village's.
 fn Frame.village_marker(self, village: Village, cell_meters: F64) -> Marker {
-  var marker = @marker(village.name, village.spot())
+  var marker = @marker(village.name, village.spot)
   outline = village.radius_meters / cell_meters * @cell_size
   if marker.radius < outline <= 4.0 * marker.radius { marker.radius = outline }
   marker
@@ -165,8 +165,8 @@ fn outlines(plan: Plan, frame: Frame) -> List<Html> {
     .filter(village => village.has_radius())
     .map(
       village => village_outline(
-        (F64(village.x) + 0.5) * cell,
-        (F64(village.y) + 0.5) * cell,
+        (F64(village.spot.x) + 0.5) * cell,
+        (F64(village.spot.y) + 0.5) * cell,
         village.radius_meters / plan.cell_meters * cell,
         frame.unit(),
       )

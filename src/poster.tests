@@ -11,7 +11,7 @@ fn poster_of(villages: List<Village>) -> Text {
   plan = Plan {
     title: "Fire & <Ice>",
     cell_meters: 100.0,
-    vents: [Vent { name: "Maw", x: 0, y: 0 }],
+    vents: [Vent { name: "Maw", spot: Spot { x: 0, y: 0 } }],
     eruptions: [Eruption { cubic_meters: 100.0 }],
     villages,
   }
@@ -21,18 +21,21 @@ fn poster_of(villages: List<Village>) -> Text {
 }
 
 test "vents and villages are marked at the centers of their cells" {
-  svg = poster_of([Village { name: "Ash", x: 1, y: 0 }])
+  svg = poster_of([Village { name: "Ash", spot: Spot { x: 1, y: 0 } }])
   expect svg.contains("<path d='M340 430m") and svg.contains(">Maw</text>")
   expect svg.contains(`<circle cx="940" cy="430"`) and svg.contains(">Ash</text>")
 }
 
 test "names can't break the file" {
-  svg = poster_of([Village { name: "</svg>\u{1}", x: 1, y: 0 }])
+  svg = poster_of([Village { name: "</svg>\u{1}", spot: Spot { x: 1, y: 0 } }])
   expect svg.contains("Fire &amp; &lt;Ice&gt;") and svg.contains("&lt;/svg&gt;\u{fffd}")
 }
 
 test "the panel ranks the villages, and has a true scale" {
-  svg = poster_of([Village { name: "Safe", x: 1, y: 0 }, Village { name: "Doomed", x: 0, y: 0 }])
+  svg = poster_of([
+    Village { name: "Safe", spot: Spot { x: 1, y: 0 } },
+    Village { name: "Doomed", spot: Spot { x: 0, y: 0 } },
+  ])
   (_, some(side)) = svg.cut_text("The villages buried most often") else panic("it has a ranking")
   words = side.split_text("</text>").map(part => part.cut_last('>').1 else "")
   expect words[1..9].join("|")
@@ -43,7 +46,8 @@ test "the panel ranks the villages, and has a true scale" {
 
 test "the panel copes with no villages, or many" {
   expect not poster_of([]).contains("The villages")
-  expect poster_of(List.filled(20, Village { name: "Ash", x: 1, y: 0 })).contains("and 6 more")
+  expect poster_of(List.filled(20, Village { name: "Ash", spot: Spot { x: 1, y: 0 } }))
+    .contains("and 6 more")
 }
 
 test "the small maps show single trials, and no more than were run" {
@@ -55,9 +59,9 @@ fn site_on(columns: Int, rows: Int, meters: fn(Spot) -> Int) -> Volcano {
     terrain: sample.land(columns, rows, meters),
     plan: Plan {
       cell_meters: 10.0,
-      vents: [Vent { name: "Maw", x: 1, y: 0, spread_meters: 10.0 }],
+      vents: [Vent { name: "Maw", spot: Spot { x: 1, y: 0 }, spread_meters: 10.0 }],
       eruptions: [Eruption { cubic_meters: 1500.0 }],
-      villages: [Village { name: "Ash", x: 3, y: 1 }],
+      villages: [Village { name: "Ash", spot: Spot { x: 3, y: 1 } }],
     },
   }
 }
@@ -204,7 +208,7 @@ test "a north arrow stands beside the large map, and points up at its N" {
 
 test "the wall gives the same ranks, shares and totals as the table" {
   var site = site_on(6, 4, spot => -spot.x - spot.y)
-  site.plan.villages = List.filled_by(4, y => Village { name: "V{y}", x: 3, y })
+  site.plan.villages = List.filled_by(4, y => Village { name: "V{y}", spot: Spot { x: 3, y } })
   outcome = survey.run(site.terrain, site.plan, 1, 200, 1)
   rows = report.standings(site.plan, outcome)
   expect rows[0].burials < 200 and rows[0].burials > rows[3].burials > 0 and outcome.off_map > 0
@@ -219,7 +223,7 @@ test "the wall gives the same ranks, shares and totals as the table" {
       "|{row.rank}|{row.village.name}|{report.percent(row.burials, 200)}|{row.depth()} deep"
     )
     expect (bars[index] / bars[0] - F64(row.burials) / F64(rows[0].burials)).abs() < 1e-6
-    badge = picture.insets[0].center(3, row.village.y, 6, 4)
+    badge = picture.insets[0].center(3, row.village.spot.y, 6, 4)
     expect is_labeled(picture, "{row.rank}", badge.x, badge.y)
   }
 
@@ -231,8 +235,8 @@ test "a village with a radius is outlined to scale, by a thin line that's clippe
   (columns, rows) = each((6, 4), (40, 90))
   var site = site_on(columns, rows, _ => 0)
   site.plan.villages += [
-    Village { name: "Inland", x: 2, y: 1, radius_meters: 14.0 },
-    Village { name: "Coast", x: 0, y: 3, radius_meters: 35.0 },
+    Village { name: "Inland", spot: Spot { x: 2, y: 1 }, radius_meters: 14.0 },
+    Village { name: "Coast", spot: Spot { x: 0, y: 3 }, radius_meters: 35.0 },
   ]
 
   picture = picture_of(site, 1, 1)
@@ -240,7 +244,7 @@ test "a village with a radius is outlined to scale, by a thin line that's clippe
   expect map.rings.size == 4  // Each has a pale line and a dark one.
   for index, ring in map.rings {
     village = site.plan.villages[1 + index / 2]
-    expect is_near(ring.center, map.center(village.x, village.y, columns, rows))
+    expect is_near(ring.center, map.center(village.spot.x, village.spot.y, columns, rows))
     expect (ring.radius / map.width * F64(10 * columns) - village.radius_meters).abs() < 1e-6
     expect 1.0 < ring.line_width < 3.0
   }
@@ -262,8 +266,8 @@ test "if no village has a radius, neither the map nor its key has an outline" {
 
 test "the wall counts lava in a village's outskirts" {
   svg = poster_of([
-    Village { name: "Dot", x: 1, y: 0 },
-    Village { name: "Wide", x: 1, y: 0, radius_meters: 100.0 },
+    Village { name: "Dot", spot: Spot { x: 1, y: 0 } },
+    Village { name: "Wide", spot: Spot { x: 1, y: 0 }, radius_meters: 100.0 },
   ])
   words = viewer.view(svg).words()
   expect words.contains(
@@ -274,7 +278,9 @@ test "the wall counts lava in a village's outskirts" {
 test "a name goes outside a small outline, and stays by the badge in a large one" {
   // A meter is 6 units on the page, and a name starts 3 units beyond what it keeps clear of.
   (meters, clearance) = each((1.0, 10.0), (3.0, 18.0), (30.0, 10.0))
-  picture = viewer.view(poster_of([Village { name: "Ash", x: 1, y: 0, radius_meters: meters }]))
+  picture = viewer.view(poster_of([
+    Village { name: "Ash", spot: Spot { x: 1, y: 0 }, radius_meters: meters },
+  ]))
   name = picture.labels.first_where(label => label.words == "Ash") else panic("it's named")
   expect name.at.x == picture.circles[0].x + clearance + 3.0
 }
@@ -322,7 +328,7 @@ test "on all five maps the sea is as in the key, and the land beside it keeps it
 test "the shading runs right up to the coast, and not over the water to the far shore" {
   // The vent is on the west shore of a channel, which no lava can cross.
   var site = with_sea(site_on(6, 3, spot => if spot.x == 3 { -500 } else { 30 - 5 * spot.x }), 0.0)
-  site.plan.vents = [Vent { name: "Maw", x: 2, y: 0 }]
+  site.plan.vents = [Vent { name: "Maw", spot: Spot { x: 2, y: 0 } }]
   picture = picture_of(site, 1, 20)
   map = picture.insets[0]
 
@@ -358,7 +364,12 @@ test "the wall gives all three shares if the plan has a sea, and otherwise doesn
 
 test "a fissure is one thin line with one name, and the key explains it" {
   var site = site_on(40, 30, _ => 0)
-  site.plan.vents.insert(0, Vent { name: "Rift", x: 9, y: 25, to: Spot { x: 15, y: 5 } })
+  site.plan.vents.insert(0, Vent {
+    name: "Rift",
+    spot: Spot { x: 9, y: 25 },
+    to: Spot { x: 15, y: 5 },
+  })
+
   picture = picture_of(site, 1, 4)
   map = picture.insets[0]
   [pale, dark, key_pale, key_dark] =
@@ -383,7 +394,7 @@ test "a fissure is one thin line with one name, and the key explains it" {
 
 test "the small maps mark where a fissure opened" {
   var site = site_on(40, 30, _ => 0)
-  site.plan.vents = [Vent { name: "Rift", x: 9, y: 25, to: Spot { x: 15, y: 5 } }]
+  site.plan.vents = [Vent { name: "Rift", spot: Spot { x: 9, y: 25 }, to: Spot { x: 15, y: 5 } }]
   picture = picture_of(site, 1, 4)
   for number, (chosen, _) in sample.trials(site.terrain, site.plan, 1, 4) {
     opening = chosen.opening
@@ -398,13 +409,16 @@ test "a vent whose far end is its own cell has an ordinary vent's map, with no l
   expect ordinary.strokes.is_empty()
   expect not ordinary.labels.any(label => label.words.contains("fissure"))
 
-  site.plan.vents[0].to = site.plan.vents[0].spot()
+  site.plan.vents[0].to = site.plan.vents[0].spot
   expect picture_of(site, 1, 50) == ordinary
 }
 
 test "a village that has no bar has that room for its name" {
   name = "WAIMANALO HOMESTEADS"
-  svg = poster_of([Village { name, x: 0, y: 0 }, Village { name, x: 1, y: 0 }])
+  svg = poster_of([
+    Village { name, spot: Spot { x: 0, y: 0 } },
+    Village { name, spot: Spot { x: 1, y: 0 } },
+  ])
   words = viewer.view(svg).words()
   expect words.contains("|1|WAIMANALO HOMES…|100%|") and words.contains("|2|{name}|0%|")
 }

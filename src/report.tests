@@ -20,13 +20,16 @@ test "villages are ranked by burials, and ties share a rank" {
   // Each eruption is one lobe, which stays on its vent.
   plan = Plan {
     cell_meters: 10.0,
-    vents: [Vent { name: "Rare", x: 0, y: 0 }, Vent { name: "Busy", x: 2, y: 0, weight: 9.0 }],
+    vents: [
+      Vent { name: "Rare", spot: Spot { x: 0, y: 0 } },
+      Vent { name: "Busy", spot: Spot { x: 2, y: 0 }, weight: 9.0 },
+    ],
     eruptions: [Eruption { cubic_meters: 150.0 }],
     villages: [
-      Village { name: "Safe", x: 1, y: 0 },
-      Village { name: "Twin B", x: 2, y: 0 },
-      Village { name: "Edge", x: 0, y: 0 },
-      Village { name: "Twin A", x: 2, y: 0 },
+      Village { name: "Safe", spot: Spot { x: 1, y: 0 } },
+      Village { name: "Twin B", spot: Spot { x: 2, y: 0 } },
+      Village { name: "Edge", spot: Spot { x: 0, y: 0 } },
+      Village { name: "Twin A", spot: Spot { x: 2, y: 0 } },
     ],
   }
 
@@ -50,12 +53,14 @@ test "each row of the table is what the trials did to that village" (
   ground = Terrain(heights.parse("9 9 9 30\n6 5 6 30\n3 2 1 30"))
   plan = Plan {
     cell_meters: 10.0,
-    vents: [Vent { name: "West", x: 0, y: 0 }, Vent { name: "East", x: 2, y: 0 }],
+    vents: [
+      Vent { name: "West", spot: Spot { x: 0, y: 0 } },
+      Vent { name: "East", spot: Spot { x: 2, y: 0 } },
+    ],
     eruptions: [Eruption { cubic_meters: 150.0 }, Eruption { cubic_meters: 1300.0 }],
     villages: List.filled_by(places.size, i => Village {
       name: "V{i}",
-      x: places[i].0,
-      y: places[i].1,
+      spot: Spot { x: places[i].0, y: places[i].1 },
       radius_meters: Radius.of(F64(places[i].2)) else panic("it's in range"),
     }),
   }
@@ -84,7 +89,7 @@ test "a mean depth keeps its part of a liter" {
   // On the smallest cell, a liter is 0.1 m deep.
   plan = Plan {
     cell_meters: 0.1,
-    vents: [Vent { name: "Maw", x: 0, y: 0 }],
+    vents: [Vent { name: "Maw", spot: Spot { x: 0, y: 0 } }],
     eruptions: [Eruption { cubic_meters: 1.0 }],
   }
 
@@ -99,12 +104,12 @@ test "a mean depth keeps its part of a liter" {
 
 test "a rift that's given as several vents of one name can be where the lava mostly came from" {
   // All four open on the village, and the rift's three erupt twice as often as the summit.
-  rift = Vent { name: "Rift", x: 0, y: 0, weight: 2.0 }
+  rift = Vent { name: "Rift", spot: Spot { x: 0, y: 0 }, weight: 2.0 }
   plan = Plan {
     cell_meters: 10.0,
-    vents: [rift, rift, rift, Vent { name: "Summit", x: 0, y: 0, weight: 3.0 }],
+    vents: [rift, rift, rift, Vent { name: "Summit", spot: Spot { x: 0, y: 0 }, weight: 3.0 }],
     eruptions: [Eruption { cubic_meters: 150.0 }],
-    villages: [Village { name: "Ash", x: 0, y: 0 }],
+    villages: [Village { name: "Ash", spot: Spot { x: 0, y: 0 } }],
   }
 
   rows = standings(plan, survey.run(Terrain(heights.parse("0")), plan, 1, 1000, 1))
@@ -118,18 +123,18 @@ test "no name buried a village more often than the one it's mostly from" (
 ) {
   // Each vent has one of three names and one of three cells, and buries just its own cell.
   ground = Terrain(heights.parse("0 0 0"))
-  listed =
-    [Vent { name: "N0", x: 0, y: 0 }] + vents.map(((name, x)) => Vent { name: "N{name}", x, y: 0 })
+  listed = [Vent { name: "N0", spot: Spot { x: 0, y: 0 } }]
+    + vents.map(((name, x)) => Vent { name: "N{name}", spot: Spot { x, y: 0 } })
   plan = Plan {
     cell_meters: 10.0,
     vents: listed,
     eruptions: [Eruption { cubic_meters: 150.0 }],
-    villages: List.filled_by(3, x => Village { name: "V{x}", x, y: 0 }),
+    villages: List.filled_by(3, x => Village { name: "V{x}", spot: Spot { x, y: 0 } }),
   }
 
   sources = sample.trials(ground, plan, seed, 5 * trials).map(((chosen, _)) => listed[chosen.vent])
   for row in standings(plan, survey.run(ground, plan, seed, 5 * trials, 1)) {
-    hits = sources.filter(vent => vent.x == row.village.x)
+    hits = sources.filter(vent => vent.spot.x == row.village.spot.x)
     counts = listed.map(vent => hits.count(hit => hit.name == vent.name))
     first = counts.find_where(count => count > 0 and counts.all(other => other <= count))
     expect row.harm?.worst_vent == first.map(index => listed[index].name)

@@ -188,16 +188,16 @@ fn lava_of(plan: Plan) -> Lava {
 }
 
 pub fn bare_field(terrain: Terrain, plan: Plan) -> Field {
-  Field.new(ground_of(terrain, plan), plan.vents[0].spot())
+  Field.new(ground_of(terrain, plan), plan.vents[0].spot)
 }
 
 // Picks the cell that a vent's spread is measured from. A fissure may cross the sea, and only its
 // cells on land are picked. An ordinary vent draws no number here, as that would change its trials.
 fn choose_center(ground: Ground, vent: Vent, edit rng: Rng) -> Spot {
-  require ground.is_land(vent.spot())
+  require ground.is_land(vent.spot)
   claim ground.is_land(result) and vent.has_cell(result)
 
-  fissure = vent.fissure() else return vent.spot()
+  fissure = vent.fissure() else return vent.spot
   loop {
     cell = fissure.cell(rng.between(0, fissure.steps()))
     if ground.is_land(cell) { return cell }
@@ -206,7 +206,7 @@ fn choose_center(ground: Ground, vent: Vent, edit rng: Rng) -> Spot {
 
 // Picks any land that's within the vent's spread.
 fn choose_opening(ground: Ground, vent: Vent, cell_meters: Meters, edit rng: Rng) -> Spot {
-  require ground.is_land(vent.spot())
+  require ground.is_land(vent.spot)
   claim ground.is_land(result) and vent.reaches(result, cell_meters)
   claim if vent.spread_meters == 0.0 { vent.has_cell(result) }
 
@@ -333,7 +333,7 @@ fn run_share(ground: Frozen<Ground>, plan: Plan, seed: Int, first: Int, end: Int
   claim result.covers(ground, plan, seed, first, end)
 
   var survey = Survey.empty(ground.levels.columns, ground.levels.rows, plan)
-  var field = Field.new(ground, plan.vents[0].spot())
+  var field = Field.new(ground, plan.vents[0].spot)
   for number in first..end {
     invariant field.ground == ground
     invariant survey.covers(ground, plan, seed, first, number)

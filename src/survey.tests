@@ -13,12 +13,15 @@ fn valley_plan() -> Plan {
   Plan {
     cell_meters: 10.0,
     tongue_meters: 100.0,
-    vents: [Vent { name: "West", x: 5, y: 2, weight: 3.0 }, Vent { name: "East", x: 15, y: 2 }],
+    vents: [
+      Vent { name: "West", spot: Spot { x: 5, y: 2 }, weight: 3.0 },
+      Vent { name: "East", spot: Spot { x: 15, y: 2 } },
+    ],
     eruptions: [Eruption { cubic_meters: 1234.567 }, Eruption { cubic_meters: 20_000.0 }],
     villages: [
-      Village { name: "Ridge", x: 10, y: 8 },
-      Village { name: "West valley", x: 5, y: 14 },
-      Village { name: "East valley", x: 15, y: 14 },
+      Village { name: "Ridge", spot: Spot { x: 10, y: 8 } },
+      Village { name: "West valley", spot: Spot { x: 5, y: 14 } },
+      Village { name: "East valley", spot: Spot { x: 15, y: 14 } },
     ],
   }
 }
@@ -26,10 +29,10 @@ fn valley_plan() -> Plan {
 // These share cells, and some reach over the map's edge.
 fn wide_villages() -> List<Village> {
   [
-    Village { name: "Both valleys", x: 10, y: 8, radius_meters: 50.0 },
-    Village { name: "Hillside", x: 7, y: 9, radius_meters: 15.0 },
-    Village { name: "Corner", x: 20, y: 29, radius_meters: 64.0 },
-    Village { name: "County", x: 0, y: 0, radius_meters: 10_000.0 },
+    Village { name: "Both valleys", spot: Spot { x: 10, y: 8 }, radius_meters: 50.0 },
+    Village { name: "Hillside", spot: Spot { x: 7, y: 9 }, radius_meters: 15.0 },
+    Village { name: "Corner", spot: Spot { x: 20, y: 29 }, radius_meters: 64.0 },
+    Village { name: "County", spot: Spot { x: 0, y: 0 }, radius_meters: 10_000.0 },
   ]
 }
 
@@ -56,7 +59,7 @@ test "a survey matches trials that are each run on a new field" (
     hits = flows.filter(flow => model.deepest(flow, village, 10.0) > 0)
     expect survey.villages[index] == Exposure {
       burials: hits.size,
-      burials_by_vent: plan.vents.map(vent => hits.count(flow => flow.vent == vent.spot())),
+      burials_by_vent: plan.vents.map(vent => hits.count(flow => flow.vent == vent.spot)),
       liters: hits.sum(flow => model.deepest(flow, village, 10.0)),
     }
   }
@@ -72,15 +75,18 @@ test "a radius changes no cell's count and no total" (seed: Int, trials: Few) {
 test "a village over two pits is buried in every trial, though each pit is in only half" {
   plan = Plan {
     cell_meters: 10.0,
-    vents: [Vent { name: "West", x: 1, y: 1 }, Vent { name: "East", x: 3, y: 1 }],
+    vents: [
+      Vent { name: "West", spot: Spot { x: 1, y: 1 } },
+      Vent { name: "East", spot: Spot { x: 3, y: 1 } },
+    ],
     eruptions: [Eruption { cubic_meters: 1000.0 }],
-    villages: [Village { name: "Between", x: 2, y: 1, radius_meters: 10.0 }],
+    villages: [Village { name: "Between", spot: Spot { x: 2, y: 1 }, radius_meters: 10.0 }],
   }
 
   survey =
     run(Terrain(heights.parse("99 99 99 99 99\n99 0 99 0 99\n99 99 99 99 99")), plan, 1, 1000, 3)
   expect survey.villages[0].burials == 1000
-  expect plan.vents.all(vent => 450 < survey.burials.at(vent.spot()) < 550)
+  expect plan.vents.all(vent => 450 < survey.burials.at(vent.spot) < 550)
 }
 
 test "valleys are buried again and again, by their own vents, and the ridge is spared" {
@@ -103,7 +109,7 @@ test "another seed gives other flows" {
 
 test "a vent opens anywhere in its spread that's on the map" {
   var rng = random.new(1)
-  vent = Vent { name: "Fissure", x: 0, y: 1, spread_meters: 20.0 }
+  vent = Vent { name: "Fissure", spot: Spot { x: 0, y: 1 }, spread_meters: 20.0 }
   openings =
     List.filled_by(200, _ => choose_opening(sample.dry(Grid.filled(9, 9, 0)), vent, 10.0, edit rng))
   expect Set.of(openings.map(spot => (spot.x, spot.y)))
@@ -115,7 +121,7 @@ test "a vent opens only on land in its spread, and on each cell as often as anot
     0, 0, 0, 0, 0, 0, 0, 1, 0, 1, 1, 0, 0, 0, 0, 1, 0, 0, 0, 0, 1, 0, 0, 0,
   ]))
   var rng = random.new(1)
-  vent = Vent { name: "Fissure", x: 3, y: 1, spread_meters: 20.0 }
+  vent = Vent { name: "Fissure", spot: Spot { x: 3, y: 1 }, spread_meters: 20.0 }
   openings = List.filled_by(4000, _ => choose_opening(ground.value, vent, 10.0, edit rng))
   counts =
     [(1, 1), (3, 1), (4, 1), (3, 2)].map(((x, y)) => openings.count(spot => spot == Spot { x, y }))
@@ -138,7 +144,7 @@ test "on cells of any size, a vent opens on just the land that's within its spre
   cell_meters = Meters.of(sample.decimal(cell, 3)) else panic("it's in range")
   for spread in [steps * cell, steps * cell - 1] {
     spread_meters = Spread.of(sample.decimal(spread, 3)) else panic("it's in range")
-    vent = Vent { name: "Maw", x: 1, y: 0, to: ends[1], spread_meters }
+    vent = Vent { name: "Maw", spot: Spot { x: 1, y: 0 }, to: ends[1], spread_meters }
     var opened = levels.map(_ => false)
     for _ in 0..2000 {
       opened.set(choose_opening(ground.value, vent, cell_meters, edit rng), true)
@@ -157,7 +163,7 @@ test "a vent with a wide spread finds a lone rock in a wide sea at once" {
   rock = Spot { x: 200, y: 300 }
   ground = sample.coast(Grid.filled_by(500, 500, spot => if spot == rock { 1 } else { 0 }))
   var rng = random.new(1)
-  vent = Vent { name: "Rock", x: rock.x, y: rock.y, spread_meters: 1e6 }
+  vent = Vent { name: "Rock", spot: rock, spread_meters: 1e6 }
   for _ in 0..100_000 {
     expect choose_opening(ground.value, vent, 10.0, edit rng) == rock
   }
@@ -178,11 +184,11 @@ test "however little land a spread has, it's found at once, and each cell as oft
 
   ground = sample.coast(levels)
   spread_meters = Spread.of(F64(10 * reach)) else panic("it's in range")
-  vent = Vent { name: "Maw", x: reefs[0].x, y: reefs[0].y, spread_meters }
+  vent = Vent { name: "Maw", spot: reefs[0], spread_meters }
   var counts = Map<Spot, Int>()
   for index, level in levels.cells {
     spot = levels.spot_at(index)
-    is_within = (spot.x - vent.x).pow(2) + (spot.y - vent.y).pow(2) <= reach * reach
+    is_within = (spot.x - vent.spot.x).pow(2) + (spot.y - vent.spot.y).pow(2) <= reach * reach
     if level != 0 and is_within { counts[spot] = 0 }
   }
 
@@ -209,12 +215,12 @@ test "with no spread, a fissure opens on all of its cells and on no others" (
 ) {
   var rng = random.new(seed)
   (ground, to) = (sample.dry(Grid.filled(9, 9, 0)), Spot { x: end.0, y: end.1 })
-  vent = Vent { name: "Rift", x, y, to }
+  vent = Vent { name: "Rift", spot: Spot { x, y }, to }
   openings = List.filled_by(400, _ => choose_opening(ground, vent, 10.0, edit rng))
-  cells: List<(Int, Int)> = if to == vent.spot() {
+  cells: List<(Int, Int)> = if to == vent.spot {
     [(to.x, to.y)]
   } else {
-    model.fissure_cells(vent.spot(), to)
+    model.fissure_cells(vent.spot, to)
   }
 
   expect Set.of(openings.map(spot => (spot.x, spot.y))) == Set.of(cells)
@@ -222,11 +228,17 @@ test "with no spread, a fissure opens on all of its cells and on no others" (
 
 test "a fissure across a channel opens evenly on its land, and keeps its whole weight" {
   // No spread here reaches another cell.
-  rift = Vent { name: "Rift", x: 0, y: 0, to: Spot { x: 5, y: 0 }, spread_meters: each(0.0, 9.0) }
+  rift = Vent {
+    name: "Rift",
+    spot: Spot { x: 0, y: 0 },
+    to: Spot { x: 5, y: 0 },
+    spread_meters: each(0.0, 9.0),
+  }
+
   plan = Plan {
     cell_meters: 10.0,
     sea_meters: 0.0,
-    vents: [rift, Vent { name: "Maw", x: 6, y: 0 }],
+    vents: [rift, Vent { name: "Maw", spot: Spot { x: 6, y: 0 } }],
     eruptions: [Eruption { cubic_meters: 200.0 }],
   }
 
@@ -239,8 +251,14 @@ test "a fissure's trials are the same from either end, and on any number of core
   seed: Int,
   workers: Few,
 ) {
-  rift = Vent { name: "Rift", x: 3, y: 2, to: Spot { x: 17, y: 9 }, spread_meters: 20.0 }
-  swapped = Vent { ..rift, x: 17, y: 9, to: rift.spot() }
+  rift = Vent {
+    name: "Rift",
+    spot: Spot { x: 3, y: 2 },
+    to: Spot { x: 17, y: 9 },
+    spread_meters: 20.0,
+  }
+
+  swapped = Vent { ..rift, spot: Spot { x: 17, y: 9 }, to: rift.spot }
   expect run(two_valleys(), Plan { ..valley_plan(), vents: [rift] }, seed, 9, 1)
     == run(two_valleys(), Plan { ..valley_plan(), vents: [swapped] }, seed, 9, workers)
 }
@@ -261,7 +279,7 @@ test "vents and sizes are picked by their weights, and apart from each other" {
 
   ground = sample.dry(Grid.filled(21, 30, 0))
   trials = List.filled_by(10_000, number => choose_trial(ground, plan, 1, number))
-  expect trials.all(trial => trial.opening == plan.vents[trial.vent].spot())
+  expect trials.all(trial => trial.opening == plan.vents[trial.vent].spot)
   for (vent, liters, expected) in [
     (0, 1000, 1500),
     (0, 2000, 6000),
@@ -290,7 +308,7 @@ test "a flow that meets the edge runs over it, and spares a village further alon
   ground = sample.land(each(100, 61), 100, spot => 3000 - 14 * (spot.x + spot.y))
   plan = Plan {
     cell_meters: 50.0,
-    vents: [Vent { name: "Maw", x: 50, y: 10 }],
+    vents: [Vent { name: "Maw", spot: Spot { x: 50, y: 10 } }],
     eruptions: [Eruption { cubic_meters: 5e6 }],
   }
 

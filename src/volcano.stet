@@ -40,22 +40,14 @@ fn spot_near(land: Relief, place: Place) -> Spot {
 // The summit, and four vents spread around its flanks.
 fn make_vents(land: Relief, edit rng: Rng) -> List<Vent> {
   top = spot_near(land, land.summit)
-  var vents: List<Vent> = [
-    Vent { name: "Summit", x: top.x, y: top.y, weight: 3.0, spread_meters: 600.0 },
-  ]
+  var vents: List<Vent> = [Vent { name: "Summit", spot: top, weight: 3.0, spread_meters: 600.0 }]
   first = rng.below(8)
   for quarter in 0..4 {
     eighth = (first + 2 * quarter) % 8
     angle = (F64(eighth) + 0.9 * (rng.float() - 0.5)) * tau / 8.0
     spot = spot_near(land, land.summit + heading(angle) * (1300.0 + 1000.0 * rng.float()))
     weight = F64(rng.between(1, 3))
-    vents.push(Vent {
-      name: "{compass[eighth]} flank",
-      x: spot.x,
-      y: spot.y,
-      weight,
-      spread_meters: 500.0,
-    })
+    vents.push(Vent { name: "{compass[eighth]} flank", spot, weight, spread_meters: 500.0 })
   }
 
   vents
@@ -71,7 +63,7 @@ fn make_villages(land: Relief, names: [Text], edit rng: Rng) -> List<Village> {
     })
 
     spot = sites.max_by(site => land.catchment.at(site)) else panic("there's at least one site")
-    Village { name: names[index], x: spot.x, y: spot.y, radius_meters: 300.0 }
+    Village { name: names[index], spot, radius_meters: 300.0 }
   })
 }
 

@@ -6,7 +6,7 @@ test "any seed makes a mountain, with a plan that fits it" (seed: Int) {
   expect Set.of(volcano.plan.villages.map(village => village.name)).size == 12
   expect volcano.plan.villages.all(village => village.radius_meters == 300.0)
 
-  summit = volcano.terrain.heights.at(volcano.plan.vents[0].spot())
+  summit = volcano.terrain.heights.at(volcano.plan.vents[0].spot)
   expect volcano.terrain.heights.cells[..24].all(edge => edge < summit)
 }
 
