@@ -8,6 +8,7 @@ import ./coordinates { Placement }
 import ./esri
 import ./grid { Grid }
 import ./heights { Height }
+import ./place { Extent }
 import ./plan { Plan }
 import ./plan_file
 import ./poster
@@ -52,7 +53,9 @@ fn read_text(file: cli.File) -> Text {
 
 fn read_plan<T>(file: cli.File, ground: Grid<T>, placement: Placement?) -> Plan {
   text = read_text(file)
-  plan_file.parse(text, ground, placement) catch e { fail Failure.bad_input("{file.text()}: {e}") }
+  plan_file.parse(text, Extent { columns: ground.columns, rows: ground.rows, placement }) catch e {
+    fail Failure.bad_input("{file.text()}: {e}")
+  }
 }
 
 fn with_plan(take ground: Grid<Height>, file: cli.File) -> Volcano {

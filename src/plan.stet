@@ -3,6 +3,7 @@ import ./area { Area }
 import ./fissure { Fissure }
 import ./grid { Spot }
 import ./heights { Height }
+import ./place { BadPlace, far_end_of }
 import ./terrain { Terrain }
 import ./units { CubicMeters, Meters, Radius, Spread, Weight }
 
@@ -77,15 +78,6 @@ fn whole_liters(cubic_meters: F64) -> Int {
   (cubic_meters * 1000.0).round().to_int() else panic("the plan's ranges keep volumes in an Int")
 }
 
-// What a refusal calls a vent's `to`.
-pub fn far_end_of(name: Str) -> Text { "{name} (far end)" }
-
-pub data InTheSea { name: Text, spot: Spot }
-
-pub InTheSea is Shown {
-  fn text(self) -> LogLine { "{@name} at x {@spot.x}, y {@spot.y} is in the sea" }
-}
-
 // `terrain` is the ground that the plan was read for.
 pub fn Plan.check_on_land(self, terrain: Terrain) {
   claim succeeds
@@ -94,13 +86,18 @@ pub fn Plan.check_on_land(self, terrain: Terrain) {
       and @villages.all(village => not terrain.is_sea(village.spot)))
 
   for vent in @vents {
-    if terrain.is_sea(vent.spot) { fail InTheSea { name: vent.name, spot: vent.spot } }
+    if terrain.is_sea(vent.spot) {
+      fail BadPlace { name: vent.name, fault: :in_the_sea(vent.spot) }
+    }
+
     if vent.to is some(end) and terrain.is_sea(end) {
-      fail InTheSea { name: far_end_of(vent.name), spot: end }
+      fail BadPlace { name: far_end_of(vent.name), fault: :in_the_sea(end) }
     }
   }
 
   for village in @villages {
-    if terrain.is_sea(village.spot) { fail InTheSea { name: village.name, spot: village.spot } }
+    if terrain.is_sea(village.spot) {
+      fail BadPlace { name: village.name, fault: :in_the_sea(village.spot) }
+    }
   }
 }

@@ -1,4 +1,6 @@
 import ./coordinates { Axis }
+import ./grid { Spot }
+import ./place { BadPlace }
 import ./plan { Eruption }
 
 const sample = `
@@ -10,14 +12,16 @@ const sample = `
   }
   `
 
-fn read(text: Str) -> Plan { parse(text, Grid.filled(4, 3, 0)) }
+fn read(text: Str) -> Plan { parse(text, Extent { columns: 4, rows: 3 }) }
 
 // The same ground, from 1000 to 1120 east and from 500 to 590 north.
 fn read_on_survey(text: Str) -> Plan {
-  parse(text, Grid.filled(4, 3, 0), Placement {
+  placement = Placement {
     east: Axis { start: 1000.0, is_center: false, cells: 4, cell_meters: 30.0 },
     north: Axis { start: 515.0, is_center: true, cells: 3, cell_meters: 30.0 },
-  })
+  }
+
+  parse(text, Extent { columns: 4, rows: 3, placement })
 }
 
 fn with_radius(value: Str) -> Text {
@@ -84,8 +88,15 @@ test "only a survey grid's plan may leave out the cells' size, and it can't give
 }
 
 test "a vent or a village has to be on the map" {
-  expect read(sample.replace(`"x": 3`, `"x": 4`)) fails OffTheMap { name: "Summit", .. }
-  expect read(sample.replace(`"y": 2`, `"y": -1`)) fails OffTheMap { name: "Ash", .. }
+  expect read(sample.replace(`"x": 3`, `"x": 4`)) fails BadPlace {
+    name: "Summit",
+    fault: :off_the_map(_, _),
+  }
+
+  expect read(sample.replace(`"y": 2`, `"y": -1`)) fails BadPlace {
+    name: "Ash",
+    fault: :off_the_map(_, _),
+  }
 }
 
 test "a place gives just one whole pair, and map coordinates only on a survey grid" {
@@ -100,11 +111,12 @@ test "a place gives just one whole pair, and map coordinates only on a survey gr
   if given == by_cell or given == on_map {
     expect read_on_survey(text) == read(sample)
   } else {
-    expect read_on_survey(text) fails BadPlace.not_one_pair(named) and named == name
+    expect read_on_survey(text) fails BadPlace { name: named, fault: :not_one_pair }
+      and named == name
   }
 
   if given == on_map {
-    expect read(text) fails BadPlace.no_survey(named) and named == name
+    expect read(text) fails BadPlace { name: named, fault: :no_survey } and named == name
   }
 }
 
@@ -118,7 +130,8 @@ test "a far end may be in either form, whichever its vent is in" {
 test "a far end is refused as a vent's own cell would be, by the vent's name" {
   name = "Summit (far end)"
   for end in [`{"x": 4, "y": 0}`, `{"x": 0, "y": -1}`] {
-    expect read(with_far_end(end)) fails OffTheMap { name: named, .. } and named == name
+    expect read(with_far_end(end)) fails BadPlace { name: named, fault: :off_the_map(_, _) }
+      and named == name
   }
 
   for end in [
@@ -127,12 +140,14 @@ test "a far end is refused as a vent's own cell would be, by the vent's name" {
     `{"x": 1, "north": 500}`,
     `{"x": 1, "y": 2, "east": 1030, "north": 500}`,
   ] {
-    expect read_on_survey(with_far_end(end)) fails BadPlace.not_one_pair(named) and named == name
+    expect read_on_survey(with_far_end(end)) fails BadPlace { name: named, fault: :not_one_pair }
+      and named == name
   }
 
   border = with_far_end(`{"east": 1120, "north": 500}`)
-  expect read(border) fails BadPlace.no_survey(named) and named == name
-  expect read_on_survey(border) fails BadPlace.off_the_survey(other, _, _, _) and other == name
+  expect read(border) fails BadPlace { name: named, fault: :no_survey } and named == name
+  expect read_on_survey(border) fails BadPlace { name: other, fault: :off_the_survey(_, _, _) }
+    and other == name
   for end in [
     "null",
     "[1, 2]",
@@ -169,6 +184,13 @@ test "a value that makes no sense is refused, and so is a misspelled name" {
     (`{"cubic_meters": 2.5e6, "weight": 3}`, ""),
   )
   expect read(sample.replace(good, bad)) fails json.Error { .. }
+}
+
+test "of two mistakes in one vent or village, the first is reported" {
+  expect read(sample.replace(`"x": 3`, `"x": 1.5, "weight": 0`)) fails json.Error { path, .. }
+    and path == "vents[0].x"
+  expect read(sample.replace(`"x": 1`, `"x": 1.5, "size": 0`)) fails json.Error { path: other, .. }
+    and other == "villages[0].x"
 }
 
 test "the smallest lobe holds a liter, and the largest volumes fit" {

@@ -1,8 +1,10 @@
+import ./place { Extent }
 import ./plan_file
 
 test "any seed makes a mountain, with a plan that fits it" (seed: Int) {
   volcano = make(seed, 24)
-  expect plan_file.parse(plan_file.format(volcano.plan), volcano.terrain.heights) == volcano.plan
+  expect plan_file.parse(plan_file.format(volcano.plan), Extent { columns: 24, rows: 18 })
+    == volcano.plan
   expect Set.of(volcano.plan.villages.map(village => village.name)).size == 12
   expect volcano.plan.villages.all(village => village.radius_meters == 300.0)
 
