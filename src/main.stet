@@ -4,12 +4,10 @@ import cores
 import io
 import system
 import unix { Stderr }
-import ./coordinates { Placement }
-import ./esri
+import ./esri { SurveyGrid }
 import ./grid { Grid }
 import ./heights { Height }
 import ./place { Extent }
-import ./plan { Plan }
 import ./plan_file
 import ./poster
 import ./report
@@ -51,32 +49,54 @@ fn read_text(file: cli.File) -> Text {
   io.read_text(file.path()) catch e { fail Failure.bad_input(e.unquoted()) }
 }
 
-fn read_plan<T>(file: cli.File, ground: Grid<T>, placement: Placement?) -> Plan {
+// Runs `check` on what came from a file, and puts the file's name on any failure.
+fn blaming<T, E: Shown>(file: cli.File, check: fn() -> T fails E) -> T {
+  check() catch e { fail Failure.bad_input("{file.text()}: {e}") }
+}
+
+// The heights as they were given, before the plan has said where the sea is. A survey grid's gaps
+// can only be judged then, so it keeps its file to blame them on.
+type GivenGround = rows(Grid<Height>) | survey(SurveyGrid, cli.File)
+
+fn read_ground(file: cli.File) -> GivenGround {
   text = read_text(file)
-  plan_file.parse(text, Extent { columns: ground.columns, rows: ground.rows, placement }) catch e {
-    fail Failure.bad_input("{file.text()}: {e}")
+  if esri.is_survey_grid(text) {
+    :survey(blaming(file, () => esri.parse(text)), file)
+  } else {
+    :rows(blaming(file, () => heights.parse(text)))
   }
 }
 
-fn with_plan(take ground: Grid<Height>, file: cli.File) -> Volcano {
-  parsed = read_plan(file, ground, none)
-  Volcano { terrain: Terrain(ground, parsed.sea_meters), plan: parsed }
+fn GivenGround.extent(self) -> Extent {
+  match self {
+    :rows(grid) => Extent.of(grid)
+    :survey(grid, _) => Extent.of(grid.heights, grid.placement)
+  }
 }
 
-fn read_volcano(file: cli.File, plan_source: cli.File) -> Volcano {
-  text = read_text(file)
-  if not esri.is_survey_grid(text) {
-    ground = heights.parse(text) catch e { fail Failure.bad_input("{file.text()}: {e}") }
-    return with_plan(ground, plan_source)
+fn GivenGround.into_terrain(take self, sea_meters: Height?) -> Terrain {
+  match take self {
+    :rows(grid) => Terrain(grid, sea_meters)
+    :survey(grid, file) => blaming(file, () => Terrain.with_gaps(grid.heights, sea_meters))
   }
+}
 
-  given = esri.parse(text) catch e { fail Failure.bad_input("{file.text()}: {e}") }
-  parsed = read_plan(plan_source, given.heights, given.placement)
-  terrain = Terrain.with_gaps(given.heights, parsed.sea_meters) catch e {
-    fail Failure.bad_input("{file.text()}: {e}")
+// Reads the plan in `file` for this ground.
+fn with_plan(take ground: GivenGround, file: cli.File) -> Volcano {
+  (text, extent) = (read_text(file), ground.extent())
+  plan = blaming(file, () => plan_file.parse(text, extent))
+  terrain = ground.into_terrain(plan.sea_meters)
+  blaming(file, () => plan.check_on_land(terrain))
+  Volcano { terrain, plan, placement: extent.placement }
+}
+
+fn load_volcano(options: MapOptions) -> Volcano {
+  match (options.volcano, options.heights, options.plan) {
+    (some(seed), none, none) => volcano.make(seed)
+    (some(seed), none, some(file)) => with_plan(:rows(volcano.make(seed).terrain.heights), file)
+    (none, some(heights_file), some(file)) => with_plan(read_ground(heights_file), file)
+    else => fail Failure.bad_input("give either --volcano, or --heights and --plan")
   }
-
-  Volcano { terrain, plan: parsed, placement: given.placement }
 }
 
 fn print(text: Str) {
@@ -87,21 +107,6 @@ fn print_to_stderr(text: Str) {
   if Stderr.write(text) is :failed(reason) {
     fail Failure.write_failed("the output is incomplete: {reason}")
   }
-}
-
-fn load_volcano(options: MapOptions) -> Volcano {
-  (site, plan_source) = match (options.volcano, options.heights, options.plan) {
-    (some(seed), none, none) => return volcano.make(seed)
-    (some(seed), none, some(file)) => (with_plan(volcano.make(seed).terrain.heights, file), file)
-    (none, some(heights_file), some(file)) => (read_volcano(heights_file, file), file)
-    else => fail Failure.bad_input("give either --volcano, or --heights and --plan")
-  }
-
-  site.plan.check_on_land(site.terrain) catch e {
-    fail Failure.bad_input("{plan_source.text()}: {e}")
-  }
-
-  site
 }
 
 fn refuse_to_overwrite(input: cli.File?, out: cli.File?) {

@@ -1,7 +1,7 @@
 // Finds the cell of a place that a plan gives, or says what's wrong with it.
 import json { Json }
 import ./coordinates { Coordinate, Placement }
-import ./grid { Spot }
+import ./grid { Grid, Spot }
 
 // A place as a plan's file gives it, which should be just one of the two pairs.
 pub data WrittenPlace {
@@ -15,6 +15,10 @@ pub WrittenPlace is Json { null_is_none = false }
 
 // The map that places have to be on. Only a survey grid has a placement.
 pub data Extent { columns: Int, rows: Int, placement: Placement? = none }
+
+pub fn Extent.of<T>(grid: Grid<T>, placement: Placement? = none) -> Extent {
+  Extent { columns: grid.columns, rows: grid.rows, placement }
+}
 
 fn Extent.has(self, spot: Spot) -> Bool { 0 <= spot.x < @columns and 0 <= spot.y < @rows }
 

@@ -3,7 +3,7 @@ import ./plan_file
 
 test "any seed makes a mountain, with a plan that fits it" (seed: Int) {
   volcano = make(seed, 24)
-  expect plan_file.parse(plan_file.format(volcano.plan), Extent { columns: 24, rows: 18 })
+  expect plan_file.parse(plan_file.format(volcano.plan), Extent.of(volcano.terrain.heights))
     == volcano.plan
   expect Set.of(volcano.plan.villages.map(village => village.name)).size == 12
   expect volcano.plan.villages.all(village => village.radius_meters == 300.0)
