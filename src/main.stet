@@ -11,9 +11,10 @@ import ./place { Extent }
 import ./plan_file
 import ./poster
 import ./report
+import ./site { Site }
 import ./survey
 import ./terrain { Terrain }
-import ./volcano { Volcano }
+import ./volcano
 
 // Sends lava flows down a volcano, and finds how often each spot is buried.
 type Command =
@@ -82,15 +83,15 @@ fn GivenGround.into_terrain(take self, sea_meters: Height?) -> Terrain {
 }
 
 // Reads the plan in `file` for this ground.
-fn with_plan(take ground: GivenGround, file: cli.File) -> Volcano {
+fn with_plan(take ground: GivenGround, file: cli.File) -> Site {
   (text, extent) = (read_text(file), ground.extent())
   plan = blaming(file, () => plan_file.parse(text, extent))
   terrain = ground.into_terrain(plan.sea_meters)
   blaming(file, () => plan.check_on_land(terrain))
-  Volcano { terrain, plan, placement: extent.placement }
+  Site { terrain, plan, placement: extent.placement }
 }
 
-fn load_volcano(options: MapOptions) -> Volcano {
+fn load_site(options: MapOptions) -> Site {
   match (options.volcano, options.heights, options.plan) {
     (some(seed), none, none) => volcano.make(seed)
     (some(seed), none, some(file)) => with_plan(:rows(volcano.make(seed).terrain.heights), file)
@@ -155,7 +156,7 @@ fn save(file: cli.File, text: Str) {
 fn run_map(options: MapOptions) {
   // The table and the map show the trials that were asked for, on the volcano that was given.
   claim before survey.run(terrain, plan, seed, trials, _) {
-    seed == options.seed and trials == options.trials and any load_volcano(_) returned site {
+    seed == options.seed and trials == options.trials and any load_site(_) returned site {
       identical(site.terrain, terrain) and identical(site.plan, plan)
     }
   }
@@ -168,7 +169,7 @@ fn run_map(options: MapOptions) {
     seed == options.seed and last survey.run returned outcome and identical(shown, outcome)
   }
 
-  site = load_volcano(options)
+  site = load_site(options)
   refuse_to_overwrite(options.heights, options.out)
   refuse_to_overwrite(options.plan, options.out)
   if options.out is some(file) { check_can_save(file) }

@@ -12,8 +12,8 @@ import ./panel
 import ./plan { Plan, Vent, Village }
 import ./report { Standing }
 import ./shade
+import ./site { Site }
 import ./survey { Survey }
-import ./volcano { Volcano }
 
 const margin = 40.0
 const map_room = Box { x: margin, y: 130.0, width: 1200.0, height: 900.0 }
@@ -27,7 +27,7 @@ const page_width = panel_x + panel.width + margin
 data Frame { box: Box, cell_size: F64 }
 
 // The largest frame that fits in `room`, centered along its top.
-fn Frame.fit(site: Volcano, room: Box) -> Frame {
+fn Frame.fit(site: Site, room: Box) -> Frame {
   (columns, rows) = (F64(site.terrain.heights.columns), F64(site.terrain.heights.rows))
   cell_size = min(room.width / columns, room.height / rows)
   (width, height) = (columns * cell_size, rows * cell_size)
@@ -42,7 +42,7 @@ fn Frame.bottom(self) -> F64 { @box.y + @box.height }
 fn Frame.unit(self) -> F64 { F64(units_per_cell) / @cell_size }
 
 // Shows layers that are in the contour module's units, and clips them to the map.
-fn Frame.show(self, site: Volcano, layers: Html) -> Html {
+fn Frame.show(self, site: Site, layers: Html) -> Html {
   (across, down) =
     (site.terrain.heights.columns * units_per_cell, site.terrain.heights.rows * units_per_cell)
   """
@@ -71,7 +71,7 @@ fn round_coordinates(axis: Axis, units_per_meter: F64) -> List<F64> {
 }
 
 // Numbers the edges, so that the curator can read off a place for the plan.
-fn ticks(site: Volcano, frame: Frame) -> List<Html> {
+fn ticks(site: Site, frame: Frame) -> List<Html> {
   var parts = List<Html>()
   if site.placement is some(map) {
     scale = frame.cell_size / map.cell_meters()
@@ -177,7 +177,7 @@ const example_count = 4
 const example_gap = 20.0
 
 // Where one of the small maps lies, in a row below the large one.
-fn example_frame(site: Volcano, main: Frame, number: Int) -> Frame {
+fn example_frame(site: Site, main: Frame, number: Int) -> Frame {
   width = (map_room.width + example_gap) / F64(example_count) - example_gap
   x = map_room.x + F64(number) * (width + example_gap)
   Frame.fit(site, Box { x, y: main.bottom() + 58.0, width, height: 0.75 * width })
@@ -198,7 +198,7 @@ fn caption_for(vent: Vent, liters: Int, frame: Frame) -> Text {
 }
 
 // Runs the survey's first few trials again, to show what the large map is made of.
-fn examples(site: Volcano, seed: Int, trials: Int, main: Frame) -> List<Html> {
+fn examples(site: Site, seed: Int, trials: Int, main: Frame) -> List<Html> {
   var field = survey.bare_field(site.terrain, site.plan)
   var parts: List<Html> = [text(margin, main.bottom() + 44.0, "heading", "One eruption at a time")]
   for number in 0..min(trials, example_count) {
@@ -216,7 +216,7 @@ fn examples(site: Volcano, seed: Int, trials: Int, main: Frame) -> List<Html> {
 }
 
 // `seed` is the one that the survey was run with.
-pub fn draw(site: Volcano, survey: Survey, seed: Int) -> Text {
+pub fn draw(site: Site, survey: Survey, seed: Int) -> Text {
   relief = shade.relief(site.terrain.heights, site.plan.cell_meters)
   standings = report.standings(site.plan, survey)
   frame = Frame.fit(site, if site.placement is none { map_room } else { survey_room })

@@ -16,7 +16,7 @@ fn poster_of(villages: List<Village>) -> Text {
     villages,
   }
 
-  site = Volcano { terrain: Terrain(heights.parse("0 50")), plan }
+  site = Site { terrain: Terrain(heights.parse("0 50")), plan }
   draw(site, survey.run(site.terrain, plan, 1, 3, 1), 1)
 }
 
@@ -54,8 +54,8 @@ test "the small maps show single trials, and no more than were run" {
   expect poster_of([]).count("Maw, 100 m³") == 3
 }
 
-fn site_on(columns: Int, rows: Int, meters: fn(Spot) -> Int) -> Volcano {
-  Volcano {
+fn site_on(columns: Int, rows: Int, meters: fn(Spot) -> Int) -> Site {
+  Site {
     terrain: sample.land(columns, rows, meters),
     plan: Plan {
       cell_meters: 10.0,
@@ -66,7 +66,7 @@ fn site_on(columns: Int, rows: Int, meters: fn(Spot) -> Int) -> Volcano {
   }
 }
 
-fn picture_of(site: Volcano, seed: Int, trials: Int) -> viewer.Picture {
+fn picture_of(site: Site, seed: Int, trials: Int) -> viewer.Picture {
   viewer.view(draw(site, survey.run(site.terrain, site.plan, seed, trials, 1), seed))
 }
 
@@ -285,8 +285,8 @@ test "a name goes outside a small outline, and stays by the badge in a large one
   expect name.at.x == picture.circles[0].x + clearance + 3.0
 }
 
-fn with_sea(site: Volcano, sea_meters: Height) -> Volcano {
-  Volcano {
+fn with_sea(site: Site, sea_meters: Height) -> Site {
+  Site {
     terrain: Terrain(site.terrain.heights, sea_meters),
     plan: Plan { ..site.plan, sea_meters },
   }

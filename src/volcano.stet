@@ -1,15 +1,12 @@
 // Makes up a whole volcano from a seed: its heights, and a plan to go with them.
 import math { tau }
 import random { Rng }
-import ./coordinates { Placement }
 import ./grid { Spot }
 import ./heights { Height }
 import ./plan { Eruption, Plan, Vent, Village }
 import ./relief { Place, Relief, heading }
+import ./site { Site }
 import ./terrain { Terrain }
-
-// Only a survey grid has a placement.
-pub data Volcano { terrain: Terrain, plan: Plan, placement: Placement? = none }
 
 const name_starts = [
   "Al", "Bel", "Cas", "Dor", "Fon", "Gal", "Lin", "Mar", "Nic", "Pal", "Ran", "Sol", "Tor", "Val",
@@ -53,21 +50,21 @@ fn make_vents(land: Relief, edit rng: Rng) -> List<Vent> {
   vents
 }
 
-// The villages ring the mountain. People like water, so most take the wettest of many sites.
+// The villages ring the mountain. People like water, so most take the wettest of many spots.
 fn make_villages(land: Relief, names: [Text], edit rng: Rng) -> List<Village> {
   List.filled_by(names.size, index => {
-    sites = List.filled_by(if index % 4 == 0 { 1 } else { 150 }, _ => {
+    spots = List.filled_by(if index % 4 == 0 { 1 } else { 150 }, _ => {
       angle = (F64(index) + 0.6 * rng.float()) * tau / F64(names.size)
       distance = 3800.0 + 1800.0 * F64(index % 2) + 1200.0 * rng.float()
       spot_near(land, land.summit + heading(angle) * distance)
     })
 
-    spot = sites.max_by(site => land.catchment.at(site)) else panic("there's at least one site")
-    Village { name: names[index], spot, radius_meters: 300.0 }
+    wettest = spots.max_by(spot => land.catchment.at(spot)) else panic("there's at least one spot")
+    Village { name: names[index], spot: wettest, radius_meters: 300.0 }
   })
 }
 
-pub fn make(seed: Int, columns: Int = 400) -> Volcano {
+pub fn make(seed: Int, columns: Int = 400) -> Site {
   require 4 <= columns <= 20_000
 
   var rng = random.new(seed)
@@ -90,5 +87,5 @@ pub fn make(seed: Int, columns: Int = 400) -> Volcano {
     Height.of((meters * 10.0).round() / 10.0) else panic("the volcano is a few kilometers high")
   })
 
-  Volcano { terrain: Terrain(heights), plan }
+  Site { terrain: Terrain(heights), plan }
 }
