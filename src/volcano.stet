@@ -3,8 +3,8 @@ import math { tau }
 import random { Rng }
 import ./grid { Spot }
 import ./heights { Height }
+import ./landscape { Place, Landscape, heading }
 import ./plan { Eruption, Plan, Vent, Village }
-import ./relief { Place, Relief, heading }
 import ./site { Site }
 import ./terrain { Terrain }
 
@@ -25,8 +25,8 @@ fn make_names(count: Size, edit rng: Rng) -> List<Text> {
 }
 
 // The cell that holds a place, or the nearest one that's clear of the map's edge.
-fn spot_near(land: Relief, place: Place) -> Spot {
-  cell = place / (relief.map_meters / F64(land.meters.columns))
+fn spot_near(land: Landscape, place: Place) -> Spot {
+  cell = place / (landscape.map_meters / F64(land.meters.columns))
   margin = land.meters.rows / 15
   Spot {
     x: cell.x.round().to_int_clamped(margin, land.meters.columns - 1 - margin),
@@ -35,7 +35,7 @@ fn spot_near(land: Relief, place: Place) -> Spot {
 }
 
 // The summit, and four vents spread around its flanks.
-fn make_vents(land: Relief, edit rng: Rng) -> List<Vent> {
+fn make_vents(land: Landscape, edit rng: Rng) -> List<Vent> {
   top = spot_near(land, land.summit)
   var vents: List<Vent> = [Vent { name: "Summit", spot: top, weight: 3.0, spread_meters: 600.0 }]
   first = rng.below(8)
@@ -51,7 +51,7 @@ fn make_vents(land: Relief, edit rng: Rng) -> List<Vent> {
 }
 
 // The villages ring the mountain. People like water, so most take the wettest of many spots.
-fn make_villages(land: Relief, names: [Text], edit rng: Rng) -> List<Village> {
+fn make_villages(land: Landscape, names: [Text], edit rng: Rng) -> List<Village> {
   List.filled_by(names.size, index => {
     spots = List.filled_by(if index % 4 == 0 { 1 } else { 150 }, _ => {
       angle = (F64(index) + 0.6 * rng.float()) * tau / F64(names.size)
@@ -68,11 +68,11 @@ pub fn make(seed: Int, columns: Int = 400) -> Site {
   require 4 <= columns <= 20_000
 
   var rng = random.new(seed)
-  land = relief.make(columns, edit rng)
+  land = landscape.make(columns, edit rng)
   names = make_names(13, edit rng)
   plan = Plan {
     title: "Mount {names[0]}",
-    cell_meters: relief.map_meters / F64(columns),
+    cell_meters: landscape.map_meters / F64(columns),
     vents: make_vents(land, edit rng),
     eruptions: [
       Eruption { cubic_meters: 3e6, weight: 5.0 },

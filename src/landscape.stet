@@ -11,7 +11,7 @@ pub const map_meters = 20_000.0  // From west to east. The map is three quarters
 // A place in meters from the north-west corner.
 pub type Place = Vec2<F64>
 
-pub data Relief {
+pub data Landscape {
   meters: Grid<F64>,
   catchment: Grid<F64>,  // The square kilometers that drain through each cell.
   summit: Place,
@@ -88,7 +88,7 @@ fn slump(meters: Grid<F64>) -> Grid<F64> {
   })
 }
 
-pub fn make(columns: Int, edit rng: Rng) -> Relief {
+pub fn make(columns: Int, edit rng: Rng) -> Landscape {
   require columns >= 4
 
   cell_meters = map_meters / F64(columns)
@@ -124,5 +124,5 @@ pub fn make(columns: Int, edit rng: Rng) -> Relief {
     meters.at(spot) + crater + 7.0 * rolling(at + noise_origin, 500.0)
   })
 
-  Relief { meters: finished, catchment, summit }
+  Landscape { meters: finished, catchment, summit }
 }
