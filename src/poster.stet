@@ -14,6 +14,7 @@ import ./report { Standing }
 import ./shade
 import ./site { Site }
 import ./survey { Survey }
+import ./trial { bare_field, run_trial }
 
 const margin = 40.0
 const map_room = Box { x: margin, y: 130.0, width: 1200.0, height: 900.0 }
@@ -199,10 +200,10 @@ fn caption_for(vent: Vent, liters: Int, frame: Frame) -> Text {
 
 // Runs the survey's first few trials again, to show what the large map is made of.
 fn examples(site: Site, seed: Int, trials: Int, main: Frame) -> List<Html> {
-  var field = survey.bare_field(site.terrain, site.plan)
+  var field = bare_field(site.terrain, site.plan)
   var parts: List<Html> = [text(margin, main.bottom() + 44.0, "heading", "One eruption at a time")]
   for number in 0..min(trials, example_count) {
-    trial = survey.run_trial(edit field, site.plan, seed, number)
+    trial = run_trial(edit field, site.plan, seed, number)
     frame = example_frame(site, main, number)
     caption = caption_for(site.plan.vents[trial.vent], trial.liters, frame)
     parts.push(frame.show(site, single_flow(field, site.plan.has_sea(), frame)))
