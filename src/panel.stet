@@ -6,7 +6,7 @@ import ./lettering { Font }
 import ./plan { Plan }
 import ./report { Standing }
 import ./shade { Band }
-import ./survey { Survey }
+import ./tally { Tally }
 
 pub const width = 400.0
 
@@ -122,11 +122,11 @@ fn Panel.add_ranking(edit self, standings: [Standing], trials: Int) {
   @y += 14.0
 }
 
-fn Panel.add_ledger(edit self, plan: Plan, survey: Survey) {
+fn Panel.add_ledger(edit self, plan: Plan, tally: Tally) {
   @heading("Where all the lava ended up")
-  for (place, liters) in report.totals(plan, survey) {
+  for (place, liters) in report.totals(plan, tally) {
     @parts.push(text(0.0, @y + 12.0, "", place.replace("'", "’")))
-    @parts.push(text(width, @y + 12.0, "end", report.percent(liters, survey.erupted)))
+    @parts.push(text(width, @y + 12.0, "end", report.percent(liters, tally.erupted)))
     @y += 26.0
   }
 }
@@ -152,7 +152,7 @@ fn Panel.add_explanation(edit self) {
 // `meters_per_unit` is the map's scale on the page.
 pub fn draw(
   plan: Plan,
-  survey: Survey,
+  tally: Tally,
   standings: [Standing],
   contour_meters: Int,
   meters_per_unit: F64,
@@ -160,8 +160,8 @@ pub fn draw(
   var panel = Panel {}
   panel.add_colors()
   panel.add_symbols(plan, contour_meters, meters_per_unit)
-  panel.add_ranking(standings, survey.trials)
-  panel.add_ledger(plan, survey)
+  panel.add_ranking(standings, tally.trials)
+  panel.add_ledger(plan, tally)
   panel.add_explanation()
   panel
 }

@@ -13,7 +13,7 @@ import ./plan { Plan, Vent, Village }
 import ./report { Standing }
 import ./shade
 import ./site { Site }
-import ./survey { Survey }
+import ./tally { Tally }
 import ./trial { bare_field, run_trial }
 
 const margin = 40.0
@@ -198,7 +198,7 @@ fn caption_for(vent: Vent, liters: Int, frame: Frame) -> Text {
   Font.small.fit(vent.name, max(frame.box.width - Font.small.width(size), least_name_room)) + size
 }
 
-// Runs the survey's first few trials again, to show what the large map is made of.
+// Runs the first few trials again, to show what the large map is made of.
 fn examples(site: Site, seed: Int, trials: Int, main: Frame) -> List<Html> {
   var field = bare_field(site.terrain, site.plan)
   var parts: List<Html> = [text(margin, main.bottom() + 44.0, "heading", "One eruption at a time")]
@@ -216,12 +216,12 @@ fn examples(site: Site, seed: Int, trials: Int, main: Frame) -> List<Html> {
   parts
 }
 
-// `seed` is the one that the survey was run with.
-pub fn draw(site: Site, survey: Survey, seed: Int) -> Text {
+// `seed` is the one that the trials were run with.
+pub fn draw(site: Site, tally: Tally, seed: Int) -> Text {
   relief = shade.relief(site.terrain.heights, site.plan.cell_meters)
-  standings = report.standings(site.plan, survey)
+  standings = report.standings(site.plan, tally)
   frame = Frame.fit(site, if site.placement is none { map_room } else { survey_room })
-  bands = shade.burial_bands(survey.burials, site.terrain.sea, survey.trials)
+  bands = shade.burial_bands(tally.burials, site.terrain.sea, tally.trials)
   sea: Html = if site.plan.has_sea() {
     "{shade.water(site.terrain.sea)}{shade.coastline(frame.unit())}"
   } else {
@@ -229,10 +229,10 @@ pub fn draw(site: Site, survey: Survey, seed: Int) -> Text {
   }
 
   layers: Html = "<g id='relief'>{relief.layers}</g>{bands}{sea}{outlines(site.plan, frame)}"
-  lead = "Where the lava went in {report.counted(survey.trials, "simulated eruption")}, each on untouched ground"
+  lead = "Where the lava went in {report.counted(tally.trials, "simulated eruption")}, each on untouched ground"
   side = panel.draw(
     site.plan,
-    survey,
+    tally,
     standings,
     relief.contour_meters,
     site.plan.cell_meters / frame.cell_size,
@@ -249,7 +249,7 @@ pub fn draw(site: Site, survey: Survey, seed: Int) -> Text {
     {ticks(site, frame)}
     {north_arrow(frame.box.x + frame.box.width + margin / 2.0, frame.box.y + 60.0)}
     {places(site.plan, standings, frame)}
-    {examples(site, seed, survey.trials, frame)}
+    {examples(site, seed, tally.trials, frame)}
     <g transform="translate({panel_x} {map_room.y})">{side.parts}</g>
     </svg>
 

@@ -1,7 +1,7 @@
-// Ranks the villages, and puts a survey into words.
+// Ranks the villages, and puts a tally into words.
 import unicode
 import ./plan { Plan, Village }
-import ./survey { Survey }
+import ./tally { Tally }
 
 // A village's row in the table.
 pub data Standing {
@@ -17,20 +17,20 @@ pub data Harm {
 }
 
 // The most often buried village comes first. Ties keep the plan's order.
-pub fn standings(plan: Plan, survey: Survey) -> List<Standing> {
-  require survey.villages.size == plan.villages.size
+pub fn standings(plan: Plan, tally: Tally) -> List<Standing> {
+  require tally.villages.size == plan.villages.size
   claim result.size == plan.villages.size
   claim every i in 1..result.size { result[i - 1].burials >= result[i].burials }
 
-  // Each village is there once, with the survey's count for it.
+  // Each village is there once, with the tally's count for it.
   claim is_permutation(
     result.map(row => (row.village, row.burials)),
-    List.filled_by(plan.villages.size, i => (plan.villages[i], survey.villages[i].burials)),
+    List.filled_by(plan.villages.size, i => (plan.villages[i], tally.villages[i].burials)),
   )
 
   // A rank is one more than the number of villages that were buried more often.
   claim every row in result {
-    row.rank == 1 + survey.villages.count(other => other.burials > row.burials)
+    row.rank == 1 + tally.villages.count(other => other.burials > row.burials)
   }
 
   // So a village that was buried more often than another never looks as safe.
@@ -38,12 +38,12 @@ pub fn standings(plan: Plan, survey: Survey) -> List<Standing> {
     every b in result { (a.rank < b.rank) == (a.burials > b.burials) }
   }
 
-  counts = survey.villages.map(exposure => exposure.burials)
+  counts = tally.villages.map(exposure => exposure.burials)
   rows = List.filled_by(counts.size, index => Standing {
     rank: 1 + counts.count(count => count > counts[index]),
     village: plan.villages[index],
     burials: counts[index],
-    harm: harm(plan, survey.villages[index]),
+    harm: harm(plan, tally.villages[index]),
   })
 
   prove every i in 0..rows.size {
@@ -52,13 +52,13 @@ pub fn standings(plan: Plan, survey: Survey) -> List<Standing> {
 
   prove identical(
     rows.map(row => (row.village, row.burials)),
-    List.filled_by(plan.villages.size, i => (plan.villages[i], survey.villages[i].burials)),
+    List.filled_by(plan.villages.size, i => (plan.villages[i], tally.villages[i].burials)),
   )
 
   rows.sorted_by(standing => -standing.burials)
 }
 
-fn harm(plan: Plan, exposure: survey.Exposure) -> Harm? {
+fn harm(plan: Plan, exposure: tally.Exposure) -> Harm? {
   burials = exposure.burials
   if burials == 0 { return none }
 
@@ -97,14 +97,14 @@ pub fn Standing.depth(self) -> Text {
   if @harm is some(harm) { "{harm.mean_meters.to_fixed(1)} m" } else { "-" }
 }
 
-fn village_table(plan: Plan, survey: Survey) -> Text {
+fn village_table(plan: Plan, tally: Tally) -> Text {
   var rows: List<List<Text>> = [["Rank", "Village", "Buried", "Share", "Mean depth", "Mostly from"]]
-  for standing in standings(plan, survey) {
+  for standing in standings(plan, tally) {
     rows.push([
       "{standing.rank}",
       standing.village.name,
       standing.burials.with_commas(),
-      percent(standing.burials, survey.trials),
+      percent(standing.burials, tally.trials),
       standing.depth(),
       standing.harm?.worst_vent else "-",
     ])
@@ -114,21 +114,21 @@ fn village_table(plan: Plan, survey: Survey) -> Text {
 }
 
 // Where the lava ended up, and how many liters. The table and the wall both list these.
-pub fn totals(plan: Plan, survey: Survey) -> List<(Text, i128)> {
-  gone: (Text, i128) = ("Left the map's edge", survey.off_map)
-  if not plan.has_sea() { return [("Hardened on the map", survey.on_land), gone] }
-  [("Hardened on land", survey.on_land), ("Entered the sea", survey.in_sea), gone]
+pub fn totals(plan: Plan, tally: Tally) -> List<(Text, i128)> {
+  gone: (Text, i128) = ("Left the map's edge", tally.off_map)
+  if not plan.has_sea() { return [("Hardened on the map", tally.on_land), gone] }
+  [("Hardened on land", tally.on_land), ("Entered the sea", tally.in_sea), gone]
 }
 
-fn ledger(plan: Plan, survey: Survey) -> Text {
+fn ledger(plan: Plan, tally: Tally) -> Text {
   var rows: List<List<Text>> = [
-    ["Erupted in {counted(survey.trials, "trial")}", cubic_meters(survey.erupted)],
+    ["Erupted in {counted(tally.trials, "trial")}", cubic_meters(tally.erupted)],
   ]
-  for (place, liters) in totals(plan, survey) { rows.push([place, cubic_meters(liters)]) }
+  for (place, liters) in totals(plan, tally) { rows.push([place, cubic_meters(liters)]) }
   unicode.format_table(rows, [:left, :right])
 }
 
-pub fn text(plan: Plan, survey: Survey) -> Text {
-  if plan.villages.is_empty() { return ledger(plan, survey) }
-  "{village_table(plan, survey)}\n{ledger(plan, survey)}"
+pub fn text(plan: Plan, tally: Tally) -> Text {
+  if plan.villages.is_empty() { return ledger(plan, tally) }
+  "{village_table(plan, tally)}\n{ledger(plan, tally)}"
 }

@@ -99,7 +99,7 @@ pub fn run_trial(edit field: Field, plan: Plan, seed: Int, number: Int) -> Trial
   trial
 }
 
-// A trial that's run all by itself, on untouched ground. The claims measure a survey by these. The
+// A trial that's run all by itself, on untouched ground. The claims measure a tally by these. The
 // result is optional so that they can add such calls up: to a proof, it's none if one never
 // returns.
 pub fn lone_trial(ground: Frozen<Ground>, plan: Plan, seed: Int, number: Int) -> (Trial, Field)? {

@@ -15,7 +15,7 @@ pub data Exposure {
   liters: i128,  // The lava on its deepest cell in each trial, added up.
 }
 
-pub type Survey {
+pub type Tally {
   pub readonly trials: Int,
   pub readonly burials: Grid<Int>,        // How many trials buried each cell.
   pub readonly villages: List<Exposure>,  // In the plan's order.
@@ -26,9 +26,9 @@ pub type Survey {
 }
   claim @erupted == @on_land + @in_sea + @off_map
 
-fn Survey.empty(columns: Int, rows: Int, plan: Plan) -> Survey {
+fn Tally.empty(columns: Int, rows: Int, plan: Plan) -> Tally {
   unharmed = Exposure { burials: 0, burials_by_vent: List.filled(plan.vents.size, 0), liters: 0 }
-  Survey {
+  Tally {
     trials: 0,
     burials: Grid.filled(columns, rows, 0),
     villages: List.filled(plan.villages.size, unharmed),
@@ -60,7 +60,7 @@ spec fn adds_trial(
     }
 }
 
-fn Survey.record(edit self, plan: Plan, trial: Trial, field: Field) {
+fn Tally.record(edit self, plan: Plan, trial: Trial, field: Field) {
   require field.lava.columns == @burials.columns, field.lava.rows == @burials.rows
   proved require field.lava.cells.sum() + field.in_sea + field.off_map == trial.liters
   claim @trials == old @trials + 1 and @erupted == old @erupted + trial.liters
@@ -126,7 +126,7 @@ spec fn is_sum(total: Exposure, a: Exposure, b: Exposure) -> Bool {
     }
 }
 
-spec fn Survey.is_total_of(self, a: Survey, b: Survey) -> Bool {
+spec fn Tally.is_total_of(self, a: Tally, b: Tally) -> Bool {
   @trials == a.trials + b.trials
     and @erupted == a.erupted + b.erupted
     and @on_land == a.on_land + b.on_land
@@ -143,7 +143,7 @@ spec fn Survey.is_total_of(self, a: Survey, b: Survey) -> Bool {
     and every i, village in @villages { is_sum(village, a.villages[i], b.villages[i]) }
 }
 
-fn Survey.merge(edit self, other: Survey) {
+fn Tally.merge(edit self, other: Tally) {
   require other.villages.size == @villages.size
   require other.burials.columns == @burials.columns, other.burials.rows == @burials.rows
   claim @is_total_of(old self, other)
@@ -186,8 +186,8 @@ spec fn liters_gone(outcome: (Trial, Field)?) -> Int {
   if outcome is some((_, flow)) { flow.off_map } else { 0 }
 }
 
-// Whether this is a survey of the trials from `first` up to `end`, each counted once.
-spec fn Survey.covers(
+// Whether this is a tally of the trials from `first` up to `end`, each counted once.
+spec fn Tally.covers(
   self,
   ground: Frozen<Ground>,
   plan: Plan,
@@ -228,28 +228,28 @@ spec fn Survey.covers(
 }
 
 // One worker's share of the trials, which all use the same field.
-fn run_share(ground: Frozen<Ground>, plan: Plan, seed: Int, first: Int, end: Int) -> Survey {
+fn run_share(ground: Frozen<Ground>, plan: Plan, seed: Int, first: Int, end: Int) -> Tally {
   require 0 <= first <= end
   claim result.covers(ground, plan, seed, first, end)
 
-  var survey = Survey.empty(ground.levels.columns, ground.levels.rows, plan)
+  var tally = Tally.empty(ground.levels.columns, ground.levels.rows, plan)
   var field = Field.new(ground, plan.vents[0].spot)
   for number in first..end {
     invariant field.ground == ground
-    invariant survey.covers(ground, plan, seed, first, number)
+    invariant tally.covers(ground, plan, seed, first, number)
 
     trial = run_trial(edit field, plan, seed, number)
     proof range_list_join(first, number, number + 1)
-    survey.record(plan, trial, field)
+    tally.record(plan, trial, field)
   }
 
-  survey
+  tally
 }
 
 proof fn shares_join(
-  a: Survey,
-  b: Survey,
-  total: Survey,
+  a: Tally,
+  b: Tally,
+  total: Tally,
   ground: Frozen<Ground>,
   plan: Plan,
   seed: Int,
@@ -273,7 +273,7 @@ fn share_start(share: Int, shares: Int, trials: Int) -> Int {
 }
 
 // The work is shared among `workers` threads, which can't change the result.
-pub fn run(terrain: Terrain, plan: Plan, seed: Int, trials: Int, workers: Int) -> Survey {
+pub fn run(terrain: Terrain, plan: Plan, seed: Int, trials: Int, workers: Int) -> Tally {
   require trials >= 1, workers >= 1
   claim result.trials == trials
   claim result.covers(ground_of(terrain, plan), plan, seed, 0, trials)
@@ -300,28 +300,28 @@ pub fn run(terrain: Terrain, plan: Plan, seed: Int, trials: Int, workers: Int) -
     share => run_share(ground, plan, seed, starts[share], starts[share + 1]),
   )
 
-  var survey = Survey.empty(ground.levels.columns, ground.levels.rows, plan)
+  var tally = Tally.empty(ground.levels.columns, ground.levels.rows, plan)
   for share, part in parts {
-    invariant survey.covers(ground, plan, seed, 0, starts[share])
+    invariant tally.covers(ground, plan, seed, 0, starts[share])
 
     prove part.covers(ground, plan, seed, starts[share], starts[share + 1])
-    spec earlier = survey
-    survey.merge(part)
-    proof shares_join(earlier, part, survey, ground, plan, seed, starts[share], starts[share + 1])
+    spec earlier = tally
+    tally.merge(part)
+    proof shares_join(earlier, part, tally, ground, plan, seed, starts[share], starts[share + 1])
   }
 
-  survey
+  tally
 }
 
-// So each cell's count and each total is the same too, in any two surveys such as `run` gives.
+// So each cell's count and each total is the same too, in any two tallies such as `run` gives.
 pub proof fn villages_change_no_count(
   terrain: Terrain,
   plan: Plan,
   villages: List<Village>,
   seed: Int,
   trials: Int,
-  a: Survey,
-  b: Survey,
+  a: Tally,
+  b: Tally,
 ) {
   spec other = Plan { ..plan, villages }
 

@@ -5,7 +5,7 @@ import ./sample { two_valleys, valley_plan, wide_villages }
 
 type Few = Int where 1 <= it <= 9
 
-test "a survey matches trials that are each run on a new field" (
+test "a tally matches trials that are each run on a new field" (
   seed: Int,
   trials: Few,
   workers: Few,
@@ -15,16 +15,16 @@ test "a survey matches trials that are each run on a new field" (
   ground = Terrain(two_valleys().heights, plan.sea_meters)
   plan.villages += wide_villages()
   flows = sample.flows(ground, plan, seed, trials)
-  survey = run(ground, plan, seed, trials, workers)
-  expect survey.trials == trials
-  expect survey.burials
+  tally = run(ground, plan, seed, trials, workers)
+  expect tally.trials == trials
+  expect tally.burials
     == Grid.filled_by(21, 30, spot => flows.count(flow => flow.lava.at(spot) > 0))
-  expect survey.on_land == flows.sum(flow => flow.lava.cells.sum())
-  expect survey.in_sea == flows.sum(flow => flow.in_sea)
-  expect survey.off_map == flows.sum(flow => flow.off_map)
+  expect tally.on_land == flows.sum(flow => flow.lava.cells.sum())
+  expect tally.in_sea == flows.sum(flow => flow.in_sea)
+  expect tally.off_map == flows.sum(flow => flow.off_map)
   for index, village in plan.villages {
     hits = flows.filter(flow => model.deepest(flow, village, 10.0) > 0)
-    expect survey.villages[index] == Exposure {
+    expect tally.villages[index] == Exposure {
       burials: hits.size,
       burials_by_vent: plan.vents.map(vent => hits.count(flow => flow.vent == vent.spot)),
       liters: hits.sum(flow => model.deepest(flow, village, 10.0)),
@@ -36,7 +36,7 @@ test "a radius changes no cell's count and no total" (seed: Int, trials: Few) {
   points = wide_villages().map(village => Village { ..village, radius_meters: 0.0 })
   narrow = run(two_valleys(), Plan { ..valley_plan(), villages: points }, seed, trials, 1)
   wide = run(two_valleys(), Plan { ..valley_plan(), villages: wide_villages() }, seed, trials, 1)
-  expect Survey { ..wide, villages: narrow.villages } == narrow
+  expect Tally { ..wide, villages: narrow.villages } == narrow
 }
 
 test "a village over two pits is buried in every trial, though each pit is in only half" {
@@ -50,19 +50,19 @@ test "a village over two pits is buried in every trial, though each pit is in on
     villages: [Village { name: "Between", spot: Spot { x: 2, y: 1 }, radius_meters: 10.0 }],
   }
 
-  survey =
+  tally =
     run(Terrain(heights.parse("99 99 99 99 99\n99 0 99 0 99\n99 99 99 99 99")), plan, 1, 1000, 3)
-  expect survey.villages[0].burials == 1000
-  expect plan.vents.all(vent => 450 < survey.burials.at(vent.spot) < 550)
+  expect tally.villages[0].burials == 1000
+  expect plan.vents.all(vent => 450 < tally.burials.at(vent.spot) < 550)
 }
 
 test "valleys are buried again and again, by their own vents, and the ridge is spared" {
-  survey = run(two_valleys(), valley_plan(), 1, 400, 3)
-  [ridge, west, east] = survey.villages.map(village => village.burials_by_vent) else panic("three")
+  tally = run(two_valleys(), valley_plan(), 1, 400, 3)
+  [ridge, west, east] = tally.villages.map(village => village.burials_by_vent) else panic("three")
   expect ridge == [0, 0] and west[1] == 0 and east[0] == 0
   expect west[0] > 2 * east[1] and east[1] > 20
-  expect 270 < survey.burials.at(Spot { x: 5, y: 2 }) < 330
-  expect survey.off_map > 0
+  expect 270 < tally.burials.at(Spot { x: 5, y: 2 }) < 330
+  expect tally.off_map > 0
 }
 
 test "the total is the sum of the sizes that were asked for" {
