@@ -11,8 +11,8 @@ import ./place { Extent }
 import ./plan_file
 import ./poster
 import ./report
+import ./simulation
 import ./site { Site }
-import ./tally
 import ./terrain { Terrain }
 import ./volcano
 
@@ -155,18 +155,18 @@ fn save(file: cli.File, text: Str) {
 
 fn run_map(options: MapOptions) {
   // The table and the map show the trials that were asked for, on the volcano that was given.
-  claim before tally.run(terrain, plan, seed, trials, _) {
+  claim before simulation.run(terrain, plan, seed, trials, _) {
     seed == options.seed and trials == options.trials and any load_site(_) returned site {
       identical(site.terrain, terrain) and identical(site.plan, plan)
     }
   }
 
   claim before report.text(_, shown) {
-    last tally.run returned outcome and identical(shown, outcome)
+    last simulation.run returned outcome and identical(shown, outcome)
   }
 
   claim before poster.draw(_, shown, seed) {
-    seed == options.seed and last tally.run returned outcome and identical(shown, outcome)
+    seed == options.seed and last simulation.run returned outcome and identical(shown, outcome)
   }
 
   site = load_site(options)
@@ -175,7 +175,7 @@ fn run_map(options: MapOptions) {
   if options.out is some(file) { check_can_save(file) }
   is_map_printed = options.out is some(file) and is_standard_output(file)
 
-  outcome = tally.run(site.terrain, site.plan, options.seed, options.trials, cores.count())
+  outcome = simulation.run(site.terrain, site.plan, options.seed, options.trials, cores.count())
   if options.out is some(file) { save(file, poster.draw(site, outcome, options.seed)) }
   summary = report.text(site.plan, outcome)
   if is_map_printed { print_to_stderr(summary) } else { print(summary) }

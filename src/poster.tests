@@ -3,6 +3,7 @@ import ./esri
 import ./heights { Height }
 import ./plan { Eruption, Vent, Village }
 import ./sample
+import ./simulation
 import ./terrain { Terrain }
 import ./viewer
 
@@ -17,7 +18,7 @@ fn poster_of(villages: List<Village>) -> Text {
   }
 
   site = Site { terrain: Terrain(heights.parse("0 50")), plan }
-  draw(site, tally.run(site.terrain, plan, 1, 3, 1), 1)
+  draw(site, simulation.run(site.terrain, plan, 1, 3, 1), 1)
 }
 
 test "vents and villages are marked at the centers of their cells" {
@@ -67,7 +68,7 @@ fn site_on(columns: Int, rows: Int, meters: fn(Spot) -> Int) -> Site {
 }
 
 fn picture_of(site: Site, seed: Int, trials: Int) -> viewer.Picture {
-  viewer.view(draw(site, tally.run(site.terrain, site.plan, seed, trials, 1), seed))
+  viewer.view(draw(site, simulation.run(site.terrain, site.plan, seed, trials, 1), seed))
 }
 
 fn is_near(a: viewer.Point, b: viewer.Point) -> Bool { (a.x - b.x).abs() + (a.y - b.y).abs() < 0.1 }
@@ -209,7 +210,7 @@ test "a north arrow stands beside the large map, and points up at its N" {
 test "the wall gives the same ranks, shares and totals as the table" {
   var site = site_on(6, 4, spot => -spot.x - spot.y)
   site.plan.villages = List.filled_by(4, y => Village { name: "V{y}", spot: Spot { x: 3, y } })
-  outcome = tally.run(site.terrain, site.plan, 1, 200, 1)
+  outcome = simulation.run(site.terrain, site.plan, 1, 200, 1)
   rows = report.standings(site.plan, outcome)
   expect rows[0].burials < 200 and rows[0].burials > rows[3].burials > 0 and outcome.off_map > 0
 
@@ -308,7 +309,7 @@ test "on all five maps the sea is as in the key, and the land beside it keeps it
     site_on(columns, rows, spot => if spot == Spot { x: 1, y: 0 } { 4 } else { rng.below(5) - 1 }),
     0.0,
   )
-  burials = tally.run(site.terrain, site.plan, seed, 40, 1).burials
+  burials = simulation.run(site.terrain, site.plan, seed, 40, 1).burials
   picture = picture_of(site, seed, 40)
   water = sea_swatch(picture) else panic("the key names the sea")
   expect water == viewer.Paint { color: "#a4cbe8", opacity: 1.0 }
@@ -340,7 +341,7 @@ test "the shading runs right up to the coast, and not over the water to the far 
 test "the sea's depth doesn't show in the relief" {
   maps = [0, -9000].map(depth => {
     site = with_sea(site_on(6, 4, spot => if spot.x > 3 { depth } else { 9 - spot.x }), 0.0)
-    draw(site, tally.run(site.terrain, site.plan, 1, 3, 1), 1)
+    draw(site, simulation.run(site.terrain, site.plan, 1, 3, 1), 1)
   })
 
   expect maps[0] == maps[1]
@@ -351,7 +352,7 @@ test "the wall gives all three shares if the plan has a sea, and otherwise doesn
   expect not picture_of(dry, 1, 1).labels.any(label => label.words.contains("sea"))
 
   site = with_sea(dry, each(1.0, -100.0))
-  outcome = tally.run(site.terrain, site.plan, 1, 50, 1)
+  outcome = simulation.run(site.terrain, site.plan, 1, 50, 1)
   shares = [outcome.on_land, outcome.in_sea, outcome.off_map].map(
     liters => report.percent(liters, outcome.erupted)
   )

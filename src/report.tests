@@ -3,6 +3,7 @@ import ./heights
 import ./model
 import ./plan { Eruption, Vent }
 import ./sample
+import ./simulation
 import ./terrain { Terrain }
 import ./units { Radius }
 
@@ -33,7 +34,7 @@ test "villages are ranked by burials, and ties share a rank" {
     ],
   }
 
-  rows = standings(plan, tally.run(Terrain(heights.parse("0 0 0")), plan, 1, 100, 1))
+  rows = standings(plan, simulation.run(Terrain(heights.parse("0 0 0")), plan, 1, 100, 1))
   expect rows.map(row => "{row.rank} {row.village.name} {row.depth()}")
     == ["1 Twin B 1.5 m", "1 Twin A 1.5 m", "3 Edge 1.5 m", "4 Safe -"]
   expect rows.map(row => row.harm?.worst_vent else "-") == ["Busy", "Busy", "Rare", "-"]
@@ -80,7 +81,7 @@ test "each row of the table is what the trials did to that village" (
     }
   }
 
-  printed = text(plan, tally.run(ground, plan, seed, trials, 2))
+  printed = text(plan, simulation.run(ground, plan, seed, trials, 2))
   expect printed.lines()[1..1 + places.size].map(line => line.words().list().join(" ")) == expected
   expect printed.lines().size == if places.is_empty() { 3 } else { places.size + 5 }
 }
@@ -109,7 +110,7 @@ test "a rift that's given as several vents of one name can be where the lava mos
     villages: [Village { name: "Ash", spot: Spot { x: 0, y: 0 } }],
   }
 
-  rows = standings(plan, tally.run(Terrain(heights.parse("0")), plan, 1, 1000, 1))
+  rows = standings(plan, simulation.run(Terrain(heights.parse("0")), plan, 1, 1000, 1))
   expect rows[0].harm?.worst_vent == "Rift"
 }
 
@@ -130,7 +131,7 @@ test "no name buried a village more often than the one it's mostly from" (
   }
 
   sources = sample.trials(ground, plan, seed, 5 * trials).map(((chosen, _)) => listed[chosen.vent])
-  for row in standings(plan, tally.run(ground, plan, seed, 5 * trials, 1)) {
+  for row in standings(plan, simulation.run(ground, plan, seed, 5 * trials, 1)) {
     hits = sources.filter(vent => vent.spot.x == row.village.spot.x)
     counts = listed.map(vent => hits.count(hit => hit.name == vent.name))
     first = counts.find_where(count => count > 0 and counts.all(other => other <= count))
