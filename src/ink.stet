@@ -1,6 +1,13 @@
-// The lettering and the symbols that the wall map is drawn with.
+// The colors, the lettering and the symbols that the wall map is drawn with.
 import markup
 import ./labels { Line }
+
+// The style sheet has these two as well, since nothing can be interpolated into it.
+pub const color = "#2b2623"
+pub const paper_color = "#fbf7ee"
+
+pub const sea_color = "#a4cbe8"
+pub const coast_color = "#1f5a94"
 
 // lettering.stet has the sizes and widths of the fonts that names are set in.
 pub const style: Html = """
@@ -19,29 +26,26 @@ pub const style: Html = """
   </style>
   """
 
-pub const sea_color = "#a4cbe8"
-pub const coast_color = "#1f5a94"
-
 pub fn text(x: F64, y: F64, class: Str, words: Str) -> Html {
   "<text x='{x.to_fixed(1)}' y='{y.to_fixed(1)}' class='{class}'>{words}</text>\n"
 }
 
 pub fn rank_badge(x: F64, y: F64, rank: Int) -> Html {
   """
-    <circle cx="{x}" cy="{y}" r="{labels.marker_radius}" fill="#fff" stroke="#2b2623" stroke-width="1.5"/>
+    <circle cx="{x}" cy="{y}" r="{labels.marker_radius}" fill="#fff" stroke="{color}" stroke-width="1.5"/>
     {text(x, y + 4.2, "rank middle", "{rank}")}
     """
 }
 
 pub fn vent_mark(x: F64, y: F64) -> Html {
-  "<path d='M{x} {y}m0-9 8 14h-16z' fill='#2b2623' stroke='#fff' stroke-width='1.5'/>\n"
+  "<path d='M{x} {y}m0-9 8 14h-16z' fill='{color}' stroke='#fff' stroke-width='1.5'/>\n"
 }
 
 // A dark line on a pale one, so that it shows on any shade.
 pub fn fissure_mark(line: Line) -> Html {
   """
     <line x1="{line.x1}" y1="{line.y1}" x2="{line.x2}" y2="{line.y2}" stroke="#fff" stroke-width="3.4" stroke-linecap="round"/>
-    <line x1="{line.x1}" y1="{line.y1}" x2="{line.x2}" y2="{line.y2}" stroke="#2b2623" stroke-width="1.6" stroke-linecap="round"/>
+    <line x1="{line.x1}" y1="{line.y1}" x2="{line.x2}" y2="{line.y2}" stroke="{color}" stroke-width="1.6" stroke-linecap="round"/>
 
     """
 }
@@ -50,7 +54,7 @@ pub fn fissure_mark(line: Line) -> Html {
 pub fn north_arrow(x: F64, y: F64) -> Html {
   """
     {text(x, y - 6.0, "heading middle", "N")}
-    <polygon points="{x} {y} {x + 8.0} {y + 40.0} {x} {y + 31.0} {x - 8.0} {y + 40.0}" fill="#2b2623"/>
+    <polygon points="{x} {y} {x + 8.0} {y + 40.0} {x} {y + 31.0} {x - 8.0} {y + 40.0}" fill="{color}"/>
     """
 }
 
@@ -62,4 +66,8 @@ pub fn village_outline(x: F64, y: F64, radius: F64, unit: F64) -> Html {
     <circle cx="{x}" cy="{y}" r="{radius}" fill="none" stroke="#12407a" stroke-width="{1.2 * unit}"/>
 
     """
+}
+
+test "the lettering is in the ink's color, and its halo is in the paper's" {
+  expect style.text().contains("fill: {color}") and style.text().contains("stroke: {paper_color}")
 }

@@ -18,7 +18,7 @@ pub type Panel { pub readonly parts: List<Html> = [], pub readonly y: F64 = 0.0 
 
 fn Panel.heading(edit self, words: Str) {
   @parts.push(text(0.0, @y + 17.0, "heading", words))
-  @parts.push("<path d='M0 {@y + 27.0}h{width}' stroke='#2b2623'/>")
+  @parts.push("<path d='M0 {@y + 27.0}h{width}' stroke='{ink.color}'/>")
   @y += 42.0
 }
 
@@ -77,7 +77,7 @@ fn Panel.add_symbols(edit self, plan: Plan, contour_meters: Int, meters_per_unit
   length = F64(meters) / meters_per_unit
   distance = if meters >= 1000 { "{(meters / 1000).with_commas()} km" } else { "{meters} m" }
   @parts.push(
-    "<path d='M1 {@y + 26.0}v7h{length}v-7' fill='none' stroke='#2b2623' stroke-width='2'/>"
+    "<path d='M1 {@y + 26.0}v7h{length}v-7' fill='none' stroke='{ink.color}' stroke-width='2'/>"
   )
   @parts.push(text(length + 10.0, @y + 34.0, "small", distance))
   @y += 66.0

@@ -48,17 +48,17 @@ fn Frame.show(self, site: Site, layers: Html) -> Html {
     (site.terrain.heights.columns * units_per_cell, site.terrain.heights.rows * units_per_cell)
   """
     <svg x="{@box.x}" y="{@box.y}" width="{@box.width}" height="{@box.height}" viewBox="0 0 {across} {down}">{layers}</svg>
-    <rect x="{@box.x}" y="{@box.y}" width="{@box.width}" height="{@box.height}" fill="none" stroke="#2b2623"/>
+    <rect x="{@box.x}" y="{@box.y}" width="{@box.width}" height="{@box.height}" fill="none" stroke="{ink.color}"/>
 
     """
 }
 
 fn Frame.top_tick(self, x: F64, number: Str) -> Html {
-  "<path d='M{x} {@box.y}v-5' stroke='#2b2623'/>{text(x, @box.y - 8.0, "small middle", number)}"
+  "<path d='M{x} {@box.y}v-5' stroke='{ink.color}'/>{text(x, @box.y - 8.0, "small middle", number)}"
 }
 
 fn Frame.left_tick(self, y: F64, number: Str) -> Html {
-  "<path d='M{@box.x} {y}h-5' stroke='#2b2623'/>{text(@box.x - 7.0, y + 4.0, "small end", number)}"
+  "<path d='M{@box.x} {y}h-5' stroke='{ink.color}'/>{text(@box.x - 7.0, y + 4.0, "small end", number)}"
 }
 
 const tick_gap = 100.0
@@ -242,7 +242,7 @@ pub fn draw(site: Site, tally: Tally, seed: Int) -> Text {
     <svg xmlns="http://www.w3.org/2000/svg" viewBox="0 0 {page_width} {page_height}">
     <title>{site.plan.title}</title>
     {ink.style}
-    <rect width="100%" height="100%" fill="#fbf7ee"/>
+    <rect width="100%" height="100%" fill="{ink.paper_color}"/>
     {text(margin, 62.0, "title", Font.title.fit(site.plan.title, page_width - 2.0 * margin))}
     {text(margin, 93.0, "lead", lead)}
     {frame.show(site, layers)}
