@@ -1,39 +1,41 @@
 // The colors, the lettering and the symbols that the wall map is drawn with.
 import markup
 import ./labels { Line }
+import ./lettering { Font }
 
-// The style sheet has these two as well, since nothing can be interpolated into it.
+// lettering.style has these two as well, since nothing can be interpolated into it.
 pub const color = "#2b2623"
 pub const paper_color = "#fbf7ee"
 
 pub const sea_color = "#a4cbe8"
 pub const coast_color = "#1f5a94"
 
-// lettering.stet has the sizes and widths of the fonts that names are set in.
-pub const style: Html = """
-  <style>
-  text \{ font: 16px Helvetica, Arial, sans-serif; fill: #2b2623 }
-  .title \{ font: bold 46px Georgia, serif }
-  .heading \{ font: bold 21px Georgia, serif }
-  .lead \{ font: italic 20px Georgia, serif; fill: #655b52 }
-  .small \{ font-size: 13px; fill: #655b52 }
-  .rank \{ font-size: 12px; font-weight: bold }
-  .halo \{ stroke: #fbf7ee; stroke-width: 3.5px; stroke-linejoin: round; paint-order: stroke }
-  .village \{ font-weight: bold }
-  .vent \{ font-style: italic }
-  .middle \{ text-anchor: middle }
-  .end \{ text-anchor: end }
-  </style>
-  """
+// Which part of the words is at their x.
+pub type Anchor = start | middle | end
 
-pub fn text(x: F64, y: F64, class: Str, words: Str) -> Html {
+fn text_of_class(x: F64, y: F64, class: Str, words: Str) -> Html {
   "<text x='{x.to_fixed(1)}' y='{y.to_fixed(1)}' class='{class}'>{words}</text>\n"
+}
+
+pub fn text(x: F64, y: F64, font: Font, words: Str, anchor: Anchor = :start) -> Html {
+  class = if anchor == :start { font.class() } else { "{font.class()} {anchor.name}" }
+  text_of_class(x, y, class.trim(), words)
+}
+
+// A name that's shortened if it's wider than `room`.
+pub fn fitted_text(x: F64, y: F64, font: Font, name: Str, room: F64) -> Html {
+  text(x, y, font, font.fit(name, room))
+}
+
+// A pale halo lets these words be read over the map.
+pub fn haloed_text(x: F64, y: F64, font: Font, words: Str, anchor: Anchor) -> Html {
+  text_of_class(x, y, "halo {anchor.name} {font.class()}", words)
 }
 
 pub fn rank_badge(x: F64, y: F64, rank: Int) -> Html {
   """
     <circle cx="{x}" cy="{y}" r="{labels.marker_radius}" fill="#fff" stroke="{color}" stroke-width="1.5"/>
-    {text(x, y + 4.2, "rank middle", "{rank}")}
+    {text(x, y + 4.2, :rank, "{rank}", :middle)}
     """
 }
 
@@ -53,7 +55,7 @@ pub fn fissure_mark(line: Line) -> Html {
 // The arrow's tip is at x, y.
 pub fn north_arrow(x: F64, y: F64) -> Html {
   """
-    {text(x, y - 6.0, "heading middle", "N")}
+    {text(x, y - 6.0, :heading, "N", :middle)}
     <polygon points="{x} {y} {x + 8.0} {y + 40.0} {x} {y + 31.0} {x - 8.0} {y + 40.0}" fill="{color}"/>
     """
 }
@@ -69,5 +71,6 @@ pub fn village_outline(x: F64, y: F64, radius: F64, unit: F64) -> Html {
 }
 
 test "the lettering is in the ink's color, and its halo is in the paper's" {
-  expect style.text().contains("fill: {color}") and style.text().contains("stroke: {paper_color}")
+  sheet = lettering.style.text()
+  expect sheet.contains("fill: {color}") and sheet.contains("stroke: {paper_color}")
 }

@@ -45,7 +45,7 @@ fn Marker.box(self) -> Box {
 // To the right, to the left, above and below, in order of preference.
 fn Marker.choices(self) -> List<Box> {
   width = @font.width(@name) + 6.0
-  height = @font.size + 4.0
+  height = @font.size() + 4.0
   var offsets: List<(F64, F64)> = [
     (@radius, -height / 2.0),
     (-@radius - width, -height / 2.0),

@@ -1,13 +1,46 @@
-// How wide words are on the wall. The viewer sets them in type, so this goes by measured letters.
+// The wall's fonts, and how wide words are in them. The viewer sets the words in type, so this goes
+// by measured letters.
+import markup
 import unicode
 
-// These are the fonts of ink.style's classes. A vent's italics are as wide as plain letters.
-pub table Font | size: F64 {
-  title        | 46.0
-  village      | 16.0
-  plain        | 16.0
-  small        | 13.0
+pub const style: Html = """
+  <style>
+  text \{ font: 16px Helvetica, Arial, sans-serif; fill: #2b2623 }
+  .title \{ font: bold 46px Georgia, serif }
+  .heading \{ font: bold 21px Georgia, serif }
+  .lead \{ font: italic 20px Georgia, serif; fill: #655b52 }
+  .small \{ font-size: 13px; fill: #655b52 }
+  .rank \{ font-size: 12px; font-weight: bold }
+  .halo \{ stroke: #fbf7ee; stroke-width: 3.5px; stroke-linejoin: round; paint-order: stroke }
+  .village \{ font-weight: bold }
+  .vent \{ font-style: italic }
+  .middle \{ text-anchor: middle }
+  .end \{ text-anchor: end }
+  </style>
+  """
+
+// Each font but the plain one is the class of that name in the style sheet.
+pub type Font = plain | title | heading | lead | small | rank | village | vent
+
+pub fn Font.class(self) -> Text {
+  if self == :plain { "" } else { @name }
 }
+
+// The size that a rule of the style sheet sets, if it sets one.
+fn size_set_by(selector: Str) -> F64? {
+  rule = style.text().lines().first_where(line => line.starts_with("{selector} "))
+    else panic("the style sheet has no rule for {selector}")
+  (before, some(_)) = rule.cut_text("px") else return none
+  before.words().last()?.to_float()
+}
+
+// Nothing can be interpolated into a style sheet, so the sizes are read out of it, at build time.
+const sizes: List<F64> = Font.all.map(font => {
+  own = if font == :plain { none } else { size_set_by(".{font.name}") }
+  own else size_set_by("text") else panic("plain text has a size")
+})
+
+pub fn Font.size(self) -> F64 { sizes[Int(self)] }
 
 // The letters that have each width, in eighteenths of the font's size.
 type Widths = List<(Int, Text)>
@@ -79,9 +112,9 @@ const serif_bold: Widths = [
 
 fn Font.listed_units(self, letter: Char) -> Int? {
   widths = match self {
-    :title => serif_bold
-    :village => helvetica_bold
-    :plain | :small => helvetica
+    :title | :heading | :lead => serif_bold
+    :rank | :village => helvetica_bold
+    :plain | :small | :vent => helvetica  // A vent's italics are as wide as plain letters.
   }
 
   words = "{letter}"
@@ -102,7 +135,7 @@ fn Font.units(self, letter: Char) -> Int {
 }
 
 pub fn Font.width(self, words: Str) -> F64 {
-  F64(unicode.nfc(words).char_list().sum(letter => @units(letter))) * @size / units_per_size
+  F64(unicode.nfc(words).char_list().sum(letter => @units(letter))) * @size() / units_per_size
 }
 
 // The first and last letters' ink can stick out by this much between them.

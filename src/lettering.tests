@@ -1,3 +1,7 @@
+test "a font has its class's size, or else that of plain text" {
+  expect Font.all.map(font => font.size()) == [16.0, 46.0, 21.0, 20.0, 13.0, 12.0, 16.0, 16.0]
+}
+
 test "a name is shortened by its width, and not by how many letters it has" {
   expect Font.village.fit("San Giovanni la Punta", 184.0) == "San Giovanni la Punta"
   expect Font.village.fit("WAIMANALO HOMESTEADS", 184.0) == "WAIMANALO HOMES…"

@@ -1,6 +1,6 @@
 // The column beside the map: its key, the villages' ranking, and where all the lava ended up.
 import markup
-import ./ink { fissure_mark, rank_badge, text, vent_mark, village_outline }
+import ./ink { fissure_mark, fitted_text, rank_badge, text, vent_mark, village_outline }
 import ./labels { Line }
 import ./lettering { Font }
 import ./plan { Plan }
@@ -17,7 +17,7 @@ const most_rows = 14
 pub type Panel { pub readonly parts: List<Html> = [], pub readonly y: F64 = 0.0 }
 
 fn Panel.heading(edit self, words: Str) {
-  @parts.push(text(0.0, @y + 17.0, "heading", words))
+  @parts.push(text(0.0, @y + 17.0, :heading, words))
   @parts.push("<path d='M0 {@y + 27.0}h{width}' stroke='{ink.color}'/>")
   @y += 42.0
 }
@@ -27,14 +27,14 @@ fn Panel.add_colors(edit self) {
   @heading("How often each spot was buried")
   @parts.push("<rect y='{@y}' width='{width}' height='26' fill='#d5d9cb'/>")
   swatch = width / F64(Band.all.size + 1)
-  @parts.push(text(swatch / 2.0, @y + 17.0, "small middle", "never"))
+  @parts.push(text(swatch / 2.0, @y + 17.0, :small, "never", :middle))
   for band in Band.all {
     x = swatch * F64(Int(band) + 1)
     @parts.push(
       "<rect x='{x}' y='{@y}' width='{width - x}' height='26' fill='{band.color}' opacity='{band.opacity}'/>"
     )
     share = if band.per_thousand == 0 { "once" } else { "{F64(band.per_thousand) / 10.0}%" }
-    @parts.push(text(x, @y + 44.0, "small middle", share))
+    @parts.push(text(x, @y + 44.0, :small, share, :middle))
   }
 
   @y += 72.0
@@ -42,14 +42,16 @@ fn Panel.add_colors(edit self) {
 
 fn Panel.add_symbols(edit self, plan: Plan, contour_meters: Int, meters_per_unit: F64) {
   @parts.push(vent_mark(10.0, @y))
-  @parts.push(text(26.0, @y + 4.0, "small", "Vent"))
+  @parts.push(text(26.0, @y + 4.0, :small, "Vent"))
   @parts.push(rank_badge(90.0, @y, 1))
-  @parts.push(text(106.0, @y + 4.0, "small", "Village and its rank"))
-  @parts.push(text(width, @y + 4.0, "small end", "Contours every {contour_meters.with_commas()} m"))
+  @parts.push(text(106.0, @y + 4.0, :small, "Village and its rank"))
+  @parts.push(
+    text(width, @y + 4.0, :small, "Contours every {contour_meters.with_commas()} m", :end)
+  )
   if plan.vents.any(vent => vent.fissure() is not none) {
     @y += 28.0
     @parts.push(fissure_mark(Line { x1: 2.0, y1: @y, x2: 18.0, y2: @y }))
-    @parts.push(text(26.0, @y + 4.0, "small", "A fissure. Lava can erupt from any land along it."))
+    @parts.push(text(26.0, @y + 4.0, :small, "A fissure. Lava can erupt from any land along it."))
   }
 
   if plan.villages.any(village => village.has_radius()) {
@@ -59,7 +61,7 @@ fn Panel.add_symbols(edit self, plan: Plan, contour_meters: Int, meters_per_unit
       text(
         26.0,
         @y + 4.0,
-        "small",
+        :small,
         "A village’s outline. Lava anywhere inside it counts as a burial.",
       )
     )
@@ -70,7 +72,7 @@ fn Panel.add_symbols(edit self, plan: Plan, contour_meters: Int, meters_per_unit
     @parts.push(
       "<rect x='1' y='{@y - 7.0}' width='18' height='14' fill='{ink.sea_color}' stroke='{ink.coast_color}'/>"
     )
-    @parts.push(text(26.0, @y + 4.0, "small", "The sea. Lava that enters it buries nothing."))
+    @parts.push(text(26.0, @y + 4.0, :small, "The sea. Lava that enters it buries nothing."))
   }
 
   meters = shade.round_number(110.0 * meters_per_unit)
@@ -79,7 +81,7 @@ fn Panel.add_symbols(edit self, plan: Plan, contour_meters: Int, meters_per_unit
   @parts.push(
     "<path d='M1 {@y + 26.0}v7h{length}v-7' fill='none' stroke='{ink.color}' stroke-width='2'/>"
   )
-  @parts.push(text(length + 10.0, @y + 34.0, "small", distance))
+  @parts.push(text(length + 10.0, @y + 34.0, :small, distance))
   @y += 66.0
 }
 
@@ -88,20 +90,20 @@ const bar_x = 218.0
 const name_gap = 4.0
 
 fn Panel.add_village(edit self, row: Standing, most_burials: Int, trials: Int) {
-  share = report.percent(row.burials, trials)
-  next_x = if row.harm is none { width - Font.plain.width(share) } else { bar_x }
-  name = Font.village.fit(row.village.name, next_x - name_gap - name_x)
+  (share, share_font) = (report.percent(row.burials, trials), Font.plain)
+  next_x = if row.harm is none { width - share_font.width(share) } else { bar_x }
+  name_room = next_x - name_gap - name_x
   @parts.push(rank_badge(11.0, @y + 10.0, row.rank))
-  @parts.push(text(name_x, @y + 9.0, "village", name))
-  @parts.push(text(width, @y + 9.0, "end", share))
+  @parts.push(fitted_text(name_x, @y + 9.0, :village, row.village.name, name_room))
+  @parts.push(text(width, @y + 9.0, share_font, share, :end))
   if row.harm is some(harm) {
     bar = 120.0 * F64(row.burials) / F64(most_burials)
     @parts.push("<rect x='{bar_x}' y='{@y - 3.0}' width='{bar}' height='12' fill='#c8321e'/>")
-    lead = "{row.depth()} deep, mostly from "
-    source = Font.small.fit(harm.worst_vent, width - name_x - Font.small.width(lead))
-    @parts.push(text(name_x, @y + 25.0, "small", lead + source))
+    (font, lead) = (Font.small, "{row.depth()} deep, mostly from ")
+    source = font.fit(harm.worst_vent, width - name_x - font.width(lead))
+    @parts.push(text(name_x, @y + 25.0, font, lead + source))
   } else {
-    @parts.push(text(name_x, @y + 25.0, "small", "Not reached in any trial"))
+    @parts.push(text(name_x, @y + 25.0, :small, "Not reached in any trial"))
   }
 
   @y += 42.0
@@ -114,7 +116,7 @@ fn Panel.add_ranking(edit self, standings: [Standing], trials: Int) {
   for row in standings.first_items(most_rows) { @add_village(row, first.burials, trials) }
   if standings.size > most_rows {
     @parts.push(
-      text(name_x, @y + 9.0, "small", "and {(standings.size - most_rows).with_commas()} more")
+      text(name_x, @y + 9.0, :small, "and {(standings.size - most_rows).with_commas()} more")
     )
     @y += 24.0
   }
@@ -125,8 +127,8 @@ fn Panel.add_ranking(edit self, standings: [Standing], trials: Int) {
 fn Panel.add_ledger(edit self, plan: Plan, tally: Tally) {
   @heading("Where all the lava ended up")
   for (place, liters) in report.totals(plan, tally) {
-    @parts.push(text(0.0, @y + 12.0, "", place.replace("'", "’")))
-    @parts.push(text(width, @y + 12.0, "end", report.percent(liters, tally.erupted)))
+    @parts.push(text(0.0, @y + 12.0, :plain, place.replace("'", "’")))
+    @parts.push(text(width, @y + 12.0, :plain, report.percent(liters, tally.erupted), :end))
     @y += 26.0
   }
 }
@@ -144,7 +146,7 @@ fn Panel.add_explanation(edit self) {
   @y += 20.0
   @heading("Why the same valleys?")
   for line in explanation {
-    @parts.push(text(0.0, @y + 12.0, "", line))
+    @parts.push(text(0.0, @y + 12.0, :plain, line))
     @y += 23.0
   }
 }

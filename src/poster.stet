@@ -5,7 +5,7 @@ import ./coordinates { Axis }
 import ./field { Field }
 import ./fissure { Fissure }
 import ./grid { Spot }
-import ./ink { fissure_mark, north_arrow, rank_badge, text, vent_mark, village_outline }
+import ./ink { Anchor, fissure_mark, fitted_text, north_arrow, rank_badge, text, vent_mark }
 import ./labels { Box, Line, Marker }
 import ./lettering { Font }
 import ./panel
@@ -54,11 +54,11 @@ fn Frame.show(self, site: Site, layers: Html) -> Html {
 }
 
 fn Frame.top_tick(self, x: F64, number: Str) -> Html {
-  "<path d='M{x} {@box.y}v-5' stroke='{ink.color}'/>{text(x, @box.y - 8.0, "small middle", number)}"
+  "<path d='M{x} {@box.y}v-5' stroke='{ink.color}'/>{text(x, @box.y - 8.0, :small, number, :middle)}"
 }
 
 fn Frame.left_tick(self, y: F64, number: Str) -> Html {
-  "<path d='M{@box.x} {y}h-5' stroke='{ink.color}'/>{text(@box.x - 7.0, y + 4.0, "small end", number)}"
+  "<path d='M{@box.x} {y}h-5' stroke='{ink.color}'/>{text(@box.x - 7.0, y + 4.0, :small, number, :end)}"
 }
 
 const tick_gap = 100.0
@@ -110,9 +110,9 @@ fn Frame.line(self, fissure: Fissure) -> Line {
 
 // A fissure is named by its middle, since its ends often meet other vents.
 fn Frame.vent_marker(self, vent: Vent) -> Marker {
-  fissure = vent.fissure() else return Marker { ..@marker(vent.name, vent.spot), font: :plain }
+  fissure = vent.fissure() else return Marker { ..@marker(vent.name, vent.spot), font: :vent }
   (x, y) = @line(fissure).middle()
-  Marker { name: vent.name, x, y, is_on_line: true, font: :plain }
+  Marker { name: vent.name, x, y, is_on_line: true, font: :vent }
 }
 
 // A name would hide much of a small outline, so it goes outside. In a large one it stays by the
@@ -125,16 +125,16 @@ fn Frame.village_marker(self, village: Village, cell_meters: F64) -> Marker {
 }
 
 // The name may be narrower than its box, so it keeps to the side that's next to the marker.
-fn label(marker: Marker, box: Box, class: Str) -> Html {
+fn label(marker: Marker, box: Box) -> Html {
   (x, anchor) = if box.x > marker.x {
-    (box.x + 3.0, "start")
+    (box.x + 3.0, Anchor.start)
   } else if box.x + box.width < marker.x {
-    (box.x + box.width - 3.0, "end")
+    (box.x + box.width - 3.0, Anchor.end)
   } else {
-    (marker.x, "middle")
+    (marker.x, Anchor.middle)
   }
 
-  text(x, box.y + box.height - 5.0, "halo {anchor} {class}", marker.name)
+  ink.haloed_text(x, box.y + box.height - 5.0, marker.font, marker.name, anchor)
 }
 
 // The villages at most risk get the first choice of where their names go, and are drawn on top.
@@ -145,15 +145,13 @@ fn places(plan: Plan, standings: [Standing], frame: Frame) -> List<Html> {
   boxes = labels.place(markers, lines, frame.box, panel_x)
   var parts = lines.map(line => fissure_mark(line))
   for index, marker in reverse markers {
-    var class = "vent"
     if standings.get(index) is some(standing) {
-      class = "village"
       parts.push(rank_badge(marker.x, marker.y, standing.rank))
     } else if plan.vents[index - standings.size].fissure() is none {
       parts.push(vent_mark(marker.x, marker.y))
     }
 
-    parts.push(label(marker, boxes[index], class))
+    parts.push(label(marker, boxes[index]))
   }
 
   parts
@@ -165,7 +163,7 @@ fn outlines(plan: Plan, frame: Frame) -> List<Html> {
   plan.villages
     .filter(village => village.has_radius())
     .map(
-      village => village_outline(
+      village => ink.village_outline(
         (F64(village.spot.x) + 0.5) * cell,
         (F64(village.spot.y) + 0.5) * cell,
         village.radius_meters / plan.cell_meters * cell,
@@ -193,24 +191,22 @@ fn single_flow(field: Field, has_sea: Bool, frame: Frame) -> Html {
 // Even under a very narrow map, a vent's name gets this much room, which is about eight letters.
 const least_name_room = 65.0
 
-fn caption_for(vent: Vent, liters: Int, frame: Frame) -> Text {
-  size = ", {liters.ceil_div(1000).with_commas()} m³"
-  Font.small.fit(vent.name, max(frame.box.width - Font.small.width(size), least_name_room)) + size
+fn caption(vent: Vent, liters: Int, frame: Frame) -> Html {
+  (font, size) = (Font.small, ", {liters.ceil_div(1000).with_commas()} m³")
+  name = font.fit(vent.name, max(frame.box.width - font.width(size), least_name_room))
+  text(frame.box.x + frame.box.width / 2.0, frame.bottom() + 18.0, font, name + size, :middle)
 }
 
 // Runs the first few trials again, to show what the large map is made of.
 fn examples(site: Site, seed: Int, trials: Int, main: Frame) -> List<Html> {
   var field = bare_field(site.terrain, site.plan)
-  var parts: List<Html> = [text(margin, main.bottom() + 44.0, "heading", "One eruption at a time")]
+  var parts: List<Html> = [text(margin, main.bottom() + 44.0, :heading, "One eruption at a time")]
   for number in 0..min(trials, example_count) {
     trial = run_trial(edit field, site.plan, seed, number)
     frame = example_frame(site, main, number)
-    caption = caption_for(site.plan.vents[trial.vent], trial.liters, frame)
     parts.push(frame.show(site, single_flow(field, site.plan.has_sea(), frame)))
     parts.push(vent_mark(frame.x(field.vent.x), frame.y(field.vent.y)))
-    parts.push(
-      text(frame.box.x + frame.box.width / 2.0, frame.bottom() + 18.0, "small middle", caption)
-    )
+    parts.push(caption(site.plan.vents[trial.vent], trial.liters, frame))
   }
 
   parts
@@ -241,10 +237,10 @@ pub fn draw(site: Site, tally: Tally, seed: Int) -> Text {
   page: Html = """
     <svg xmlns="http://www.w3.org/2000/svg" viewBox="0 0 {page_width} {page_height}">
     <title>{site.plan.title}</title>
-    {ink.style}
+    {lettering.style}
     <rect width="100%" height="100%" fill="{ink.paper_color}"/>
-    {text(margin, 62.0, "title", Font.title.fit(site.plan.title, page_width - 2.0 * margin))}
-    {text(margin, 93.0, "lead", lead)}
+    {fitted_text(margin, 62.0, :title, site.plan.title, page_width - 2.0 * margin)}
+    {text(margin, 93.0, :lead, lead)}
     {frame.show(site, layers)}
     {ticks(site, frame)}
     {north_arrow(frame.box.x + frame.box.width + margin / 2.0, frame.box.y + 60.0)}
