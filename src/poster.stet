@@ -4,12 +4,11 @@ import ./contour { units_per_cell }
 import ./coordinates { Axis }
 import ./field { Field }
 import ./fissure { Fissure }
-import ./grid { Spot }
 import ./ink { Anchor, fissure_mark, fitted_text, north_arrow, rank_badge, text, vent_mark }
 import ./labels { Box, Line, Marker }
 import ./lettering { Font }
 import ./panel
-import ./plan { Plan, Vent, Village }
+import ./plan { Plan, Vent }
 import ./report { Standing }
 import ./shade
 import ./site { Site }
@@ -99,29 +98,35 @@ fn ticks(site: Site, frame: Frame) -> List<Html> {
   parts
 }
 
-fn Frame.marker(self, name: Str, spot: Spot) -> Marker {
-  Marker { name, x: @x(spot.x), y: @y(spot.y) }
-}
-
 fn Frame.line(self, fissure: Fissure) -> Line {
   (start, end) = (fissure.start, fissure.end)
   Line { x1: @x(start.x), y1: @y(start.y), x2: @x(end.x), y2: @y(end.y) }
 }
 
-// A fissure is named by its middle, since its ends often meet other vents.
-fn Frame.vent_marker(self, vent: Vent) -> Marker {
-  fissure = vent.fissure() else return Marker { ..@marker(vent.name, vent.spot), font: :vent }
-  (x, y) = @line(fissure).middle()
-  Marker { name: vent.name, x, y, is_on_line: true, font: :vent }
+// A village or a vent on the large map: what's drawn there, and what its name has to keep clear of.
+data Landmark { symbol: Html, marker: Marker }
+
+// A fissure has only its line, which goes under all the landmarks. It's named by its middle, since
+// its ends often meet other vents.
+fn Frame.vent_landmark(self, vent: Vent) -> Landmark {
+  if vent.fissure() is some(fissure) {
+    (x, y) = @line(fissure).middle()
+    marker = Marker { name: vent.name, x, y, is_on_line: true, font: :vent }
+    return Landmark { symbol: "", marker }
+  }
+
+  (x, y) = (@x(vent.spot.x), @y(vent.spot.y))
+  Landmark { symbol: vent_mark(x, y), marker: Marker { name: vent.name, x, y, font: :vent } }
 }
 
 // A name would hide much of a small outline, so it goes outside. In a large one it stays by the
 // badge, where it can't be taken for another village's.
-fn Frame.village_marker(self, village: Village, cell_meters: F64) -> Marker {
-  var marker = @marker(village.name, village.spot)
+fn Frame.village_landmark(self, standing: Standing, cell_meters: F64) -> Landmark {
+  village = standing.village
+  var marker = Marker { name: village.name, x: @x(village.spot.x), y: @y(village.spot.y) }
   outline = village.radius_meters / cell_meters * @cell_size
   if marker.radius < outline <= 4.0 * marker.radius { marker.radius = outline }
-  marker
+  Landmark { symbol: rank_badge(marker.x, marker.y, standing.rank), marker }
 }
 
 // The name may be narrower than its box, so it keeps to the side that's next to the marker.
@@ -139,19 +144,14 @@ fn label(marker: Marker, box: Box) -> Html {
 
 // The villages at most risk get the first choice of where their names go, and are drawn on top.
 fn places(plan: Plan, standings: [Standing], frame: Frame) -> List<Html> {
-  markers = standings.map(row => frame.village_marker(row.village, plan.cell_meters))
-    + plan.vents.map(vent => frame.vent_marker(vent))
+  landmarks = standings.map(row => frame.village_landmark(row, plan.cell_meters))
+    + plan.vents.map(vent => frame.vent_landmark(vent))
   lines = plan.vents.filter_map(vent => vent.fissure()).map(fissure => frame.line(fissure))
-  boxes = labels.place(markers, lines, frame.box, panel_x)
+  boxes = labels.place(landmarks.map(landmark => landmark.marker), lines, frame.box, panel_x)
   var parts = lines.map(line => fissure_mark(line))
-  for index, marker in reverse markers {
-    if standings.get(index) is some(standing) {
-      parts.push(rank_badge(marker.x, marker.y, standing.rank))
-    } else if plan.vents[index - standings.size].fissure() is none {
-      parts.push(vent_mark(marker.x, marker.y))
-    }
-
-    parts.push(label(marker, boxes[index]))
+  for index, landmark in reverse landmarks {
+    parts.push(landmark.symbol)
+    parts.push(label(landmark.marker, boxes[index]))
   }
 
   parts

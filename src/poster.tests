@@ -1,7 +1,8 @@
 import random
 import ./esri
+import ./grid { Spot }
 import ./heights { Height }
-import ./plan { Eruption, Vent, Village }
+import ./plan { Eruption, Village }
 import ./sample
 import ./simulation
 import ./terrain { Terrain }
