@@ -40,7 +40,18 @@ fn Panel.add_colors(edit self) {
   @y += 72.0
 }
 
-fn Panel.add_symbols(edit self, plan: Plan, contour_meters: Int, meters_per_unit: F64) {
+// `symbol` is drawn around the y that it's given.
+fn Panel.add_symbol_row(edit self, symbol: fn(F64) -> Html, meaning: Str) {
+  @y += 28.0
+  @parts.push(symbol(@y))
+  @parts.push(text(26.0, @y + 4.0, :small, meaning))
+}
+
+fn sea_swatch(y: F64) -> Html {
+  "<rect x='1' y='{y - 7.0}' width='18' height='14' fill='{ink.sea_color}' stroke='{ink.coast_color}'/>"
+}
+
+fn Panel.add_symbols(edit self, plan: Plan, contour_meters: Int) {
   @parts.push(vent_mark(10.0, @y))
   @parts.push(text(26.0, @y + 4.0, :small, "Vent"))
   @parts.push(rank_badge(90.0, @y, 1))
@@ -49,32 +60,25 @@ fn Panel.add_symbols(edit self, plan: Plan, contour_meters: Int, meters_per_unit
     text(width, @y + 4.0, :small, "Contours every {contour_meters.with_commas()} m", :end)
   )
   if plan.vents.any(vent => vent.fissure() is not none) {
-    @y += 28.0
-    @parts.push(fissure_mark(Line { x1: 2.0, y1: @y, x2: 18.0, y2: @y }))
-    @parts.push(text(26.0, @y + 4.0, :small, "A fissure. Lava can erupt from any land along it."))
+    @add_symbol_row(
+      y => fissure_mark(Line { x1: 2.0, y1: y, x2: 18.0, y2: y }),
+      "A fissure. Lava can erupt from any land along it.",
+    )
   }
 
   if plan.villages.any(village => village.has_radius()) {
-    @y += 28.0
-    @parts.push(village_outline(10.0, @y, 9.0, 1.0))
-    @parts.push(
-      text(
-        26.0,
-        @y + 4.0,
-        :small,
-        "A village’s outline. Lava anywhere inside it counts as a burial.",
-      )
+    @add_symbol_row(
+      y => village_outline(10.0, y, 9.0, 1.0),
+      "A village’s outline. Lava anywhere inside it counts as a burial.",
     )
   }
 
   if plan.has_sea() {
-    @y += 28.0
-    @parts.push(
-      "<rect x='1' y='{@y - 7.0}' width='18' height='14' fill='{ink.sea_color}' stroke='{ink.coast_color}'/>"
-    )
-    @parts.push(text(26.0, @y + 4.0, :small, "The sea. Lava that enters it buries nothing."))
+    @add_symbol_row(y => sea_swatch(y), "The sea. Lava that enters it buries nothing.")
   }
+}
 
+fn Panel.add_scale(edit self, meters_per_unit: F64) {
   meters = shade.round_number(110.0 * meters_per_unit)
   length = F64(meters) / meters_per_unit
   distance = if meters >= 1000 { "{(meters / 1000).with_commas()} km" } else { "{meters} m" }
@@ -161,7 +165,8 @@ pub fn draw(
 ) -> Panel {
   var panel = Panel {}
   panel.add_colors()
-  panel.add_symbols(plan, contour_meters, meters_per_unit)
+  panel.add_symbols(plan, contour_meters)
+  panel.add_scale(meters_per_unit)
   panel.add_ranking(standings, tally.trials)
   panel.add_ledger(plan, tally)
   panel.add_explanation()
