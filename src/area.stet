@@ -3,7 +3,7 @@
 import random { Rng }
 import ./field { Field }
 import ./grid { Spot }
-import ./ground { Ground, Strip }
+import ./ground { Bounds, Ground, Strip }
 import ./units { Meters, Spread }
 
 // Part of an area may be off the map.
@@ -43,25 +43,50 @@ spec fn Area.has_land(self, ground: Ground, spot: Spot) -> Bool {
   @covers(spot) and ground.is_land(spot)
 }
 
-// If this many guesses all miss, there's so little land that it's quicker to list it.
-const most_guesses = 64
-
 // Picks any of the area's land, each cell as likely as the others.
 pub fn Area.choose_land(self, ground: Ground, edit rng: Rng) -> Spot {
   require ground.is_land(@center)
   claim @has_land(ground, result)
   claim if @radius_squared == 0 { result == @center }
 
-  (reach, land) = (@reach(), ground.land)
-  (west, east) = (max(@center.x - reach, land.west), min(@center.x + reach, land.east))
-  (north, south) = (max(@center.y - reach, land.north), min(@center.y + reach, land.south))
+  bounds = @bounds_within(ground.land_bounds)
+  @guess_land(ground, bounds, edit rng) else @choose_listed_land(ground, bounds, edit rng)
+}
+
+// The part of `limits` that's in the square around the area.
+fn Area.bounds_within(self, limits: Bounds) -> Bounds {
+  reach = @reach()
+  Bounds {
+    west: max(@center.x - reach, limits.west),
+    east: min(@center.x + reach, limits.east),
+    north: max(@center.y - reach, limits.north),
+    south: min(@center.y + reach, limits.south),
+  }
+}
+
+// If this many guesses all miss, there's so little land that it's quicker to list it.
+const most_guesses = 64
+
+fn Area.guess_land(self, ground: Ground, bounds: Bounds, edit rng: Rng) -> Spot? {
+  claim if result is some(spot) { @has_land(ground, spot) }
+
   for _ in 0..most_guesses {
-    spot = Spot { x: rng.between(west, east), y: rng.between(north, south) }
+    spot = Spot {
+      x: rng.between(bounds.west, bounds.east),
+      y: rng.between(bounds.north, bounds.south),
+    }
+
     if @has(spot) and ground.is_land(spot) { return spot }
   }
 
+  none
+}
+
+fn Area.choose_listed_land(self, ground: Ground, bounds: Bounds, edit rng: Rng) -> Spot {
+  claim @has_land(ground, result)
+
   var strips = List<Strip>()
-  for y in north..south + 1 {
+  for y in bounds.north..bounds.south + 1 {
     invariant every strip in strips {
       every x in strip.west..=strip.east { @has_land(ground, Spot { x, y: strip.y }) }
     }

@@ -13,8 +13,8 @@ pub fn Strip.size(self) -> Int { @east - @west + 1 }
 pub type Ground {
   pub readonly levels: Grid<Int>,
   pub readonly sea: Grid<Bool>,
-  pub readonly land: Bounds,
-  strips: List<List<Strip>>,  // Each row's land, from the west.
+  pub readonly land_bounds: Bounds,  // All the land is within this.
+  strips: List<List<Strip>>,         // Each row's land, from the west.
 }
   claim @sea.columns == @levels.columns and @sea.rows == @levels.rows
   claim every y, row in @strips {
@@ -33,7 +33,7 @@ pub fn Ground.new(take levels: Grid<Int>, take sea: Grid<Bool>) -> Ground {
   require sea.columns == levels.columns, sea.rows == levels.rows
 
   strips = List.filled_by(sea.rows, y => strips_of_land(sea, y))
-  Ground { land: bounds_of_land(sea), strips, levels, sea }
+  Ground { land_bounds: bounds_of(strips), strips, levels, sea }
 }
 
 fn strips_of_land(sea: Grid<Bool>, y: Int) -> List<Strip> {
@@ -50,22 +50,20 @@ fn strips_of_land(sea: Grid<Bool>, y: Int) -> List<Strip> {
   strips
 }
 
-// The smallest rectangle that holds all the land. It's empty if there's none.
-fn bounds_of_land(sea: Grid<Bool>) -> Bounds {
-  var land = Bounds { west: sea.columns, east: -1, north: sea.rows, south: -1 }
-  for y in 0..sea.rows {
-    row = sea.cells[y * sea.columns..(y + 1) * sea.columns]
-    (some(west), some(east)) =
-      (row.find(false), row.find_last_where(is_sea => not is_sea)) else continue
-    land = Bounds {
-      west: min(land.west, west),
-      east: max(land.east, east),
-      north: min(land.north, y),
+// The smallest rectangle that holds these rows of strips. It's empty if they all are.
+fn bounds_of(rows: [List<Strip>]) -> Bounds {
+  var bounds = Bounds { west: Int.max_value(), east: -1, north: rows.size, south: -1 }
+  for y, row in rows {
+    (some(first), some(last)) = (row.first(), row.last()) else continue
+    bounds = Bounds {
+      west: min(bounds.west, first.west),
+      east: max(bounds.east, last.east),
+      north: min(bounds.north, y),
       south: y,
     }
   }
 
-  land
+  bounds
 }
 
 pub fn Ground.has(self, spot: Spot) -> Bool { @levels.has(spot) }
