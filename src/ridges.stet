@@ -3,37 +3,14 @@ part of field
 
 spec fn share_a_side(a: Spot, b: Spot) -> Bool { (a.x - b.x).abs() + (a.y - b.y).abs() == 1 }
 
-// Take any basin around the vent, whose rim is nowhere lower than `rim`. Until some of the lava in
-// the basin stands higher than that, there's none on the rim or beyond it.
-pub proof fn ridges_hold(field: Field, basin: Set<Spot>, rim: Int, spot: Spot) {
-  require basin.has(field.vent)
-  require every inner: Spot, outer: Spot {
-    if basin.has(inner) and not basin.has(outer) and share_a_side(inner, outer) {
-      not field.ground.has(outer) or field.ground.at(outer) >= rim
-    }
-  }
-
-  require every inner in basin {
-    if field.is_buried(inner) { top(field.ground, field.lava, inner) <= rim }
-  }
-
-  require field.is_buried(spot)
-  claim basin.has(spot)
-  decreases top(field.ground, field.lava, field.vent) - top(field.ground, field.lava, spot)
-
-  if spot != field.vent {
-    feeder = field.arrivals.at(spot).behind(spot)
-    ridges_hold(field, basin, rim, feeder)
-  }
-}
-
 // Whether `spot` is one of the ring of cells just outside `area`.
 spec fn is_on_rim(area: Set<Spot>, spot: Spot) -> Bool {
   not area.has(spot) and any inner in area { share_a_side(inner, spot) }
 }
 
-// The same for a rim that rises and falls, as a valley's sides and a dam across it do. Each cell of
-// the rim only has to be as high as the lava that touches it, so the vent may be far above it.
+// Take any rim around the vent, such as a crater's, or a valley's sides and a dam across it. Until
+// some of the lava inside stands higher than a cell of the rim that it touches, there's none on the
+// rim or beyond it. So the rim may rise and fall, and the vent may be far above it.
 pub proof fn dams_hold(field: Field, valley: Set<Spot>, spot: Spot) {
   require valley.has(field.vent)
   require every inner: Spot, crest: Spot {
