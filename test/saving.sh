@@ -73,8 +73,13 @@ map_to /dev/null | cmp - table.txt
 map_to /dev/null > /dev/null 2> error.txt
 [ ! -s error.txt ] || fail "a run that was silenced printed its table"
 
-# A table that can't be written to standard error is a failure.
+# A table that can't be written is a failure, on standard output or on standard error.
 if [ -w /dev/full ]; then
+  code=0
+  "$PROGRAM" $map -n 1 > /dev/full 2> error.txt || code=$?
+  [ "$code" = 1 ] || fail "a full standard output: exited with $code"
+  grep -q 'the output is incomplete' error.txt
+
   code=0
   map_to /dev/stdout > out.svg 2> /dev/full || code=$?
   [ "$code" = 1 ] || fail "a lost table: exited with $code"
