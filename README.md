@@ -1,23 +1,61 @@
 # Where the Lava Goes
 
-Sends thousands of cooling lava flows down a volcano. It draws a wall map, in SVG, that shades how
-often each spot was buried, and prints a table that ranks the villages.
+This program makes a wall map for a volcano museum, to show why some valleys are buried again and
+again. The curator gives it the ground's heights, the vents, the villages and the sizes of eruption, or
+has it make them up. It then runs thousands of trials, each of which is one eruption on the untouched
+ground. It draws a map, in SVG, that shades how often each spot was buried, and prints a table that
+ranks the villages. It's a model for an exhibit, and not a hazard forecast.
+
+## Making a map
+These commands build the program, make up a volcano from the seed 2, and run 2,000 trials on it:
 
     stet build -o lava
     ./lava map --volcano 2 -o map.svg
 
-That makes up a volcano from the seed 2, with vents, eruption sizes and villages of radius 300 m, and
-runs 2,000 trials. `--trials` changes their number, and `--seed` picks other eruptions on the same
-ground. With `-o /dev/stdout`, the map goes to standard output, and the table to standard error.
+The second one saves the map as map.svg, which a browser can open, and prints this table:
 
-To use your own, start from a made-up one's files, and edit or replace them:
+    Rank  Village  Buried  Share  Mean depth  Mostly from
+       1  Foneda      406  20.3%      11.9 m  Southwest flank
+       2  Belina      281  14.1%      19.1 m  Northeast flank
+       3  Toreda      157   7.9%       5.9 m  Northeast flank
+       4  Galia       121   6.1%      29.3 m  Northwest flank
+       5  Valeda       87   4.4%      12.9 m  Southeast flank
+       6  Raneto       44   2.2%      17.8 m  Southeast flank
+       7  Soleda       27   1.4%      20.0 m  Northwest flank
+       8  Zafona       12   0.6%      23.8 m  Summit
+       9  Caseto        5   0.3%      23.1 m  Summit
+      10  Niceda        0     0%           -  -
+      10  Aleda         0     0%           -  -
+      10  Maruro        0     0%           -  -
+
+    Erupted in 2,000 trials  25,535,000,000.000 m³
+    Hardened on the map      20,271,865,485.840 m³
+    Left the map's edge       5,263,134,514.160 m³
+
+| Column | Meaning |
+|-|-|
+| Rank | The village that was buried most often comes first. Those that tie share a rank, and keep the plan's order. |
+| Buried | This is how many trials left lava anywhere in the village. A made-up village has a radius of 300 m. |
+| Share | This is that count as a share of all the trials. |
+| Mean depth | This is the village's deepest lava, averaged over just the trials that buried it. |
+| Mostly from | This vent buried it most often, or is the first in the plan of those that tie. Vents that share a name count as one. |
+
+The last three lines say how much lava erupted in all the trials, and where it ended up.
+
+`--trials` changes the number of trials, and `--seed` picks other eruptions on the same ground. Without
+`-o`, only the table is printed. With `-o /dev/stdout`, the map goes to standard output, and the table
+goes to standard error.
+
+## Mapping your own volcano
+You need a file of heights and a plan. You can start from a made-up volcano's, and edit or replace them:
 
     ./lava heights 2 > heights.txt
     ./lava plan 2 > plan.json
     ./lava map --heights heights.txt --plan plan.json --trials 5000 -o map.svg
 
 **The heights** are in meters, with a line for each row from the north, and spaces or commas between
-them. Each has to be from -9,000 to 25,000, so a file that marks gaps with -9999 is refused until you
+them. These plain rows have no header, so remove any row of column numbers, or it's read as ground.
+Each height has to be from -9,000 to 25,000, so a file that marks gaps with -9999 is refused until you
 fill them in.
 
 **A survey grid** in ESRI's ASCII format also works as `--heights`:
@@ -54,7 +92,7 @@ anywhere. One that equals the optional `NODATA_value` is missing, and is refused
 | `sea_meters` | The height of the sea, from -9,000 to 25,000. Without it, there's no sea |
 | `x`, `y` | A column and a row, from 0 at the north-west corner |
 | `east`, `north` | On a survey grid, map coordinates in place of `x` and `y`. A point on a line is in the cell east or north of it, so the east and north borders are off the map |
-| `to` | A vent's far end, which makes it a fissure. It has `x` and `y`, or `east` and `north`, whichever form the vent itself uses |
+| `to` | A vent's far end, which makes it a fissure. It has `x` and `y`, or `east` and `north`. Either end may use either form |
 | `weight` | How likely a vent or a size is, compared with the others. The default is 1 |
 | `spread_meters` | How far from its spot a vent may open, measured as a village's radius is. The default is 0 |
 | `radius_meters` | How far a village reaches, from 0 to 10,000. The default is 0, which is just its own cell |
@@ -79,8 +117,7 @@ large map draws it as a thin line with one name.
 **A village's cells** are those whose centers are at most its radius from the center of its own cell.
 That cell has to be on the map, any part beyond the edge is ignored, and villages may share cells. A
 trial buries a village, once, if it leaves lava on any of them, so a village's count can exceed that
-of each of its cells. "Mean depth" is its deepest lava, averaged over the trials that buried it. The
-wall map draws each radius as a circle, to scale.
+of each of its cells. The wall map draws each radius as a circle, to scale.
 
 **The sea** comes in from the map's edge, over cells that are at most `sea_meters` high, or missing,
 and share a side. All else is land, even a hollow below sea level. A vent's or a village's own cell has
@@ -91,9 +128,9 @@ fills. The totals are then "Hardened on land", "Entered the sea" and "Left the m
 ## How the lava moves
 A lobe covers one cell. It buds from a neighboring lobe, most likely the steepest way down, stays
 below its parent, and hardens into terrain. When a chain of lobes crusts over, the next breaks out of
-a lobe that's still warm. In a hollow, lava backs up toward the vent until it finds room. This is a
-model for an exhibit, and not a hazard forecast. These things can mislead:
+a lobe that's still warm. In a hollow, lava backs up toward the vent until it finds room.
 
+## What can mislead
 - **The grid's directions still matter a little.** On round cones that fall 1 to 30 m in each 50 m cell,
   with eruptions of 15 million m³, villages 5 km from the top differ by up to 1.15 times in how often
   they're buried, mostly in favor of north, south, east and west. But lava gets a few percent further
@@ -119,7 +156,7 @@ longer. On four cores the first example takes about a second, and 2,000 trials o
 half a minute there.
 
 ## What's proved
-These are proved of any run that finishes.
+Stet's prover has shown that these hold for any input, in any run that finishes.
 
 **No lava is lost.**
 - In each trial, the lava on land, in the sea and past the edge adds up to exactly what erupted, to the
@@ -176,6 +213,8 @@ They don't limit how high lava piles up. That it spreads out first is only teste
 The proofs stop at these numbers, which are handed unchanged to the table and the map.
 
 ## What's only tested
+Tests try the following on chosen and random inputs, but nothing proves them.
+
 - **The lava's habits:** that it favors steep ground, that a round cone is buried about evenly, that
   lobes thin and cool, that a full basin or a dam does spill, and that neither the grid nor the map's
   edge turns a flow on an even slope.
