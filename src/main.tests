@@ -60,6 +60,48 @@ test "the table ranks the villages, and accounts for the lava" {
     """)
 }
 
+test "a map of one cell keeps its lobe, and counts the rest to the liter" {
+  plan = `
+    {
+      "cell_meters": 10,
+      "lobe_meters": 3,
+      "vents": [{"name": "Maw", "x": 0, "y": 0}],
+      "eruptions": [{"cubic_meters": 1234.567}]
+    }
+    `
+  expect map_of("7\n", plan, 1) == printed("""
+    Erupted in 1 trial   1,234.567 m³
+    Hardened on the map    300.000 m³
+    Left the map's edge    934.567 m³
+    """)
+}
+
+test "a spreadsheet's rows are read, and vents that share a name count as one" {
+  ground = "\u{feff}100,100,100\r\n100, 0.5, 100\r\n\r\n100,100,100\r\n"
+  plan = `
+    {
+      "cell_meters": 10,
+      "vents": [
+        {"name": "Summit", "x": 1, "y": 1, "weight": 3},
+        {"name": "Rift", "x": 1, "y": 1, "weight": 2},
+        {"name": "Rift", "x": 1, "y": 1, "weight": 2},
+        {"name": "Rift", "x": 1, "y": 1, "weight": 2}
+      ],
+      "eruptions": [{"cubic_meters": 750}],
+      "villages": [{"name": "Rim", "x": 0, "y": 1}, {"name": "Pit", "x": 1, "y": 1}]
+    }
+    `
+  expect map_of(ground, plan, 1000) == printed("""
+    Rank  Village  Buried  Share  Mean depth  Mostly from
+       1  Pit       1,000   100%       7.5 m  Rift
+       2  Rim           0     0%           -  -
+
+    Erupted in 1,000 trials  750,000.000 m³
+    Hardened on the map      750,000.000 m³
+    Left the map's edge            0.000 m³
+    """)
+}
+
 test "bad input is refused, with the file and the reason" {
   with_tool(() => {
     expect run_command("map --heights x --plan plan") == refusal("x: no such file or folder")

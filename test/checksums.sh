@@ -11,3 +11,6 @@ set -eu
 
 # None of its names is too long for the wall.
 if grep -q '…' map.svg; then exit 1; fi
+
+# This sum does the same for another volcano's table, with other eruptions.
+[ "$("$PROGRAM" map --volcano 7 --seed 2 --trials 500 | cksum)" = "3402919946 804" ]

@@ -167,6 +167,43 @@ test "a fissure's spread is measured from the cell that was picked" {
   expect 2750 <= counts[0] <= 3250 and 850 <= counts[1] <= 1150
 }
 
+// These counts are the seed's, so they show any change to how an opening is drawn.
+test "a fissure with a wide spread finds the few rocks in a sea" {
+  rocks = [(0, 0), (29, 0), (14, 15), (15, 15), (29, 29)]
+  rows = List.filled_by(30, y => {
+    List.filled_by(30, x => if rocks.has((x, y)) { "9" } else { "0" }).join(" ")
+  })
+
+  plan = `
+    {
+      "cell_meters": 10,
+      "sea_meters": 0,
+      "vents": [{"name": "Rift", "x": 29, "y": 29, "to": {"x": 0, "y": 0}, "spread_meters": 250}],
+      "eruptions": [{"cubic_meters": 150, "weight": 3}, {"cubic_meters": 100}],
+      "villages": [
+        {"name": "NorthWest", "x": 0, "y": 0},
+        {"name": "SouthEast", "x": 29, "y": 29},
+        {"name": "MidWest", "x": 14, "y": 15},
+        {"name": "MidEast", "x": 15, "y": 15},
+        {"name": "NorthEast", "x": 29, "y": 0}
+      ]
+    }
+    `
+  expect map_of(rows.join("\n"), plan, 3000) == printed("""
+    Rank  Village    Buried  Share  Mean depth  Mostly from
+       1  MidEast       856  28.5%       1.4 m  Rift
+       2  MidWest       846  28.2%       1.4 m  Rift
+       3  SouthEast     566  18.9%       1.4 m  Rift
+       4  NorthWest     543  18.1%       1.4 m  Rift
+       5  NorthEast     189   6.3%       1.3 m  Rift
+
+    Erupted in 3,000 trials  410,600.000 m³
+    Hardened on land         410,600.000 m³
+    Entered the sea                0.000 m³
+    Left the map's edge            0.000 m³
+    """)
+}
+
 test "a vent whose far end is its own cell is an ordinary vent" {
   plan = `
     {

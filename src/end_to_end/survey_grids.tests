@@ -1,6 +1,6 @@
 // Heights in ESRI's format, and places in map coordinates.
 import server/scenarios
-import ../main { map_of, printed, refusal }
+import ../main { map_of, pit, pit_plan, printed, refusal }
 import ./sea { rock, rock_plan }
 
 with scenarios
@@ -93,6 +93,13 @@ test "a grid in degrees is refused" {
   expect map_of(ground, maw_plan, 1) == refusal(
     "heights.txt: cellsize has to be meters, from 0.1 to 10000. A grid in degrees needs reprojecting"
   )
+}
+
+test "a plan can't give a grid another cell size, or use map coordinates on plain rows" {
+  expect map_of(surveyed_pit, pit_plan.replace("10", "20"), 1)
+    == refusal("plan.json: cell_meters is 20, but the grid's cellsize is 10")
+  expect map_of(pit, pit_plan.replace(`"x": 0, "y": 1`, `"east": 15, "north": 15`), 1)
+    == refusal(`plan.json: "Rim" needs x and y, since only a survey grid has east and north`)
 }
 
 test "a point on a line belongs to the cell east or north of it" {
